@@ -1,0 +1,45 @@
+const values = Namespace(0)
+const types = Namespace(1)
+
+test "an inner declaration hides an outer one until its scope closes" {
+  var table = SymbolTable<Text>.new()
+  table.declare(values, "x", "outer")
+  table.open_block()
+  expect table.resolve(values, "x")?.value == "outer"
+  table.declare(values, "x", "inner")
+  table.declare(values, "y", "inner")
+  expect table.resolve(values, "x")?.value == "inner"
+  table.close()
+  expect table.resolve(values, "x")?.value == "outer" and table.resolve(values, "y") is none
+}
+
+test "a second declaration in one scope is refused, and identifies the first" {
+  var table = SymbolTable<Int>.new()
+  table.declare(values, "x", 1)
+  table.open_block()
+  table.declare(values, "x", 2)
+  expect table.declare(values, "x", 3) fails Duplicate {
+    earlier: Declaration { name: "x", value: 2, depth: 1, .. },
+  }
+
+  expect table.resolve(values, "x")?.value == 2
+}
+
+test "namespaces don't hide or clash with each other" {
+  var table = SymbolTable<Int>.new()
+  table.declare(values, "list", 1)
+  expect table.resolve(types, "list") is none
+  table.declare(types, "list", 2)
+  expect table.resolve(values, "list")?.value == 1 and table.resolve(types, "list")?.value == 2
+}
+
+test "the table's growth in an inner scope doesn't disturb the outer one" {
+  var table = SymbolTable<Int>.new()
+  for n in 0..20 { table.declare(values, "name{n}", n) }
+  table.open_block()
+  for n in 10..2000 { table.declare(values, "name{n}", -n) }
+  table.close()
+  for n in 0..2000 {
+    expect table.resolve(values, "name{n}")?.value == if n < 20 { n } else { none }
+  }
+}

@@ -1,0 +1,82 @@
+// Makes the same calls on the real table and the plain one, and compares every answer.
+
+import random
+import scopes { Declaration, Duplicate, Namespace, SymbolTable }
+import ./plain { PlainTable }
+
+// A name is a number here. Neighbors have the same spelling in two namespaces.
+type Step = open_block | close | declare(u8) | resolve(u8)
+
+fn namespace_of(name: Int) -> Namespace { Namespace(u32(name % 2)) }
+
+fn spelling_of(name: Int) -> Text {
+  number = name / 2
+  if number % 2 == 0 { "x{number}" } else { "the_long_{number}_name_of_something" }
+}
+
+// Each declaration's value is the number of its step, so no two are alike.
+type Pair { real: SymbolTable<Int>, plain: PlainTable, step_count: Int = 0 }
+
+fn Pair.new(seed: u64) -> Pair {
+  Pair { real: SymbolTable.new(seed), plain: PlainTable.new() }
+}
+
+fn Pair.take_step(edit self, step: Step) {
+  @step_count += 1
+  match step {
+    :open_block => {
+      @real.open_block()
+      @plain.open()
+    }
+    :close => if @plain.depth() > 0 {
+      @real.close()
+      @plain.close()
+    }
+    :declare(name) => {
+      (namespace, text) = (namespace_of(name), spelling_of(name))
+      expect refusal_of(() => @real.declare(namespace, text, @step_count))
+        == refusal_of(() => @plain.declare(namespace, text, @step_count))
+    }
+    :resolve(name) => {
+      (namespace, text) = (namespace_of(name), spelling_of(name))
+      expect @real.resolve(namespace, text) == @plain.resolve(namespace, text)
+    }
+  }
+
+  expect @real.depth() == @plain.depth()
+}
+
+fn refusal_of(declare: fn() fails Duplicate<Int>) -> Declaration<Int>? {
+  declare() catch e { return e.earlier }
+  none
+}
+
+fn Pair.finish(edit self) {
+  while @plain.depth() > 0 { @take_step(:close) }
+}
+
+// With few names, most steps meet each other. With many, the table has to grow.
+fn random_step(edit rng: random.Rng, name_count: Int) -> Step {
+  name = u8(rng.below(name_count))
+  match rng.below(10) {
+    0 => :open_block
+    1 => :close
+    2..=5 => :declare(name)
+    else => :resolve(name)
+  }
+}
+
+test "any few steps agree with the plain table" (steps: List<Step>) {
+  var pair = Pair.new(0)
+  for step in steps { pair.take_step(step) }
+  pair.finish()
+}
+
+test "long runs agree with the plain table" (seed: u64) {
+  var rng = random.new(seed)
+  for name_count in [1, 4, 20, 256] {
+    var pair = Pair.new(seed)
+    for _ in 0..400 { pair.take_step(random_step(edit rng, name_count)) }
+    pair.finish()
+  }
+}

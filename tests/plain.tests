@@ -1,0 +1,37 @@
+// A slow, obvious symbol table, written from the spec's words. It shares only the types of its
+// answers with the real one.
+
+import scopes { Declaration, Duplicate, Meaning, Namespace }
+
+data PlainScope { declarations: List<Declaration<Int>> = [] }
+
+// The outermost scope comes first.
+pub type PlainTable { scopes: List<PlainScope> }
+
+pub fn PlainTable.new() -> PlainTable { PlainTable { scopes: [PlainScope {}] } }
+
+pub fn PlainTable.depth(self) -> Size { @scopes.size - 1 }
+
+pub fn PlainTable.open(edit self) { @scopes.push(PlainScope {}) }
+
+pub fn PlainTable.close(edit self) { @scopes.pop() }
+
+pub fn PlainTable.declare(edit self, namespace: Namespace, name: Str, value: Int) {
+  depth = @depth()
+  if @scopes[depth].find(namespace, name) is some(earlier) { fail Duplicate { earlier } }
+  @scopes[depth].declarations.push(Declaration { namespace, name, value, depth })
+}
+
+pub fn PlainTable.resolve(self, namespace: Namespace, name: Str) -> Meaning<Int>? {
+  for scope in reverse @scopes {
+    if scope.find(namespace, name) is some(found) {
+      return Meaning { value: found.value, depth: found.depth }
+    }
+  }
+
+  none
+}
+
+fn PlainScope.find(self, namespace: Namespace, name: Str) -> Declaration<Int>? {
+  @declarations.first_where(each => each.namespace == namespace and each.name == name)
+}
