@@ -16,6 +16,12 @@ pub data Declaration<T: Copy + Owned> { namespace: Namespace, name: Text, value:
 // What a use of a name refers to.
 pub data Meaning<T: Copy + Owned> { value: T, depth: Size }
 
+// What a scope reports as it closes.
+pub data Report<T: Copy + Owned> {
+  // The scope's declarations that nothing used, in the order that they were made.
+  unused: List<Declaration<T>> = [],
+}
+
 // The scope has already declared this name.
 pub data Duplicate<T: Copy + Owned> { earlier: Declaration<T> }
 
@@ -23,7 +29,7 @@ Duplicate<T> is Shown {
   fn text(self) -> Text { "{@earlier.name} is already declared in this scope" }
 }
 
-type Binding<T: Copy + Owned> { value: T, depth: u32 }
+type Binding<T: Copy + Owned> { value: T, depth: u32, is_used: Bool = false }
 
 // An open scope owns the bindings from `first_binding` up to where the next scope's begin.
 type Scope { first_binding: Size }
@@ -44,11 +50,27 @@ pub fn SymbolTable.depth(self) -> Size { @scopes.size }
 pub fn SymbolTable.open_block(edit self) { @scopes.push(Scope { first_binding: @bindings.size() }) }
 
 // Closes the innermost scope, which can't be the outermost one.
-pub fn SymbolTable.close(edit self) {
+pub fn SymbolTable.close(edit self) -> ignorable Report<T> {
   require @depth() > 0
 
-  scope = @scopes.remove(@scopes.size - 1)
+  @leave(@scopes.remove(@scopes.size - 1))
+}
+
+// Closes the outermost scope, once all the others have been closed.
+pub fn SymbolTable.finish(take self) -> Report<T> {
+  require @depth() == 0
+
+  @leave(Scope { first_binding: 0 })
+}
+
+fn SymbolTable.leave(edit self, scope: Scope) -> Report<T> {
+  var report = Report<T> {}
+  for position in scope.first_binding..@bindings.size() {
+    if not @bindings.at(position).is_used { report.unused.push(@declaration_at(position)) }
+  }
+
   @bindings.truncate(scope.first_binding)
+  report
 }
 
 // Gives a name a meaning from here to the end of the innermost scope.
@@ -62,9 +84,20 @@ pub fn SymbolTable.declare(edit self, namespace: Namespace, name: Str, take valu
   @bindings.push(place, name, Binding { value, depth: u32(@depth()) })
 }
 
-// Returns what a name means here, or none if no open scope has declared it.
-pub fn SymbolTable.resolve(self, namespace: Namespace, name: Str) -> Meaning<T>? {
-  binding = @bindings.at(try @bindings.find(u32(namespace), name).newest())
+// Uses a name, and returns what it means here, or none if no open scope has declared it.
+pub fn SymbolTable.resolve(edit self, namespace: Namespace, name: Str) -> Meaning<T>? {
+  position = try @bindings.find(u32(namespace), name).newest()
+  @bindings.at(position).is_used = true
+  @meaning_at(position)
+}
+
+// Returns what `resolve` would, without counting as a use. It suits a warning about shadowing.
+pub fn SymbolTable.peek(self, namespace: Namespace, name: Str) -> Meaning<T>? {
+  @meaning_at(try @bindings.find(u32(namespace), name).newest())
+}
+
+fn SymbolTable.meaning_at(self, position: Int) -> Meaning<T> {
+  binding = @bindings.at(position)
   Meaning { value: binding.value, depth: binding.depth }
 }
 

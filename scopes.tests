@@ -43,3 +43,15 @@ test "the table's growth in an inner scope doesn't disturb the outer one" {
     expect table.resolve(values, "name{n}")?.value == if n < 20 { n } else { none }
   }
 }
+
+fn names_of(declarations: [Declaration<Int>]) -> List<Text> { declarations.map(each => each.name) }
+
+test "a scope reports its own unused names, in order" {
+  var table = SymbolTable<Int>.new()
+  table.declare(values, "hidden", 1)
+  table.open_block()
+  for name in ["z", "hidden", "a", "peeked"] { table.declare(values, name, 2) }
+  expect table.resolve(values, "hidden")?.value == 2 and table.peek(values, "peeked")?.value == 2
+  expect names_of(table.close().unused) == ["z", "a", "peeked"]
+  expect names_of(table.finish().unused) == ["hidden"]
+}

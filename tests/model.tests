@@ -5,7 +5,7 @@ import scopes { Declaration, Duplicate, Namespace, SymbolTable }
 import ./plain { PlainTable }
 
 // A name is a number here. Neighbors have the same spelling in two namespaces.
-type Step = open_block | close | declare(u8) | resolve(u8)
+type Step = open_block | close | declare(u8) | resolve(u8) | peek(u8)
 
 fn namespace_of(name: Int) -> Namespace { Namespace(u32(name % 2)) }
 
@@ -28,10 +28,7 @@ fn Pair.take_step(edit self, step: Step) {
       @real.open_block()
       @plain.open()
     }
-    :close => if @plain.depth() > 0 {
-      @real.close()
-      @plain.close()
-    }
+    :close => if @plain.depth() > 0 { expect @real.close() == @plain.close() }
     :declare(name) => {
       (namespace, text) = (namespace_of(name), spelling_of(name))
       expect refusal_of(() => @real.declare(namespace, text, @step_count))
@@ -40,6 +37,10 @@ fn Pair.take_step(edit self, step: Step) {
     :resolve(name) => {
       (namespace, text) = (namespace_of(name), spelling_of(name))
       expect @real.resolve(namespace, text) == @plain.resolve(namespace, text)
+    }
+    :peek(name) => {
+      (namespace, text) = (namespace_of(name), spelling_of(name))
+      expect @real.peek(namespace, text) == @plain.peek(namespace, text)
     }
   }
 
@@ -53,6 +54,7 @@ fn refusal_of(declare: fn() fails Duplicate<Int>) -> Declaration<Int>? {
 
 fn Pair.finish(edit self) {
   while @plain.depth() > 0 { @take_step(:close) }
+  expect @real.finish() == @plain.close()
 }
 
 // With few names, most steps meet each other. With many, the table has to grow.
@@ -62,6 +64,7 @@ fn random_step(edit rng: random.Rng, name_count: Int) -> Step {
     0 => :open_block
     1 => :close
     2..=5 => :declare(name)
+    6 => :peek(name)
     else => :resolve(name)
   }
 }

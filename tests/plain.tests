@@ -1,9 +1,10 @@
 // A slow, obvious symbol table, written from the spec's words. It shares only the types of its
 // answers with the real one.
 
-import scopes { Declaration, Duplicate, Meaning, Namespace }
+import scopes { Declaration, Duplicate, Meaning, Namespace, Report }
 
-data PlainScope { declarations: List<Declaration<Int>> = [] }
+// `used` has what each use inside the scope referred to, even a use in a scope that has closed.
+data PlainScope { declarations: List<Declaration<Int>> = [], used: List<Declaration<Int>> = [] }
 
 // The outermost scope comes first.
 pub type PlainTable { scopes: List<PlainScope> }
@@ -14,7 +15,10 @@ pub fn PlainTable.depth(self) -> Size { @scopes.size - 1 }
 
 pub fn PlainTable.open(edit self) { @scopes.push(PlainScope {}) }
 
-pub fn PlainTable.close(edit self) { @scopes.pop() }
+pub fn PlainTable.close(edit self) -> Report<Int> {
+  scope = @scopes.remove(@depth())
+  Report { unused: scope.declarations.filter(each => not scope.used.has(each)) }
+}
 
 pub fn PlainTable.declare(edit self, namespace: Namespace, name: Str, value: Int) {
   depth = @depth()
@@ -22,11 +26,20 @@ pub fn PlainTable.declare(edit self, namespace: Namespace, name: Str, value: Int
   @scopes[depth].declarations.push(Declaration { namespace, name, value, depth })
 }
 
-pub fn PlainTable.resolve(self, namespace: Namespace, name: Str) -> Meaning<Int>? {
+pub fn PlainTable.resolve(edit self, namespace: Namespace, name: Str) -> Meaning<Int>? {
+  found = try @innermost(namespace, name)
+  for edit scope in @scopes { scope.used.push_unique(found) }
+  @peek(namespace, name)
+}
+
+pub fn PlainTable.peek(self, namespace: Namespace, name: Str) -> Meaning<Int>? {
+  found = try @innermost(namespace, name)
+  Meaning { value: found.value, depth: found.depth }
+}
+
+fn PlainTable.innermost(self, namespace: Namespace, name: Str) -> Declaration<Int>? {
   for scope in reverse @scopes {
-    if scope.find(namespace, name) is some(found) {
-      return Meaning { value: found.value, depth: found.depth }
-    }
+    if scope.find(namespace, name) is some(found) { return found }
   }
 
   none
