@@ -13,13 +13,21 @@ pub type Namespace = distinct u32
 // that declares it, so it's 0 in the outermost.
 pub data Declaration<T: Copy + Owned> { namespace: Namespace, name: Text, value: T, depth: Size }
 
-// What a use of a name refers to.
-pub data Meaning<T: Copy + Owned> { value: T, depth: Size }
+// What a use of a name refers to. It's captured if the use is in a function and the declaration is
+// outside that function.
+pub data Meaning<T: Copy + Owned> { value: T, depth: Size, is_captured: Bool }
 
 // What a scope reports as it closes.
 pub data Report<T: Copy + Owned> {
   // The scope's declarations that nothing used, in the order that they were made.
   unused: List<Declaration<T>> = [],
+
+  // The scope's declarations that a function inside it captured, in the same order.
+  escaping: List<Declaration<T>> = [],
+
+  // For a function, the outer declarations that were resolved inside it, even in a nested function.
+  // Each is listed once, in the order of first use.
+  captures: List<Declaration<T>> = [],
 }
 
 // The scope has already declared this name.
@@ -29,48 +37,114 @@ Duplicate<T> is Shown {
   fn text(self) -> Text { "{@earlier.name} is already declared in this scope" }
 }
 
-type Binding<T: Copy + Owned> { value: T, depth: u32, is_used: Bool = false }
+// The table's clock ticks whenever a scope opens. So something happened inside a scope that's still
+// open exactly if its time is at least the scope's `opened_at`, and no use has to visit the scopes.
+type Time = Size
+
+const never_used: Time = 0
+
+type Binding<T: Copy + Owned> {
+  value: T,
+  depth: u32,
+  is_escaping: Bool = false,
+  last_used: Time = never_used,
+}
 
 // An open scope owns the bindings from `first_binding` up to where the next scope's begin.
-type Scope { first_binding: Size }
+type Scope { opened_at: Time, first_binding: Size }
+
+// An open function owns captures in the same way. The outermost scope counts as a function.
+type Function { scope: Scope, first_capture: Size }
+
+// A function's first use of an outer binding, and when that binding had last been used until then.
+type Capture { position: u32, used_before: Time }
+
+const outermost = Scope { opened_at: 1, first_binding: 0 }
 
 // T is what a name means to the caller. Each answer has a copy of it, so keep it small, such as an
 // index into your own list of declarations.
-pub type SymbolTable<T: Copy + Owned> { bindings: NameStack<Binding<T>>, scopes: List<Scope> }
+pub type SymbolTable<T: Copy + Owned> {
+  bindings: NameStack<Binding<T>>,
+  now: Time = outermost.opened_at,
+  scopes: List<Scope> = [],
+  function: Function = Function { scope: outermost, first_capture: 0 },
+  outer_functions: List<Function> = [],
+  captures: List<Capture> = [],
+}
 
 // Returns a table whose outermost scope is open. If the names come from someone who might choose
 // them to collide, pass a random seed. It only affects speed.
 pub fn SymbolTable.new(seed: u64 = 0) -> SymbolTable<T> {
-  SymbolTable { bindings: NameStack.new(seed), scopes: [] }
+  SymbolTable { bindings: NameStack.new(seed) }
 }
 
 // Returns how many scopes are open inside the outermost one.
 pub fn SymbolTable.depth(self) -> Size { @scopes.size }
 
-pub fn SymbolTable.open_block(edit self) { @scopes.push(Scope { first_binding: @bindings.size() }) }
+pub fn SymbolTable.open_block(edit self) {
+  @now += 1
+  @scopes.push(Scope { opened_at: @now, first_binding: @bindings.size() })
+}
+
+// Opens a scope that's also a function boundary, so that it captures the outer names that it uses.
+pub fn SymbolTable.open_function(edit self) {
+  @open_block()
+  @outer_functions.push(@function)
+  @function = Function { scope: @innermost(), first_capture: @captures.size }
+}
+
+fn SymbolTable.innermost(self) -> Scope { @scopes.last() else outermost }
 
 // Closes the innermost scope, which can't be the outermost one.
 pub fn SymbolTable.close(edit self) -> ignorable Report<T> {
   require @depth() > 0
 
-  @leave(@scopes.remove(@scopes.size - 1))
+  scope = @scopes.remove(@scopes.size - 1)
+  var report = @leave(scope)
+  if scope.opened_at == @function.scope.opened_at { @leave_function(edit report) }
+  report
 }
 
 // Closes the outermost scope, once all the others have been closed.
 pub fn SymbolTable.finish(take self) -> Report<T> {
   require @depth() == 0
 
-  @leave(Scope { first_binding: 0 })
+  @leave(outermost)
 }
 
 fn SymbolTable.leave(edit self, scope: Scope) -> Report<T> {
   var report = Report<T> {}
   for position in scope.first_binding..@bindings.size() {
-    if not @bindings.at(position).is_used { report.unused.push(@declaration_at(position)) }
+    binding = @bindings.at(position)
+    if binding.last_used == never_used { report.unused.push(@declaration_at(position)) }
+    if binding.is_escaping { report.escaping.push(@declaration_at(position)) }
   }
 
   @bindings.truncate(scope.first_binding)
   report
+}
+
+// Reports the innermost function's captures. The function around it inherits those that are outside
+// it too, unless it has them already. Doing that here keeps a lookup from visiting each function.
+fn SymbolTable.leave_function(edit self, edit report: Report<T>) {
+  first = @function.first_capture
+  @function = @outer_functions.remove(@outer_functions.size - 1)
+
+  var kept = first
+  for at in first..@captures.size {
+    capture = @captures[at]
+    report.captures.push(@declaration_at(capture.position))
+    if @function.is_new_capture(capture) {
+      @captures[kept] = capture
+      kept += 1
+    }
+  }
+
+  @captures.truncate(kept)
+}
+
+fn Function.is_new_capture(self, capture: Capture) -> Bool {
+  capture.used_before < @scope.opened_at and capture.position < @scope.first_binding
 }
 
 // Gives a name a meaning from here to the end of the innermost scope.
@@ -87,7 +161,13 @@ pub fn SymbolTable.declare(edit self, namespace: Namespace, name: Str, take valu
 // Uses a name, and returns what it means here, or none if no open scope has declared it.
 pub fn SymbolTable.resolve(edit self, namespace: Namespace, name: Str) -> Meaning<T>? {
   position = try @bindings.find(u32(namespace), name).newest()
-  @bindings.at(position).is_used = true
+  edit binding = @bindings.at(position)
+  capture = Capture { position, used_before: replace(edit binding.last_used, @now) }
+  if @function.is_new_capture(capture) {
+    binding.is_escaping = true
+    @captures.push(capture)
+  }
+
   @meaning_at(position)
 }
 
@@ -98,7 +178,8 @@ pub fn SymbolTable.peek(self, namespace: Namespace, name: Str) -> Meaning<T>? {
 
 fn SymbolTable.meaning_at(self, position: Int) -> Meaning<T> {
   binding = @bindings.at(position)
-  Meaning { value: binding.value, depth: binding.depth }
+  is_captured = position < @function.scope.first_binding
+  Meaning { value: binding.value, depth: binding.depth, is_captured }
 }
 
 fn SymbolTable.declaration_at(self, position: Int) -> Declaration<T> {

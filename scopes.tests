@@ -55,3 +55,36 @@ test "a scope reports its own unused names, in order" {
   expect names_of(table.close().unused) == ["z", "a", "peeked"]
   expect names_of(table.finish().unused) == ["hidden"]
 }
+
+test "only a use across a function boundary is a capture" {
+  var table = SymbolTable<Int>.new()
+  table.declare(values, "near", 1)
+  table.declare(values, "far", 2)
+  table.open_block()
+  expect table.resolve(values, "near") == Meaning { value: 1, depth: 0, is_captured: false }
+  table.open_function()
+  table.declare(values, "parameter", 3)
+  table.open_block()
+  expect table.resolve(values, "far") == Meaning { value: 2, depth: 0, is_captured: true }
+  expect table.resolve(values, "parameter") == Meaning { value: 3, depth: 2, is_captured: false }
+  expect table.close().captures == []
+  expect names_of(table.close().captures) == ["far"]
+  expect table.close().captures == []
+  expect names_of(table.finish().escaping) == ["far"]
+}
+
+test "a function captures what the functions inside it need, once each" {
+  var table = SymbolTable<Int>.new()
+  for name in ["a", "b"] { table.declare(values, name, 0) }
+  table.open_function()
+  table.declare(values, "local", 0)
+  _ = table.resolve(values, "b")
+  for _ in 0..2 {
+    table.open_function()
+    for name in ["a", "local", "b", "a"] { _ = table.resolve(values, name) }
+    expect names_of(table.close().captures) == ["a", "local", "b"]
+  }
+
+  report = table.close()
+  expect names_of(report.captures) == ["b", "a"] and names_of(report.escaping) == ["local"]
+}

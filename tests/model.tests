@@ -5,7 +5,7 @@ import scopes { Declaration, Duplicate, Namespace, SymbolTable }
 import ./plain { PlainTable }
 
 // A name is a number here. Neighbors have the same spelling in two namespaces.
-type Step = open_block | close | declare(u8) | resolve(u8) | peek(u8)
+type Step = open_block | open_function | close | declare(u8) | resolve(u8) | peek(u8)
 
 fn namespace_of(name: Int) -> Namespace { Namespace(u32(name % 2)) }
 
@@ -26,7 +26,11 @@ fn Pair.take_step(edit self, step: Step) {
   match step {
     :open_block => {
       @real.open_block()
-      @plain.open()
+      @plain.open(is_function: false)
+    }
+    :open_function => {
+      @real.open_function()
+      @plain.open(is_function: true)
     }
     :close => if @plain.depth() > 0 { expect @real.close() == @plain.close() }
     :declare(name) => {
@@ -60,11 +64,12 @@ fn Pair.finish(edit self) {
 // With few names, most steps meet each other. With many, the table has to grow.
 fn random_step(edit rng: random.Rng, name_count: Int) -> Step {
   name = u8(rng.below(name_count))
-  match rng.below(10) {
+  match rng.below(16) {
     0 => :open_block
-    1 => :close
-    2..=5 => :declare(name)
-    6 => :peek(name)
+    1 => :open_function
+    2 | 3 => :close
+    4..=8 => :declare(name)
+    9 => :peek(name)
     else => :resolve(name)
   }
 }
