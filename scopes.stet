@@ -3,7 +3,8 @@
 
 pub module
 
-import ./name_stack { NameStack }
+import ./deferred { DeferredUses }
+import ./name_stack { NameStack, Place }
 
 // Names in different namespaces never hide or clash with each other. Number them as you like, as in
 // `const types = Namespace(1)`.
@@ -17,6 +18,12 @@ pub data Declaration<T: Copy + Owned> { namespace: Namespace, name: Text, value:
 // outside that function.
 pub data Meaning<T: Copy + Owned> { value: T, depth: Size, is_captured: Bool }
 
+// A use that was passed to `defer`.
+pub data DeferredUse { namespace: Namespace, name: Text, site: Int }
+
+// The answer to the deferred use at `site`.
+pub data Settled<T: Copy + Owned> { site: Int, meaning: Meaning<T> }
+
 // What a scope reports as it closes.
 pub data Report<T: Copy + Owned> {
   // The scope's declarations that nothing used, in the order that they were made.
@@ -28,6 +35,13 @@ pub data Report<T: Copy + Owned> {
   // For a function, the outer declarations that were resolved inside it, even in a nested function.
   // Each is listed once, in the order of first use.
   captures: List<Declaration<T>> = [],
+
+  // The deferred uses that refer to the scope's declarations, in order of declaration and then of
+  // use.
+  settled: List<Settled<T>> = [],
+
+  // For the outermost scope, the deferred uses that refer to nothing, in order.
+  undeclared: List<DeferredUse> = [],
 }
 
 // The scope has already declared this name.
@@ -37,21 +51,33 @@ Duplicate<T> is Shown {
   fn text(self) -> Text { "{@earlier.name} is already declared in this scope" }
 }
 
+// Hoisting the name would change the meaning of a use that `resolve` has answered with `outer`.
+pub data AlreadyResolved<T: Copy + Owned> { outer: Declaration<T> }
+
+AlreadyResolved<T> is Shown {
+  fn text(self) -> Text {
+    "{@outer.name} has already been used in this scope with its outer meaning"
+  }
+}
+
 // The table's clock ticks whenever a scope opens. So something happened inside a scope that's still
 // open exactly if its time is at least the scope's `opened_at`, and no use has to visit the scopes.
 type Time = Size
 
 const never_used: Time = 0
 
+// A binding covers the deferred uses from `first_deferred` on, unless an inner one settles them
+// first.
 type Binding<T: Copy + Owned> {
   value: T,
   depth: u32,
+  first_deferred: u32,
   is_escaping: Bool = false,
   last_used: Time = never_used,
 }
 
 // An open scope owns the bindings from `first_binding` up to where the next scope's begin.
-type Scope { opened_at: Time, first_binding: Size }
+type Scope { opened_at: Time, first_binding: Size, first_deferred: u32 }
 
 // An open function owns captures in the same way. The outermost scope counts as a function.
 type Function { scope: Scope, first_capture: Size }
@@ -59,12 +85,13 @@ type Function { scope: Scope, first_capture: Size }
 // A function's first use of an outer binding, and when that binding had last been used until then.
 type Capture { position: u32, used_before: Time }
 
-const outermost = Scope { opened_at: 1, first_binding: 0 }
+const outermost = Scope { opened_at: 1, first_binding: 0, first_deferred: 0 }
 
 // T is what a name means to the caller. Each answer has a copy of it, so keep it small, such as an
 // index into your own list of declarations.
 pub type SymbolTable<T: Copy + Owned> {
   bindings: NameStack<Binding<T>>,
+  deferred: DeferredUses,
   now: Time = outermost.opened_at,
   scopes: List<Scope> = [],
   function: Function = Function { scope: outermost, first_capture: 0 },
@@ -75,7 +102,7 @@ pub type SymbolTable<T: Copy + Owned> {
 // Returns a table whose outermost scope is open. If the names come from someone who might choose
 // them to collide, pass a random seed. It only affects speed.
 pub fn SymbolTable.new(seed: u64 = 0) -> SymbolTable<T> {
-  SymbolTable { bindings: NameStack.new(seed) }
+  SymbolTable { bindings: NameStack.new(seed), deferred: DeferredUses.new(seed) }
 }
 
 // Returns how many scopes are open inside the outermost one.
@@ -83,7 +110,11 @@ pub fn SymbolTable.depth(self) -> Size { @scopes.size }
 
 pub fn SymbolTable.open_block(edit self) {
   @now += 1
-  @scopes.push(Scope { opened_at: @now, first_binding: @bindings.size() })
+  @scopes.push(Scope {
+    opened_at: @now,
+    first_binding: @bindings.size(),
+    first_deferred: @deferred.count(),
+  })
 }
 
 // Opens a scope that's also a function boundary, so that it captures the outer names that it uses.
@@ -109,12 +140,21 @@ pub fn SymbolTable.close(edit self) -> ignorable Report<T> {
 pub fn SymbolTable.finish(take self) -> Report<T> {
   require @depth() == 0
 
-  @leave(outermost)
+  var report = @leave(outermost)
+  @deferred.each_waiting((namespace, name, site) => {
+    report.undeclared.push(DeferredUse { namespace: Namespace(namespace), name, site })
+  })
+
+  report
 }
 
 fn SymbolTable.leave(edit self, scope: Scope) -> Report<T> {
   var report = Report<T> {}
   for position in scope.first_binding..@bindings.size() {
+    if @bindings.at(position).first_deferred < @deferred.count() {
+      @settle(position, scope, edit report.settled)
+    }
+
     binding = @bindings.at(position)
     if binding.last_used == never_used { report.unused.push(@declaration_at(position)) }
     if binding.is_escaping { report.escaping.push(@declaration_at(position)) }
@@ -122,6 +162,24 @@ fn SymbolTable.leave(edit self, scope: Scope) -> Report<T> {
 
   @bindings.truncate(scope.first_binding)
   report
+}
+
+// Answers the deferred uses that a binding of the closing scope covers.
+fn SymbolTable.settle(edit self, position: Int, scope: Scope, edit settled: List<Settled<T>>) {
+  Binding { value, depth, first_deferred, .. } = @bindings.at(position)
+  (namespace, name) = (@bindings.namespace_at(position), @bindings.name_at(position))
+  start = settled.size
+  @deferred.settle(namespace, name, first_deferred, use => {
+    meaning = Meaning { value, depth, is_captured: use.function > scope.opened_at }
+    settled.push(Settled { site: use.site, meaning })
+  })
+
+  settled[start..].reverse()
+  edit binding = @bindings.at(position)
+  for answer in settled[start..] {
+    binding.last_used = @now
+    if answer.meaning.is_captured { binding.is_escaping = true }
+  }
 }
 
 // Reports the innermost function's captures. The function around it inherits those that are outside
@@ -150,15 +208,48 @@ fn Function.is_new_capture(self, capture: Capture) -> Bool {
 // Gives a name a meaning from here to the end of the innermost scope.
 pub fn SymbolTable.declare(edit self, namespace: Namespace, name: Str, take value: T)
     fails Duplicate<T> {
+  place = @place_to_declare(namespace, name)
+  @bindings.push(place, name, Binding {
+    value,
+    depth: u32(@depth()),
+    first_deferred: @deferred.count(),
+  })
+}
+
+// Gives a name a meaning in the whole of the innermost scope, including the uses that have been
+// deferred since it opened.
+pub fn SymbolTable.hoist(edit self, namespace: Namespace, name: Str, take value: T)
+    fails Duplicate<T> | AlreadyResolved<T> {
+  place = @place_to_declare(namespace, name)
+  scope = @innermost()
+  if place.newest() is some(outer) and @bindings.at(outer).last_used >= scope.opened_at {
+    fail AlreadyResolved { outer: @declaration_at(outer) }
+  }
+
+  @bindings.push(place, name, Binding {
+    value,
+    depth: u32(@depth()),
+    first_deferred: scope.first_deferred,
+  })
+}
+
+inline fn SymbolTable.place_to_declare(self, namespace: Namespace, name: Str) -> Place {
   place = @bindings.find(u32(namespace), name)
   if place.newest() is some(visible) and @bindings.at(visible).depth == @depth() {
     fail Duplicate { earlier: @declaration_at(visible) }
   }
 
-  @bindings.push(place, name, Binding { value, depth: u32(@depth()) })
+  place
 }
 
-// Uses a name, and returns what it means here, or none if no open scope has declared it.
+// Uses a name that may be hoisted later. The answer is in the report of the scope that declares it,
+// or else in the `undeclared` list from `finish`. `site` is any number by which you'll know this
+// use.
+pub fn SymbolTable.defer(edit self, namespace: Namespace, name: Str, site: Int) {
+  @deferred.add(u32(namespace), name, site, @function.scope.opened_at)
+}
+
+// Uses a name, and returns what it means here, or none if no open scope has declared it yet.
 pub fn SymbolTable.resolve(edit self, namespace: Namespace, name: Str) -> Meaning<T>? {
   position = try @bindings.find(u32(namespace), name).newest()
   edit binding = @bindings.at(position)

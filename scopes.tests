@@ -88,3 +88,58 @@ test "a function captures what the functions inside it need, once each" {
   report = table.close()
   expect names_of(report.captures) == ["b", "a"] and names_of(report.escaping) == ["local"]
 }
+
+// Returns each settled use's site, and the value that it refers to.
+fn answers_of(report: Report<Int>) -> List<(Int, Int)> {
+  report.settled.map(each => (each.site, each.meaning.value))
+}
+
+test "functions can call each other before they're declared" {
+  var table = SymbolTable<Int>.new()
+  for n, (name, callee) in [("even", "odd"), ("odd", "even")] {
+    table.hoist(values, name, n)
+    table.open_function()
+    table.defer(values, callee, site: 10 + n)
+    table.close()
+  }
+
+  report = table.finish()
+  expect answers_of(report) == [(11, 0), (10, 1)] and report.unused == []
+  expect names_of(report.escaping) == ["even", "odd"] and report.undeclared == []
+}
+
+test "a hoisted name takes its scope's earlier uses from an outer one" {
+  var table = SymbolTable<Int>.new()
+  table.declare(values, "f", 1)
+  table.defer(values, "f", site: 10)
+  table.open_block()
+  table.defer(values, "f", site: 11)
+  table.hoist(values, "f", 2)
+  table.defer(values, "f", site: 12)
+  expect answers_of(table.close()) == [(11, 2), (12, 2)]
+  expect answers_of(table.finish()) == [(10, 1)]
+}
+
+test "neither a later plain declaration nor a later scope answers a use" {
+  var table = SymbolTable<Int>.new()
+  table.defer(values, "f", site: 10)
+  table.open_block()
+  table.hoist(values, "f", 1)
+  expect names_of(table.close().unused) == ["f"]
+  table.declare(values, "f", 2)
+  report = table.finish()
+  expect report.undeclared == [DeferredUse { namespace: values, name: "f", site: 10 }]
+  expect names_of(report.unused) == ["f"]
+}
+
+test "a name can't be hoisted over a use that has had its answer" {
+  var table = SymbolTable<Int>.new()
+  table.declare(values, "f", 1)
+  table.open_block()
+  _ = table.resolve(values, "f")
+  expect table.hoist(values, "f", 2) fails AlreadyResolved { outer: Declaration { value: 1, .. } }
+  expect table.resolve(values, "f")?.value == 1
+  table.open_block()
+  expect table.hoist(values, "f", 3) succeeds
+  expect table.hoist(values, "f", 4) fails Duplicate { earlier: Declaration { value: 3, .. } }
+}

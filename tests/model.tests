@@ -1,11 +1,19 @@
 // Makes the same calls on the real table and the plain one, and compares every answer.
 
 import random
-import scopes { Declaration, Duplicate, Namespace, SymbolTable }
+import scopes { AlreadyResolved, Duplicate, Namespace, SymbolTable }
 import ./plain { PlainTable }
 
 // A name is a number here. Neighbors have the same spelling in two namespaces.
-type Step = open_block | open_function | close | declare(u8) | resolve(u8) | peek(u8)
+type Step =
+  | open_block
+  | open_function
+  | close
+  | declare(u8)
+  | hoist(u8)
+  | defer(u8)
+  | resolve(u8)
+  | peek(u8)
 
 fn namespace_of(name: Int) -> Namespace { Namespace(u32(name % 2)) }
 
@@ -14,7 +22,8 @@ fn spelling_of(name: Int) -> Text {
   if number % 2 == 0 { "x{number}" } else { "the_long_{number}_name_of_something" }
 }
 
-// Each declaration's value is the number of its step, so no two are alike.
+// Each declaration's value, and each deferred use's site, is the number of its step, so no two are
+// alike.
 type Pair { real: SymbolTable<Int>, plain: PlainTable, step_count: Int = 0 }
 
 fn Pair.new(seed: u64) -> Pair {
@@ -38,6 +47,15 @@ fn Pair.take_step(edit self, step: Step) {
       expect refusal_of(() => @real.declare(namespace, text, @step_count))
         == refusal_of(() => @plain.declare(namespace, text, @step_count))
     }
+    :hoist(name) => {
+      (namespace, text) = (namespace_of(name), spelling_of(name))
+      expect refusal_of(() => @real.hoist(namespace, text, @step_count))
+        == refusal_of(() => @plain.hoist(namespace, text, @step_count))
+    }
+    :defer(name) => {
+      @real.defer(namespace_of(name), spelling_of(name), @step_count)
+      @plain.defer(namespace_of(name), spelling_of(name), @step_count)
+    }
     :resolve(name) => {
       (namespace, text) = (namespace_of(name), spelling_of(name))
       expect @real.resolve(namespace, text) == @plain.resolve(namespace, text)
@@ -51,8 +69,16 @@ fn Pair.take_step(edit self, step: Step) {
   expect @real.depth() == @plain.depth()
 }
 
-fn refusal_of(declare: fn() fails Duplicate<Int>) -> Declaration<Int>? {
-  declare() catch e { return e.earlier }
+type Refusal = duplicate(Duplicate<Int>) | already_resolved(AlreadyResolved<Int>)
+
+fn refusal_of(declare: fn() fails Duplicate<Int> | AlreadyResolved<Int>) -> Refusal? {
+  declare() catch e {
+    return match e {
+      Duplicate(duplicate) => :duplicate(duplicate)
+      AlreadyResolved(resolved) => :already_resolved(resolved)
+    }
+  }
+
   none
 }
 
@@ -68,8 +94,10 @@ fn random_step(edit rng: random.Rng, name_count: Int) -> Step {
     0 => :open_block
     1 => :open_function
     2 | 3 => :close
-    4..=8 => :declare(name)
-    9 => :peek(name)
+    4..=6 => :declare(name)
+    7 | 8 => :hoist(name)
+    9..=11 => :defer(name)
+    12 => :peek(name)
     else => :resolve(name)
   }
 }

@@ -1,15 +1,24 @@
 // A slow, obvious symbol table, written from the spec's words. It shares only the types of its
-// answers with the real one.
+// answers with the real one. It needs each declaration to have its own value, and each deferred use
+// its own site.
 
-import scopes { Declaration, Duplicate, Meaning, Namespace, Report }
+import scopes {
+  AlreadyResolved, Declaration, DeferredUse, Duplicate, Meaning, Namespace, Report, Settled,
+}
 
-// `used` has what each use inside the scope referred to, even a use in a scope that has closed.
-// `captured` has what was used from across a function boundary.
+// A deferred use that's in a scope, or was in one inside it. `visible` is what this scope had
+// declared its name to be when it was made.
+data Waiting { use: DeferredUse, visible: Declaration<Int>?, is_in_inner_function: Bool }
+
+// `used` has what each use inside the scope resolved to, even a use in a scope that has closed.
+// `captured` has what was resolved from across a function boundary.
 data PlainScope {
   is_function: Bool = false,
   declarations: List<Declaration<Int>> = [],
+  hoisted: List<Declaration<Int>> = [],
   used: List<Declaration<Int>> = [],
   captured: List<Declaration<Int>> = [],
+  waiting: List<Waiting> = [],
 }
 
 // The outermost scope comes first.
@@ -22,18 +31,64 @@ pub fn PlainTable.depth(self) -> Size { @scopes.size - 1 }
 pub fn PlainTable.open(edit self, is_function: Bool) { @scopes.push(PlainScope { is_function }) }
 
 pub fn PlainTable.close(edit self) -> Report<Int> {
-  scope = @scopes.remove(@depth())
-  Report {
-    unused: scope.declarations.filter(each => not scope.used.has(each)),
-    escaping: scope.declarations.filter(each => scope.captured.has(each)),
-    captures: scope.used.filter(each => scope.is_function and each.depth < @scopes.size),
+  depth = @depth()
+  scope = @scopes.remove(depth)
+  var report = Report<Int> {}
+  for declaration in scope.declarations {
+    uses = scope.waiting.filter(each => scope.answer(each) == declaration)
+    if uses.is_empty() and not scope.used.has(declaration) { report.unused.push(declaration) }
+    if scope.captured.has(declaration) or uses.any(each => each.is_in_inner_function) {
+      report.escaping.push(declaration)
+    }
+
+    for each in uses {
+      meaning = Meaning { value: declaration.value, depth, is_captured: each.is_in_inner_function }
+      report.settled.push(Settled { site: each.use.site, meaning })
+      for edit outer in @scopes { outer.waiting.retain(other => other.use != each.use) }
+    }
   }
+
+  unanswered = scope.waiting.filter(each => scope.answer(each) is none).map(each => each.use)
+  if depth == 0 { report.undeclared = unanswered }
+  if scope.is_function {
+    report.captures = scope.used.filter(each => each.depth < depth)
+  }
+
+  report
+}
+
+fn PlainScope.answer(self, waiting: Waiting) -> Declaration<Int>? {
+  waiting.visible else find(@hoisted, waiting.use.namespace, waiting.use.name)
 }
 
 pub fn PlainTable.declare(edit self, namespace: Namespace, name: Str, value: Int) {
   depth = @depth()
-  if @scopes[depth].find(namespace, name) is some(earlier) { fail Duplicate { earlier } }
-  @scopes[depth].declarations.push(Declaration { namespace, name, value, depth })
+  edit scope = @scopes[depth]
+  if find(scope.declarations, namespace, name) is some(earlier) { fail Duplicate { earlier } }
+  scope.declarations.push(Declaration { namespace, name, value, depth })
+}
+
+pub fn PlainTable.hoist(edit self, namespace: Namespace, name: Str, value: Int) {
+  depth = @depth()
+  edit scope = @scopes[depth]
+  if find(scope.declarations, namespace, name) is some(earlier) { fail Duplicate { earlier } }
+  if find(scope.used.filter(each => each.depth < depth), namespace, name) is some(outer) {
+    fail AlreadyResolved { outer }
+  }
+
+  declaration = Declaration { namespace, name, value, depth }
+  scope.declarations.push(declaration)
+  scope.hoisted.push(declaration)
+}
+
+pub fn PlainTable.defer(edit self, namespace: Namespace, name: Str, site: Int) {
+  for depth in 0..@scopes.size {
+    @scopes[depth].waiting.push(Waiting {
+      use: DeferredUse { namespace, name, site },
+      visible: find(@scopes[depth].declarations, namespace, name),
+      is_in_inner_function: @has_function_inside(depth),
+    })
+  }
 }
 
 pub fn PlainTable.resolve(edit self, namespace: Namespace, name: Str) -> Meaning<Int>? {
@@ -54,12 +109,12 @@ fn PlainTable.has_function_inside(self, depth: Size) -> Bool {
 
 fn PlainTable.innermost(self, namespace: Namespace, name: Str) -> Declaration<Int>? {
   for scope in reverse @scopes {
-    if scope.find(namespace, name) is some(found) { return found }
+    if find(scope.declarations, namespace, name) is some(found) { return found }
   }
 
   none
 }
 
-fn PlainScope.find(self, namespace: Namespace, name: Str) -> Declaration<Int>? {
-  @declarations.first_where(each => each.namespace == namespace and each.name == name)
+fn find(declarations: [Declaration<Int>], namespace: Namespace, name: Str) -> Declaration<Int>? {
+  declarations.first_where(each => each.namespace == namespace and each.name == name)
 }
