@@ -3,7 +3,7 @@
 
 pub module
 
-import ./deferred { DeferredUses }
+import ./deferred { DeferredUses, FunctionStart, outermost_start }
 import ./name_stack { NameStack, Place }
 
 // Names in different namespaces never hide or clash with each other. Number them as you like, as in
@@ -35,6 +35,11 @@ pub data Report<T: Copy + Owned> {
   // For a function, the outer declarations that were resolved inside it, even in a nested function.
   // Each is listed once, in the order of first use.
   captures: List<Declaration<T>> = [],
+
+  // For a function, the first deferred use of each name that it left unanswered. Those names can
+  // only come from outside it, and a later report settles each of these sites or finds it
+  // undeclared.
+  deferred_captures: List<DeferredUse> = [],
 
   // The deferred uses that refer to the scope's declarations, in order of declaration and then of
   // use.
@@ -80,7 +85,7 @@ type Binding<T: Copy + Owned> {
 type Scope { opened_at: Time, first_binding: Size, first_deferred: u32 }
 
 // An open function owns captures in the same way. The outermost scope counts as a function.
-type Function { scope: Scope, first_capture: Size }
+type Function { scope: Scope, first_capture: Size, deferred: FunctionStart }
 
 // A function's first use of an outer binding, and when that binding had last been used until then.
 type Capture { position: u32, used_before: Time }
@@ -94,7 +99,7 @@ pub type SymbolTable<T: Copy + Owned> {
   deferred: DeferredUses,
   now: Time = outermost.opened_at,
   scopes: List<Scope> = [],
-  function: Function = Function { scope: outermost, first_capture: 0 },
+  function: Function = Function { scope: outermost, first_capture: 0, deferred: outermost_start },
   outer_functions: List<Function> = [],
   captures: List<Capture> = [],
 }
@@ -121,7 +126,11 @@ pub fn SymbolTable.open_block(edit self) {
 pub fn SymbolTable.open_function(edit self) {
   @open_block()
   @outer_functions.push(@function)
-  @function = Function { scope: @innermost(), first_capture: @captures.size }
+  @function = Function {
+    scope: @innermost(),
+    first_capture: @captures.size,
+    deferred: @deferred.function_start(),
+  }
 }
 
 fn SymbolTable.innermost(self) -> Scope { @scopes.last() else outermost }
@@ -185,11 +194,10 @@ fn SymbolTable.settle(edit self, position: Int, scope: Scope, edit settled: List
 // Reports the innermost function's captures. The function around it inherits those that are outside
 // it too, unless it has them already. Doing that here keeps a lookup from visiting each function.
 fn SymbolTable.leave_function(edit self, edit report: Report<T>) {
-  first = @function.first_capture
-  @function = @outer_functions.remove(@outer_functions.size - 1)
+  closing = replace(edit @function, @outer_functions.remove(@outer_functions.size - 1))
 
-  var kept = first
-  for at in first..@captures.size {
+  var kept = closing.first_capture
+  for at in closing.first_capture..@captures.size {
     capture = @captures[at]
     report.captures.push(@declaration_at(capture.position))
     if @function.is_new_capture(capture) {
@@ -199,6 +207,9 @@ fn SymbolTable.leave_function(edit self, edit report: Report<T>) {
   }
 
   @captures.truncate(kept)
+  @deferred.leave_function(closing.deferred, @function.deferred, (namespace, name, site) => {
+    report.deferred_captures.push(DeferredUse { namespace: Namespace(namespace), name, site })
+  })
 }
 
 fn Function.is_new_capture(self, capture: Capture) -> Bool {
@@ -246,7 +257,7 @@ inline fn SymbolTable.place_to_declare(self, namespace: Namespace, name: Str) ->
 // or else in the `undeclared` list from `finish`. `site` is any number by which you'll know this
 // use.
 pub fn SymbolTable.defer(edit self, namespace: Namespace, name: Str, site: Int) {
-  @deferred.add(u32(namespace), name, site, @function.scope.opened_at)
+  @deferred.add(u32(namespace), name, site, @function.scope.opened_at, @function.deferred)
 }
 
 // Uses a name, and returns what it means here, or none if no open scope has declared it yet.

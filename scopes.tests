@@ -143,3 +143,18 @@ test "a name can't be hoisted over a use that has had its answer" {
   expect table.hoist(values, "f", 3) succeeds
   expect table.hoist(values, "f", 4) fails Duplicate { earlier: Declaration { value: 3, .. } }
 }
+
+test "a function reports the outer names that it's still waiting for, once each" {
+  var table = SymbolTable<Int>.new()
+  table.open_function()
+  table.open_function()
+  for site, name in ["far", "near", "own", "far"] { table.defer(values, name, site) }
+  table.hoist(values, "own", 1)
+  expect table.close().deferred_captures.map(use => use.site) == [0, 1]
+  table.hoist(values, "near", 2)
+  table.defer(values, "far", site: 4)
+  expect table.close().deferred_captures
+    == [DeferredUse { namespace: values, name: "far", site: 0 }]
+  table.hoist(values, "far", 3)
+  expect answers_of(table.finish()) == [(0, 3), (3, 3), (4, 3)]
+}

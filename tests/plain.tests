@@ -52,6 +52,12 @@ pub fn PlainTable.close(edit self) -> Report<Int> {
   if depth == 0 { report.undeclared = unanswered }
   if scope.is_function {
     report.captures = scope.used.filter(each => each.depth < depth)
+    for use in unanswered {
+      is_listed = report.deferred_captures.any(
+        each => each.namespace == use.namespace and each.name == use.name
+      )
+      if not is_listed { report.deferred_captures.push(use) }
+    }
   }
 
   report
