@@ -1,0 +1,32 @@
+fn remarks_for(source: Str) -> List<Text> {
+  check(source).map(each => "{each.line}: {each.message}")
+}
+
+test "the sample gets each kind of remark" {
+  expect remarks_for(sample) == [
+    "2: limit is never used",
+    "3: spare is never used",
+    "4: this function captures total, from line 1",
+    "4: this function captures step, from line 2",
+    "4: this function needs show from outside",
+    "4: this calls the function on line 9",
+    "6: spare is already declared in this scope, on line 3",
+    "7: this calls the function on line 4",
+    "8: this function captures total, from line 1",
+    "8: this function needs show from outside",
+    "9: missing isn't declared",
+    "9: this function captures total, from line 1",
+    "9: this function needs print from outside",
+    "9: print isn't declared",
+    "10: this calls the function on line 2",
+  ]
+}
+
+test "a function can't be declared twice" {
+  expect remarks_for("fn f() \{}\nfn f() \{}")
+    == ["1: f is never used", "2: f is already declared in this scope, on line 1"]
+}
+
+test "unbalanced braces are a syntax error" {
+  expect check(each("\{", "}", "fn f(")) fails scan.ParseError { .. }
+}
