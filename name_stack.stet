@@ -23,7 +23,8 @@ const empty_slot = Slot { hash: 0, entry: no_entry }
 type Entry<T: Owned> { key: NameKey, text_start: Size, slot: u32, hidden: u32, value: T }
 
 // `text` has the distinct names end to end, oldest first, and `name_count` says how many there are.
-// The number of slots is a power of two, and at most half of them are in use.
+// The number of slots is a power of two, and at most a quarter of them are in use. They're small
+// beside the entries, and the newest names, which are looked up most, have the longest probes.
 pub type NameStack<T: Owned> {
   hasher: Hasher,
   slots: List<Slot>,
@@ -103,7 +104,7 @@ pub inline fn NameStack.push(edit self, place: Place, name: Str, take value: T) 
     value,
   })
 
-  if @name_count * 2 > @slots.size { @grow() }
+  if @name_count * 4 > @slots.size { @grow() }
 }
 
 // Pops entries until `size` are left, and uncovers those that they hid.

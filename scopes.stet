@@ -196,6 +196,7 @@ fn SymbolTable.settle(edit self, position: Int, scope: Scope, edit settled: List
 fn SymbolTable.leave_function(edit self, edit report: Report<T>) {
   closing = replace(edit @function, @outer_functions.remove(@outer_functions.size - 1))
 
+  report.captures.reserve(@captures.size - closing.first_capture)
   var kept = closing.first_capture
   for at in closing.first_capture..@captures.size {
     capture = @captures[at]
