@@ -1,0 +1,72 @@
+// Runs the table on a million names, and a million scopes deep. If a lookup paid for its depth,
+// or a closing scope for the names or uses around it, this would take hours instead of seconds.
+
+import scopes { Namespace, SymbolTable }
+
+const values = Namespace(0)
+const million = 1_000_000
+
+fn check(holds: Bool, what: Str) {
+  if not holds {
+    Log.line("wrong: {what}")
+    panic("a check failed")
+  }
+}
+
+fn deep_functions() {
+  var table = SymbolTable<Int>.new()
+  table.declare(values, "global", -1)
+  table.declare(values, "x", 0)
+  for depth in 1..=million {
+    table.open_function()
+    check(table.resolve(values, "global")?.value == -1, "the outermost name is found")
+    check(table.resolve(values, "x")?.value == depth - 1, "the innermost x is found")
+    table.declare(values, "x", depth)
+    table.defer(values, "later", site: depth)
+  }
+
+  for depth in reverse 1..=million {
+    report = table.close()
+    check(report.captures.map(each => each.value) == [-1, depth - 1], "a function's captures")
+    check(report.deferred_captures.map(use => use.site) == [depth], "its deferred captures")
+    check(table.peek(values, "x")?.value == depth - 1, "x is restored")
+  }
+
+  table.hoist(values, "later", -2)
+  check(table.finish().settled.size == million, "every deferred use is settled")
+}
+
+fn many_names() {
+  var table = SymbolTable<Int>.new()
+  for n in 0..million {
+    table.declare(values, "name{n}", n)
+    table.defer(values, "missing", site: n)
+  }
+
+  for n in 0..million {
+    table.open_block()
+    table.hoist(values, "missing", 0)
+    table.declare(values, "name{n}", -1)
+    table.defer(values, "name{n}", site: n)
+    report = table.close()
+    check(report.unused.size == 1 and report.settled.size == 1, "a small scope's report")
+    if n % 2 == 0 {
+      check(table.resolve(values, "name{n}")?.value == n, "a name is restored")
+    }
+  }
+
+  report = table.finish()
+  check(report.unused.size == million / 2, "half of the names are unused")
+  check(
+    report.unused.all(each => each.value % 2 == 1 and each.name == "name{each.value}"),
+    "which half",
+  )
+  check(report.undeclared.size == million, "every use of the missing name is reported")
+}
+
+fn main() {
+  start = Clock.monotonic()
+  deep_functions()
+  many_names()
+  Console.print("passed in {Clock.monotonic() - start}")
+}
