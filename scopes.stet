@@ -107,6 +107,8 @@ pub type SymbolTable<T: Copy + Owned> {
 // Returns a table whose outermost scope is open. If the names come from someone who might choose
 // them to collide, pass a random seed. It only affects speed.
 pub fn SymbolTable.new(seed: u64 = 0) -> SymbolTable<T> {
+  claim result.depth() == 0
+
   SymbolTable { bindings: NameStack.new(seed), deferred: DeferredUses.new(seed) }
 }
 
@@ -114,6 +116,8 @@ pub fn SymbolTable.new(seed: u64 = 0) -> SymbolTable<T> {
 pub fn SymbolTable.depth(self) -> Size { @scopes.size }
 
 pub fn SymbolTable.open_block(edit self) {
+  claim @depth() == (old self).depth() + 1
+
   @now += 1
   @scopes.push(Scope {
     opened_at: @now,
@@ -124,6 +128,8 @@ pub fn SymbolTable.open_block(edit self) {
 
 // Opens a scope that's also a function boundary, so that it captures the outer names that it uses.
 pub fn SymbolTable.open_function(edit self) {
+  claim @depth() == (old self).depth() + 1
+
   @open_block()
   @outer_functions.push(@function)
   @function = Function {
@@ -138,6 +144,7 @@ fn SymbolTable.innermost(self) -> Scope { @scopes.last() else outermost }
 // Closes the innermost scope, which can't be the outermost one.
 pub fn SymbolTable.close(edit self) -> ignorable Report<T> {
   require @depth() > 0
+  claim @depth() == (old self).depth() - 1
 
   scope = @scopes.remove(@scopes.size - 1)
   var report = @leave(scope)
@@ -220,6 +227,10 @@ fn Function.is_new_capture(self, capture: Capture) -> Bool {
 // Gives a name a meaning from here to the end of the innermost scope.
 pub fn SymbolTable.declare(edit self, namespace: Namespace, name: Str, take value: T)
     fails Duplicate<T> {
+  claim fails == (old self).is_declared_here(namespace, name)
+  claim if fails Duplicate(refusal) { (old self).is_visible(namespace, name, refusal.earlier) }
+  claim if fails { identical(self, old self) }
+
   place = @place_to_declare(namespace, name)
   @bindings.push(place, name, Binding {
     value,
@@ -232,6 +243,10 @@ pub fn SymbolTable.declare(edit self, namespace: Namespace, name: Str, take valu
 // deferred since it opened.
 pub fn SymbolTable.hoist(edit self, namespace: Namespace, name: Str, take value: T)
     fails Duplicate<T> | AlreadyResolved<T> {
+  claim (fails Duplicate(_)) == (old self).is_declared_here(namespace, name)
+  claim if fails Duplicate(refusal) { (old self).is_visible(namespace, name, refusal.earlier) }
+  claim if fails { identical(self, old self) }
+
   place = @place_to_declare(namespace, name)
   scope = @innermost()
   if place.newest() is some(outer) and @bindings.at(outer).last_used >= scope.opened_at {
@@ -263,6 +278,8 @@ pub fn SymbolTable.defer(edit self, namespace: Namespace, name: Str, site: Int) 
 
 // Uses a name, and returns what it means here, or none if no open scope has declared it yet.
 pub fn SymbolTable.resolve(edit self, namespace: Namespace, name: Str) -> Meaning<T>? {
+  claim identical(result, (old self).peek(namespace, name))
+
   position = try @bindings.find(u32(namespace), name).newest()
   edit binding = @bindings.at(position)
   capture = Capture { position, used_before: replace(edit binding.last_used, @now) }
@@ -293,4 +310,21 @@ fn SymbolTable.declaration_at(self, position: Int) -> Declaration<T> {
     value: binding.value,
     depth: binding.depth,
   }
+}
+
+// The claims above describe a refusal in terms of what `peek` would have found.
+
+spec fn SymbolTable.is_declared_here(self, namespace: Namespace, name: Str) -> Bool {
+  @peek(namespace, name) is some(meaning) and meaning.depth == @depth()
+}
+
+spec fn SymbolTable.is_visible(
+  self,
+  namespace: Namespace,
+  name: Str,
+  declaration: Declaration<T>,
+) -> Bool {
+  @peek(namespace, name) is some(meaning)
+    and identical(meaning.value, declaration.value)
+    and meaning.depth == declaration.depth
 }

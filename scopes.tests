@@ -138,6 +138,10 @@ test "a name can't be hoisted over a use that has had its answer" {
   table.open_block()
   _ = table.resolve(values, "f")
   expect table.hoist(values, "f", 2) fails AlreadyResolved { outer: Declaration { value: 1, .. } }
+  table.hoist(values, "f", 2) catch e {
+    expect "{e}" == "f has already been used in this scope with its outer meaning"
+  }
+
   expect table.resolve(values, "f")?.value == 1
   table.open_block()
   expect table.hoist(values, "f", 3) succeeds
