@@ -21,3 +21,13 @@
 6. Every use that comes before its declaration gets exactly one answer: the innermost declaration
    that covers it, or that there is none.
 7. A lookup costs the same at any depth, and closing a scope doesn't pay for the names around it.
+
+## Other rules
+- Names are compared byte for byte, with no case folding or Unicode normalization. Any text is a
+  name, even an empty one.
+- Any use counts, so a function that only calls itself isn't reported as unused.
+- A `resolve` that finds nothing isn't remembered. If the name is hoisted later, that wasn't a use.
+- A name is declared in the innermost scope, even by `hoist`. Nothing lifts it out to the function, as
+  JavaScript's `var` does.
+- A function's parameters and its body share a scope, unless the caller opens a block for the body.
+- If a name is both resolved and deferred in a function, it's in both of its lists of captures.
