@@ -8,7 +8,6 @@
 // pushed past it. Here those names are always newer, and so have been popped already. That holds as
 // long as names enter the table in the stack's order, which `grow` has to keep.
 
-import hint
 import ./name_key { Hasher, NameKey, max_exact_size }
 
 // Entries are numbered from the bottom of the stack, and none of them has this number.
@@ -126,8 +125,6 @@ pub fn NameStack.truncate(edit self, size: Size) {
 
 // Doubles the table, by replaying the pushes from the bottom of the stack.
 fn NameStack.grow(edit self) {
-  hint.no_inline()
-
   @slots = List.filled(@slots.size * 2, empty_slot)
   for position in 0..@entries.size {
     hash = @entries[position].key.hash
