@@ -144,9 +144,46 @@ fn time_deferred(function_count: Size) {
   })
 }
 
+// Makes a table for next to nothing, as a calculator might for each line.
+fn time_tiny_tables() {
+  time("a table of three names, from new to finish", 100_000, () => {
+    var sum = 0
+    for n in 0..100_000 {
+      var table = SymbolTable<Int>.new()
+      for name in local_names[..3] { table.declare(values, name, n) }
+      sum += table.resolve(values, local_names[n % 3])?.value else panic("it's declared")
+      sum += table.finish().unused.size
+    }
+
+    sum
+  })
+}
+
+// No name ever comes back, as in generated code. Each is declared, used and then reported.
+fn time_fresh_names(prefix: Str) {
+  names = List.filled_by(1_000_000, n => "{prefix}{n}")
+  time("a name that's never seen again, like {names[99]}", names.size, () => {
+    var table = SymbolTable<Int>.new(), sum = 0
+    for group in names.chunks(10) {
+      table.open_block()
+      for n, name in group { table.declare(values, name, n) }
+      table.open_function()
+      for name in group {
+        sum += table.resolve(values, name)?.value else panic("it's declared")
+      }
+
+      sum += table.close().captures.size + table.close().escaping.size
+    }
+
+    sum
+  })
+}
+
 fn main() {
   for function_count in [1000, 100_000] { time_program(function_count) }
   for depth in [0, 10, 1000, 1_000_000] { time_lookups(1000, depth) }
   time_lookups(1_000_000, 10)
   for function_count in [1000, 100_000] { time_deferred(function_count) }
+  time_tiny_tables()
+  for prefix in ["t", "größe", "a_long_temporary_"] { time_fresh_names(prefix) }
 }

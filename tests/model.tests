@@ -2,6 +2,7 @@
 
 import random
 import scopes { AlreadyResolved, Duplicate, Namespace, SymbolTable }
+import ../bench/project { Kind, Project }
 import ./plain { PlainTable }
 
 // A name is a number here. Neighbors have the same spelling in two namespaces.
@@ -31,8 +32,24 @@ fn Pair.new(seed: u64) -> Pair {
 }
 
 fn Pair.take_step(edit self, step: Step) {
-  @step_count += 1
   match step {
+    :open_block => @call(:open_block)
+    :open_function => @call(:open_function)
+    :close => if @plain.depth() > 0 { @call(:close) }
+    :declare(name) => @call(:declare, namespace_of(name), spelling_of(name))
+    :hoist(name) => @call(:hoist, namespace_of(name), spelling_of(name))
+    :defer(name) => @call(:defer, namespace_of(name), spelling_of(name))
+    :resolve(name) => @call(:resolve, namespace_of(name), spelling_of(name))
+    :peek(name) => {
+      (namespace, text) = (namespace_of(name), spelling_of(name))
+      expect @real.peek(namespace, text) == @plain.peek(namespace, text)
+    }
+  }
+}
+
+fn Pair.call(edit self, kind: Kind, namespace: Namespace = Namespace(0), name: Str = "") {
+  @step_count += 1
+  match kind {
     :open_block => {
       @real.open_block()
       @plain.open(is_function: false)
@@ -41,29 +58,16 @@ fn Pair.take_step(edit self, step: Step) {
       @real.open_function()
       @plain.open(is_function: true)
     }
-    :close => if @plain.depth() > 0 { expect @real.close() == @plain.close() }
-    :declare(name) => {
-      (namespace, text) = (namespace_of(name), spelling_of(name))
-      expect refusal_of(() => @real.declare(namespace, text, @step_count))
-        == refusal_of(() => @plain.declare(namespace, text, @step_count))
+    :close => expect @real.close() == @plain.close()
+    :declare => expect refusal_of(() => @real.declare(namespace, name, @step_count))
+      == refusal_of(() => @plain.declare(namespace, name, @step_count))
+    :hoist => expect refusal_of(() => @real.hoist(namespace, name, @step_count))
+      == refusal_of(() => @plain.hoist(namespace, name, @step_count))
+    :defer => {
+      @real.defer(namespace, name, @step_count)
+      @plain.defer(namespace, name, @step_count)
     }
-    :hoist(name) => {
-      (namespace, text) = (namespace_of(name), spelling_of(name))
-      expect refusal_of(() => @real.hoist(namespace, text, @step_count))
-        == refusal_of(() => @plain.hoist(namespace, text, @step_count))
-    }
-    :defer(name) => {
-      @real.defer(namespace_of(name), spelling_of(name), @step_count)
-      @plain.defer(namespace_of(name), spelling_of(name), @step_count)
-    }
-    :resolve(name) => {
-      (namespace, text) = (namespace_of(name), spelling_of(name))
-      expect @real.resolve(namespace, text) == @plain.resolve(namespace, text)
-    }
-    :peek(name) => {
-      (namespace, text) = (namespace_of(name), spelling_of(name))
-      expect @real.peek(namespace, text) == @plain.peek(namespace, text)
-    }
+    :resolve => expect @real.resolve(namespace, name) == @plain.resolve(namespace, name)
   }
 
   expect @real.depth() == @plain.depth()
@@ -115,4 +119,13 @@ test "long runs agree with the plain table" (seed: u64) {
     for _ in 0..400 { pair.take_step(random_step(edit rng, name_count)) }
     pair.finish()
   }
+}
+
+test "the benchmark's files agree with the plain table, at the top or in a block" {
+  var project = Project.new(each(1..=3)), pair = Pair.new(0)
+  if each(false, true) { pair.call(:open_block) }
+  project.file(each(20, 150))
+    .each_token((_, kind, namespace, name) => { pair.call(kind, namespace, name) })
+
+  pair.finish()
 }
