@@ -1,49 +1,100 @@
 // Turns a name into the few words that a table hashes and compares in place of its text.
+//
+// No processor can predict the size of the next name, and a wrong guess costs more than a lookup.
+// So nothing here branches on the size of a short name, on its way into a key or back out of one.
 
-// A key determines a name of up to this many bytes. For a longer one, compare the text as well.
-pub const max_exact_size = 16
+// A key holds all of a name of up to this many bytes. For a longer one, compare the text as well.
+pub const max_short_size = 15
 
-// `first` and `last` are the name's first and last eight bytes, and overlap in a name of 9 to 15.
-// A name of up to eight bytes is all in `first`, padded with zeros.
-pub data NameKey { first: u64, last: u64, size: Size, namespace: u32, hash: u32 }
+// `low` and `high` are sixteen bytes: a short name, padded with zeros, and last of all its size.
+// For a long name, `low` is a digest of its text, and `high` is `long_mark`.
+pub data NameKey { low: u64, high: u64, namespace: u32 }
+
+pub const long_mark: u64 = 1 << 63
+
+const zeros: [u8] = [0; 8]
+const tiny_masks: [u64; 16] = [0, 0xff, 0xffff, 0xff_ffff, 0, 0, 0, 0, 0, 0, 0, 0, 0, 0, 0, 0]
+
+// Reads the name in three ways, for 1 to 3 bytes, 4 to 7 and 8 to 15. Two of them give zero.
+pub inline fn short_key(namespace: u32, name: [u8]) -> NameKey {
+  require 0 < name.size <= max_short_size
+
+  size = name.size
+  bytes = u64(name[0]) | (u64(name[size / 2]) << 8) | (u64(name[size - 1]) << 16)
+
+  halves = if 4 <= size < 8 { name } else { zeros[..4] }
+  at = halves.size - 4
+  joined = u64(halves.load_le32(0)) | (u64(halves.load_le32(at)) << (at * 8))
+
+  words = if size >= 8 { name } else { zeros[..8] }
+  rest = (words.load_le64(words.size - 8) >> 8) >> ((max_short_size - words.size) * 8)
+  NameKey {
+    low: (bytes & tiny_masks[size]) | joined | words.load_le64(0),
+    high: rest | (u64(size) << 56),
+    namespace,
+  }
+}
+
+inline fn NameKey.bytes(self) -> [u8; 16] {
+  var bytes = [u8(0); 16]
+  bytes.store_le64(0, @low)
+  bytes.store_le64(8, @high)
+  bytes
+}
+
+// Returns the name if it's short and ASCII, by copying all sixteen bytes and then cutting them.
+pub inline fn NameKey.ascii_text(self) -> Text? {
+  bytes = @bytes()
+  var text: Text = (try bytes.ascii()).as_str()
+  text.truncate(Int(@high >> 56))
+  text
+}
 
 // These are digits of pi, so that the default seed of 0 still gives words with well-mixed bits.
-const first_salt: u64 = 0x243f_6a88_85a3_08d3
-const last_salt: u64 = 0x1319_8a2e_0370_7344
+const low_salt: u64 = 0x243f_6a88_85a3_08d3
+const high_salt: u64 = 0x1319_8a2e_0370_7344
 const final_salt: u64 = 0xa409_3822_299f_31d1
 
-pub type Hasher { first_mask: u64, last_mask: u64 }
+pub type Hasher { low_mask: u64, high_mask: u64 }
 
 pub fn Hasher.new(seed: u64) -> Hasher {
   Hasher {
-    first_mask: first_salt ^ fold(seed, final_salt),
-    last_mask: last_salt ^ fold(seed, first_salt),
+    low_mask: low_salt ^ fold(seed, final_salt),
+    high_mask: high_salt ^ fold(seed, low_salt),
   }
 }
 
 pub inline fn Hasher.key(self, namespace: u32, name: [u8]) -> NameKey {
-  first = name.load_le64_padded()
-  last = if name.size > 8 { name.load_le64(name.size - 8) } else { 0 }
-
-  var state = fold(first ^ @first_mask, last ^ @last_mask)
-  if name.size > max_exact_size { state = @mix_middle(state, name) }
-
-  // One product leaves patterns in the low bits, which choose the slot, so this takes a second.
-  shape = u64(name.size) ^ (u64(namespace) << 32)
-  hash = u32.wrap(fold(state ^ shape, final_salt))
-  NameKey { first, last, size: name.size, namespace, hash }
+  if 0 < name.size <= max_short_size { return short_key(namespace, name) }
+  if name.is_empty() { return NameKey { low: 0, high: 0, namespace } }
+  NameKey { low: @digest(name), high: long_mark, namespace }
 }
 
-// Adds the bytes that are in neither `first` nor `last` to a hash.
-fn Hasher.mix_middle(self, start: u64, name: [u8]) -> u64 {
-  var state = start, at = 8
-  while at < name.size - 8 {
-    state = fold(name.load_le64(at) ^ @first_mask, state ^ @last_mask)
-    at += 8
+// The top bits of a hash are the best mixed, so choose a slot by those.
+pub inline fn Hasher.hash(self, key: NameKey) -> u64 {
+  (fold(key.low ^ @low_mask, key.high ^ @high_mask) ^ key.namespace) *% final_salt
+}
+
+// Three pieces of sixteen bytes cover any name of up to 48, so only a longer one needs the loop.
+fn Hasher.digest(self, name: [u8]) -> u64 {
+  require name.size > max_short_size
+
+  var state = u64(name.size) +% @low_mask, rest = name
+  while rest.size > 48 {
+    state = @mix(state, rest, 0)
+    rest = rest[16..]
   }
 
-  state
+  last = rest.size - 16
+  @mix(@mix(@mix(state, rest, 0), rest, last / 2), rest, last)
+}
+
+inline fn Hasher.mix(self, state: u64, bytes: [u8], at: Int) -> u64 {
+  fold(
+    bytes.load_le64(at) ^ @low_mask,
+    bytes.load_le64(at + 8) ^ @high_mask ^ (state *% final_salt),
+  )
 }
 
 // Combines the two halves of a 128-bit product.
-fn fold(a: u64, b: u64) -> u64 { (a *% b) ^ a.mul_high(b) }
+inline fn fold(a: u64, b: u64) -> u64 { (a *% b) ^ a.mul_high(b) }

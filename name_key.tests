@@ -1,36 +1,47 @@
 fn key_of(name: [u8]) -> NameKey { Hasher.new(0).key(0, name) }
 
+// A table chooses a slot by the top bits.
+fn hash_of(name: [u8], namespace: u32 = 0, seed: u64 = 0) -> u64 {
+  hasher = Hasher.new(seed)
+  hasher.hash(hasher.key(namespace, name)) >> 32
+}
+
 test "every byte of a name affects its hash" {
-  size = each(1..=50)
+  size = each(1..=100)
   name = List.filled(size, u8('a'))
   for at in 0..size {
     var other = copy name
     other[at] = 'b'
-    expect key_of(other).hash != key_of(name).hash
+    expect hash_of(other) != hash_of(name)
   }
 }
 
-test "every byte of a short name is in its key, whatever the hash" {
-  size = each(1..=max_exact_size)
-  name = List.filled(size, u8('a'))
-  for at in 0..size {
-    var other = copy name
-    other[at] = 'b'
-    expect NameKey { ..key_of(other), hash: 0 } != NameKey { ..key_of(name), hash: 0 }
+test "a short name's key is its bytes, then zeros, and then its size" (bytes: [u8; 15]) {
+  for size in 0..=max_short_size {
+    var expected = [u8(0); 16]
+    expected[..size].copy_from(bytes[..size])
+    expected[15] = u8(size)
+    expect key_of(bytes[..size]).bytes() == expected
   }
+}
+
+test "a key gives back a name that's short and ASCII, and no other" {
+  name = "abcdefghijklmno"[..each(0..=max_short_size)]
+  expect key_of(name).ascii_text() == name
+  expect key_of(each("é", "abcdefghijklmnop")).ascii_text() is none
 }
 
 test "the size, the namespace and the seed each affect the hash" {
-  expect key_of([1]).hash != key_of([1, 0]).hash
-  expect Hasher.new(0).key(1, "x").hash != key_of("x").hash
-  expect Hasher.new(1).key(0, "x").hash != key_of("x").hash
+  expect hash_of([1]) != hash_of([1, 0]) and hash_of([0; 16]) != hash_of([0; 17])
+  expect hash_of("x", namespace: 1) != hash_of("x")
+  expect hash_of("x", seed: 1) != hash_of("x")
 }
 
 test "numbered names spread over a table as random ones would" {
   prefix = each("", "t", "temporary_", "a_long_generated_name_")
   suffix = each("", "_with_a_long_ending")
-  var slots = Set<u32>()
-  for n in 0..4096 { slots.add(key_of("{prefix}{n}{suffix}").hash % 8192) }
+  var slots = Set<u64>()
+  for n in 0..4096 { slots.add(hash_of("{prefix}{n}{suffix}") >> 19) }
 
   // Random hashes would take 3,223 of the slots, with a standard deviation of 21.
   expect slots.size > 3120

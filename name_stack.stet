@@ -8,7 +8,7 @@
 // pushed past it. Here those names are always newer, and so have been popped already. That holds as
 // long as names enter the table in the stack's order, which `grow` has to keep.
 
-import ./name_key { Hasher, NameKey, max_exact_size }
+import ./name_key { Hasher, NameKey, max_short_size }
 
 // Entries are numbered from the bottom of the stack, and none of them has this number.
 const no_entry = u32.max_value()
@@ -19,7 +19,15 @@ data Slot { hash: u32, entry: u32 }
 
 const empty_slot = Slot { hash: 0, entry: no_entry }
 
-type Entry<T: Owned> { key: NameKey, text_start: Size, slot: u32, hidden: u32, value: T }
+type Entry<T: Owned> {
+  key: NameKey,
+  hash: u32,
+  text_start: Size,
+  size: Size,
+  slot: u32,
+  hidden: u32,
+  value: T,
+}
 
 // `text` has the distinct names end to end, oldest first, and `name_count` says how many there are.
 // The number of slots is a power of two, and at most a quarter of them are in use. They're small
@@ -33,7 +41,7 @@ pub type NameStack<T: Owned> {
 }
 
 // Where a name is in the table, or where it would go. It's good until the next push or pop.
-pub type Place { key: NameKey, slot: Size, entry: u32 }
+pub type Place { key: NameKey, hash: u32, slot: Size, entry: u32 }
 
 // Returns the position of the name's newest entry, if it has one.
 pub fn Place.newest(self) -> u32? {
@@ -58,20 +66,25 @@ pub fn NameStack.namespace_at(self, position: Int) -> u32 { @entries[position].k
 
 pub fn NameStack.name_at(self, position: Int) -> Str {
   entry = @entries[position]
-  @text[entry.text_start..entry.text_start + entry.key.size]
+  @text[entry.text_start..entry.text_start + entry.size]
+}
+
+pub inline fn NameStack.text_at(self, position: Int) -> Text {
+  @entries[position].key.ascii_text() else @name_at(position)
 }
 
 pub inline fn NameStack.find(self, namespace: u32, name: Str) -> Place {
-  @probe(@hasher.key(namespace, name), name)
+  key = @hasher.key(namespace, name)
+  @probe(key, u32(@hasher.hash(key) >> 32), name)
 }
 
-inline fn NameStack.probe(self, key: NameKey, name: Str) -> Place {
+inline fn NameStack.probe(self, key: NameKey, hash: u32, name: Str) -> Place {
   mask = @slots.size - 1
-  var at = Int(key.hash) & mask
+  var at = Int(hash) & mask
   loop {
     slot = @slots[at]
-    if slot.entry == no_entry or (slot.hash == key.hash and @has_name(slot.entry, key, name)) {
-      return Place { key, slot: at, entry: slot.entry }
+    if slot.entry == no_entry or (slot.hash == hash and @has_name(slot.entry, key, name)) {
+      return Place { key, hash, slot: at, entry: slot.entry }
     }
 
     at = (at + 1) & mask
@@ -79,7 +92,7 @@ inline fn NameStack.probe(self, key: NameKey, name: Str) -> Place {
 }
 
 inline fn NameStack.has_name(self, position: Int, key: NameKey, name: Str) -> Bool {
-  @entries[position].key == key and (key.size <= max_exact_size or @name_at(position) == name)
+  @entries[position].key == key and (name.size <= max_short_size or @name_at(position) == name)
 }
 
 // Adds an entry for a name, at the place that `find` has just returned for it.
@@ -94,10 +107,12 @@ pub inline fn NameStack.push(edit self, place: Place, name: Str, take value: T) 
     @name_count += 1
   }
 
-  @slots[place.slot] = Slot { hash: place.key.hash, entry: u32(@entries.size) }
+  @slots[place.slot] = Slot { hash: place.hash, entry: u32(@entries.size) }
   @entries.push(Entry {
     key: place.key,
+    hash: place.hash,
     text_start,
+    size: name.size,
     slot: u32(place.slot),
     hidden: place.entry,
     value,
@@ -127,7 +142,7 @@ pub fn NameStack.truncate(edit self, size: Size) {
 fn NameStack.grow(edit self) {
   @slots = List.filled(@slots.size * 2, empty_slot)
   for position in 0..@entries.size {
-    hash = @entries[position].key.hash
+    hash = @entries[position].hash
     hidden = @entries[position].hidden
     slot = if hidden == no_entry { free_slot(@slots, hash) } else { @entries[hidden].slot }
     @entries[position].slot = slot

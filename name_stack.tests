@@ -22,7 +22,7 @@ test "popped names give their room back" {
 
 // Real hashes almost never collide in full, so these tests choose their own.
 fn NameStack.find_with_hash(self, namespace: u32, name: Str, hash: u32) -> Place {
-  @probe(NameKey { ..@hasher.key(namespace, name), hash }, name)
+  @probe(@hasher.key(namespace, name), hash, name)
 }
 
 test "names with the same hash are told apart" {

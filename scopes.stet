@@ -107,7 +107,7 @@ pub type SymbolTable<T: Copy + Owned> {
 // Returns a table whose outermost scope is open. If the names come from someone who might choose
 // them to collide, pass a random seed. It only affects speed.
 pub fn SymbolTable.new(seed: u64 = 0) -> SymbolTable<T> {
-  claim result.depth() == 0
+  tested claim result.depth() == 0
 
   SymbolTable { bindings: NameStack.new(seed), deferred: DeferredUses.new(seed) }
 }
@@ -116,7 +116,7 @@ pub fn SymbolTable.new(seed: u64 = 0) -> SymbolTable<T> {
 pub fn SymbolTable.depth(self) -> Size { @scopes.size }
 
 pub fn SymbolTable.open_block(edit self) {
-  claim @depth() == (old self).depth() + 1
+  tested claim @depth() == (old self).depth() + 1
 
   @now += 1
   @scopes.push(Scope {
@@ -128,7 +128,7 @@ pub fn SymbolTable.open_block(edit self) {
 
 // Opens a scope that's also a function boundary, so that it captures the outer names that it uses.
 pub fn SymbolTable.open_function(edit self) {
-  claim @depth() == (old self).depth() + 1
+  tested claim @depth() == (old self).depth() + 1
 
   @open_block()
   @outer_functions.push(@function)
@@ -144,7 +144,7 @@ fn SymbolTable.innermost(self) -> Scope { @scopes.last() else outermost }
 // Closes the innermost scope, which can't be the outermost one.
 pub fn SymbolTable.close(edit self) -> ignorable Report<T> {
   require @depth() > 0
-  claim @depth() == (old self).depth() - 1
+  tested claim @depth() == (old self).depth() - 1
 
   scope = @scopes.remove(@scopes.size - 1)
   var report = @leave(scope)
@@ -227,9 +227,12 @@ fn Function.is_new_capture(self, capture: Capture) -> Bool {
 // Gives a name a meaning from here to the end of the innermost scope.
 pub fn SymbolTable.declare(edit self, namespace: Namespace, name: Str, take value: T)
     fails Duplicate<T> {
-  claim fails == (old self).is_declared_here(namespace, name)
-  claim if fails Duplicate(refusal) { (old self).is_visible(namespace, name, refusal.earlier) }
-  claim if fails { identical(self, old self) }
+  tested claim fails == (old self).is_declared_here(namespace, name)
+  tested claim if fails Duplicate(refusal) {
+    (old self).is_visible(namespace, name, refusal.earlier)
+  }
+
+  tested claim if fails { identical(self, old self) }
 
   place = @place_to_declare(namespace, name)
   @bindings.push(place, name, Binding {
@@ -243,9 +246,12 @@ pub fn SymbolTable.declare(edit self, namespace: Namespace, name: Str, take valu
 // deferred since it opened.
 pub fn SymbolTable.hoist(edit self, namespace: Namespace, name: Str, take value: T)
     fails Duplicate<T> | AlreadyResolved<T> {
-  claim (fails Duplicate(_)) == (old self).is_declared_here(namespace, name)
-  claim if fails Duplicate(refusal) { (old self).is_visible(namespace, name, refusal.earlier) }
-  claim if fails { identical(self, old self) }
+  tested claim (fails Duplicate(_)) == (old self).is_declared_here(namespace, name)
+  tested claim if fails Duplicate(refusal) {
+    (old self).is_visible(namespace, name, refusal.earlier)
+  }
+
+  tested claim if fails { identical(self, old self) }
 
   place = @place_to_declare(namespace, name)
   scope = @innermost()
@@ -278,7 +284,7 @@ pub fn SymbolTable.defer(edit self, namespace: Namespace, name: Str, site: Int) 
 
 // Uses a name, and returns what it means here, or none if no open scope has declared it yet.
 pub fn SymbolTable.resolve(edit self, namespace: Namespace, name: Str) -> Meaning<T>? {
-  claim identical(result, (old self).peek(namespace, name))
+  tested claim identical(result, (old self).peek(namespace, name))
 
   position = try @bindings.find(u32(namespace), name).newest()
   edit binding = @bindings.at(position)
@@ -306,7 +312,7 @@ fn SymbolTable.declaration_at(self, position: Int) -> Declaration<T> {
   binding = @bindings.at(position)
   Declaration {
     namespace: Namespace(@bindings.namespace_at(position)),
-    name: @bindings.name_at(position),
+    name: @bindings.text_at(position),
     value: binding.value,
     depth: binding.depth,
   }
