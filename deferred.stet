@@ -4,64 +4,67 @@
 // declaration covers the uses from some number on, so it settles them by cutting off the front of
 // that chain. A use stays where it is however many scopes close around it.
 
-import ./name_stack { NameStack }
+import ./name_table { NameTable, nothing, unknown }
 
-// `site` and `function` are the caller's. `name` is a position in `names`.
+// `function_depth` is the depth of the innermost function around the use. `name` is a number in the
+// table of names, and becomes `unknown` once the use is settled.
 pub type Use {
   pub readonly site: Int,
-  pub readonly function: Size,
-  name: u32,
-  previous: u32?,
-  is_waiting: Bool = true,
+  pub readonly function_depth: u32,
+  pub readonly name: u32,
+  previous: u32,
 }
 
-// `names` has one entry for each name, which holds the front of its chain. `earliest` has, for each
-// open function in turn, the uses that were the only ones in it to be waiting for their name.
-pub type DeferredUses { names: NameStack<u32?>, uses: List<Use> = [], earliest: List<u32> = [] }
+fn Use.is_waiting(self) -> Bool { @name != unknown }
+
+// `earliest` has, for each open function in turn, the uses that were the only ones in it to be
+// waiting for their name.
+pub type DeferredUses { uses: List<Use> = [], earliest: List<u32> = [] }
 
 // Where a function's part of `uses` and of `earliest` begins.
 pub type FunctionStart { first_use: u32, first_earliest: Size }
 
 pub const outermost_start = FunctionStart { first_use: 0, first_earliest: 0 }
 
-// Whether no older use inside the function is waiting for the same name.
-fn Use.is_earliest_since(self, start: FunctionStart) -> Bool {
-  previous = @previous else return true
-  previous < start.first_use
-}
+// Whether a link in a chain leads to a use that's numbered `first` or more. `nothing` wraps to 0.
+pub inline fn is_since(link: u32, first: u32) -> Bool { link +% 1 > first }
 
-pub fn DeferredUses.new(seed: u64) -> DeferredUses { DeferredUses { names: NameStack.new(seed) } }
+pub fn DeferredUses.new() -> DeferredUses { DeferredUses {} }
 
 // Returns the number that the next use will get.
 pub fn DeferredUses.count(self) -> u32 { u32(@uses.size) }
 
-pub fn DeferredUses.add(
+pub inline fn DeferredUses.add(
   edit self,
-  namespace: u32,
-  name: Str,
+  edit names: NameTable,
+  name: u32,
   site: Int,
-  function: Size,
+  function_depth: u32,
   start: FunctionStart,
 ) {
-  place = @names.find(namespace, name)
-  position = place.newest() else u32(@names.size())
-  if place.newest() is none { @names.push(place, name, none) }
+  require @uses.size < nothing
 
   number = @count()
-  previous = replace(edit @names.at(position), number)
-  use = Use { site, function, name: position, previous }
-  if use.is_earliest_since(start) { @earliest.push(number) }
-  @uses.push(use)
+  previous = replace(edit names.at(name).newest_use, number)
+  @uses.push(Use { site, function_depth, name, previous })
+  push_if(edit @earliest, number, not is_since(previous, start.first_use))
+}
+
+// Pushes an item or doesn't, without a branch, for a condition that's hard to predict.
+pub inline fn push_if<T: Plain>(edit items: List<T>, take item: T, condition: Bool) {
+  size = items.size + Int(condition)
+  items.push(item)
+  items.truncate(size)
 }
 
 // Visits the uses of a name that are waiting and are numbered `first` or more, newest first. They
 // then wait no longer.
-pub fn DeferredUses.settle(edit self, namespace: u32, name: Str, first: u32, visit: fn(Use)) {
-  position = @names.find(namespace, name).newest() else return
-  while @names.at(position) is some(number) and number >= first {
-    @uses[number].is_waiting = false
-    visit(@uses[number])
-    @names.at(position) = @uses[number].previous
+pub inline fn DeferredUses.settle(edit self, edit newest_use: u32, first: u32, visit: fn(Use)) {
+  while is_since(newest_use, first) {
+    edit use = @uses[newest_use]
+    visit(use)
+    use.name = unknown
+    newest_use = use.previous
   }
 }
 
@@ -69,35 +72,33 @@ pub fn DeferredUses.function_start(self) -> FunctionStart {
   FunctionStart { first_use: @count(), first_earliest: @earliest.size }
 }
 
-// Visits the namespace, name and site of the oldest use of each name that a closing function still
-// waits for. The function around it, which began at `outer`, then waits for those names too.
-pub fn DeferredUses.leave_function(
+// Returns the oldest use of each name that a closing function still waits for, as `convert` makes
+// it. The function around it, which began at `outer`, then waits for those names too.
+pub inline fn DeferredUses.leave_function<R>(
   edit self,
   start: FunctionStart,
-  outer: FunctionStart,
-  visit: fn(u32, Str, Int),
-) {
-  var kept = start.first_earliest
+  outer: FunctionStart?,
+  convert: fn(Use) -> R,
+) -> List<R> {
+  var waiting = List<R>(), kept = start.first_earliest
+  waiting.reserve_exact(@earliest.size - start.first_earliest)
   for at in start.first_earliest..@earliest.size {
     number = @earliest[at]
     use = @uses[number]
-    if not use.is_waiting { continue }
+    if not use.is_waiting() { continue }
 
-    visit(@names.namespace_at(use.name), @names.name_at(use.name), use.site)
-    if use.is_earliest_since(outer) {
-      @earliest[kept] = number
-      kept += 1
-    }
+    waiting.push(convert(use))
+    @earliest[kept] = number
+    if outer is some(function) { kept += Int(not is_since(use.previous, function.first_use)) }
   }
 
   @earliest.truncate(kept)
+  waiting
 }
 
-// Visits the namespace, name and site of each use that's still waiting, oldest first.
-pub fn DeferredUses.each_waiting(self, visit: fn(u32, Str, Int)) {
+// Visits each use that's still waiting, oldest first.
+pub fn DeferredUses.each_waiting(self, visit: fn(Use)) {
   for use in @uses {
-    if use.is_waiting {
-      visit(@names.namespace_at(use.name), @names.name_at(use.name), use.site)
-    }
+    if use.is_waiting() { visit(use) }
   }
 }

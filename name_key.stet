@@ -22,8 +22,8 @@ pub inline fn short_key(namespace: u32, name: [u8]) -> NameKey {
   size = name.size
   bytes = u64(name[0]) | (u64(name[size / 2]) << 8) | (u64(name[size - 1]) << 16)
 
-  halves = if 4 <= size < 8 { name } else { zeros[..4] }
-  at = halves.size - 4
+  halves = if size >= 4 { name } else { zeros[..4] }
+  at = min(halves.size, 8) - 4
   joined = u64(halves.load_le32(0)) | (u64(halves.load_le32(at)) << (at * 8))
 
   words = if size >= 8 { name } else { zeros[..8] }
@@ -35,10 +35,13 @@ pub inline fn short_key(namespace: u32, name: [u8]) -> NameKey {
   }
 }
 
+// Written like this, it stays in registers. Two calls of `store_le64` would stall the next load.
 inline fn NameKey.bytes(self) -> [u8; 16] {
   var bytes = [u8(0); 16]
-  bytes.store_le64(0, @low)
-  bytes.store_le64(8, @high)
+  for k in 0..16 {
+    bytes[k] = u8.wrap((if k < 8 { @low } else { @high }) >> (k % 8 * 8))
+  }
+
   bytes
 }
 
@@ -50,12 +53,17 @@ pub inline fn NameKey.ascii_text(self) -> Text? {
   text
 }
 
+pub fn NameKey.short_text(self) -> Text {
+  bytes = @bytes()
+  bytes[..Int(@high >> 56)].utf8() else panic("a short name's key was made from its text")
+}
+
 // These are digits of pi, so that the default seed of 0 still gives words with well-mixed bits.
 const low_salt: u64 = 0x243f_6a88_85a3_08d3
 const high_salt: u64 = 0x1319_8a2e_0370_7344
 const final_salt: u64 = 0xa409_3822_299f_31d1
 
-pub type Hasher { low_mask: u64, high_mask: u64 }
+pub data Hasher { low_mask: u64, high_mask: u64 }
 
 pub fn Hasher.new(seed: u64) -> Hasher {
   Hasher {

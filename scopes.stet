@@ -3,8 +3,8 @@
 
 pub module
 
-import ./deferred { DeferredUses, FunctionStart, outermost_start }
-import ./name_stack { NameStack, Place }
+import ./deferred { DeferredUses, FunctionStart, Use, is_since, outermost_start, push_if }
+import ./name_table { NameTable, Place, nothing }
 
 // Names in different namespaces never hide or clash with each other. Number them as you like, as in
 // `const types = Namespace(1)`.
@@ -71,10 +71,13 @@ type Time = Size
 
 const never_used: Time = 0
 
-// A binding covers the deferred uses from `first_deferred` on, unless an inner one settles them
-// first.
+// A declaration in an open scope. `name` is a number in the table of names, and `hidden` is the
+// binding that the name had before. It covers the deferred uses from `first_deferred` on, unless an
+// inner one settles them first.
 type Binding<T: Copy + Owned> {
   value: T,
+  name: u32,
+  hidden: u32,
   depth: u32,
   first_deferred: u32,
   is_escaping: Bool = false,
@@ -85,7 +88,7 @@ type Binding<T: Copy + Owned> {
 type Scope { opened_at: Time, first_binding: Size, first_deferred: u32 }
 
 // An open function owns captures in the same way. The outermost scope counts as a function.
-type Function { scope: Scope, first_capture: Size, deferred: FunctionStart }
+type Function { scope: Scope, depth: u32, first_capture: Size, deferred: FunctionStart }
 
 // A function's first use of an outer binding, and when that binding had last been used until then.
 type Capture { position: u32, used_before: Time }
@@ -95,11 +98,17 @@ const outermost = Scope { opened_at: 1, first_binding: 0, first_deferred: 0 }
 // T is what a name means to the caller. Each answer has a copy of it, so keep it small, such as an
 // index into your own list of declarations.
 pub type SymbolTable<T: Copy + Owned> {
-  bindings: NameStack<Binding<T>>,
+  names: NameTable,
+  bindings: List<Binding<T>> = [],
   deferred: DeferredUses,
   now: Time = outermost.opened_at,
   scopes: List<Scope> = [],
-  function: Function = Function { scope: outermost, first_capture: 0, deferred: outermost_start },
+  function: Function = Function {
+    scope: outermost,
+    depth: 0,
+    first_capture: 0,
+    deferred: outermost_start,
+  },
   outer_functions: List<Function> = [],
   captures: List<Capture> = [],
 }
@@ -109,7 +118,7 @@ pub type SymbolTable<T: Copy + Owned> {
 pub fn SymbolTable.new(seed: u64 = 0) -> SymbolTable<T> {
   tested claim result.depth() == 0
 
-  SymbolTable { bindings: NameStack.new(seed), deferred: DeferredUses.new(seed) }
+  SymbolTable { names: NameTable.new(seed), deferred: DeferredUses.new() }
 }
 
 // Returns how many scopes are open inside the outermost one.
@@ -121,7 +130,7 @@ pub fn SymbolTable.open_block(edit self) {
   @now += 1
   @scopes.push(Scope {
     opened_at: @now,
-    first_binding: @bindings.size(),
+    first_binding: @bindings.size,
     first_deferred: @deferred.count(),
   })
 }
@@ -134,6 +143,7 @@ pub fn SymbolTable.open_function(edit self) {
   @outer_functions.push(@function)
   @function = Function {
     scope: @innermost(),
+    depth: u32(@depth()),
     first_capture: @captures.size,
     deferred: @deferred.function_start(),
   }
@@ -146,7 +156,7 @@ pub fn SymbolTable.close(edit self) -> ignorable Report<T> {
   require @depth() > 0
   tested claim @depth() == (old self).depth() - 1
 
-  scope = @scopes.remove(@scopes.size - 1)
+  scope = @scopes.pop() else never
   var report = @leave(scope)
   if scope.opened_at == @function.scope.opened_at { @leave_function(edit report) }
   report
@@ -157,21 +167,20 @@ pub fn SymbolTable.finish(take self) -> Report<T> {
   require @depth() == 0
 
   var report = @leave(outermost)
-  @deferred.each_waiting((namespace, name, site) => {
-    report.undeclared.push(DeferredUse { namespace: Namespace(namespace), name, site })
-  })
-
+  @deferred.each_waiting(use => report.undeclared.push(deferred_use(@names, use)))
   report
 }
 
-fn SymbolTable.leave(edit self, scope: Scope) -> Report<T> {
+inline fn SymbolTable.leave(edit self, scope: Scope) -> Report<T> {
   var report = Report<T> {}
-  for position in scope.first_binding..@bindings.size() {
-    if @bindings.at(position).first_deferred < @deferred.count() {
-      @settle(position, scope, edit report.settled)
+  for position in scope.first_binding..@bindings.size {
+    Binding { name, hidden, first_deferred, .. } = @bindings[position]
+    @names.at(name).binding = hidden
+    if is_since(@names.at(name).newest_use, first_deferred) {
+      @settle(position, edit report.settled)
     }
 
-    binding = @bindings.at(position)
+    binding = @bindings[position]
     if binding.last_used == never_used { report.unused.push(@declaration_at(position)) }
     if binding.is_escaping { report.escaping.push(@declaration_at(position)) }
   }
@@ -181,47 +190,48 @@ fn SymbolTable.leave(edit self, scope: Scope) -> Report<T> {
 }
 
 // Answers the deferred uses that a binding of the closing scope covers.
-fn SymbolTable.settle(edit self, position: Int, scope: Scope, edit settled: List<Settled<T>>) {
-  Binding { value, depth, first_deferred, .. } = @bindings.at(position)
-  (namespace, name) = (@bindings.namespace_at(position), @bindings.name_at(position))
+fn SymbolTable.settle(edit self, position: Int, edit settled: List<Settled<T>>) {
+  edit binding = @bindings[position]
   start = settled.size
-  @deferred.settle(namespace, name, first_deferred, use => {
-    meaning = Meaning { value, depth, is_captured: use.function > scope.opened_at }
+  var is_escaping = binding.is_escaping
+  @deferred.settle(edit @names.at(binding.name).newest_use, binding.first_deferred, use => {
+    is_captured = use.function_depth > binding.depth
+    is_escaping = is_escaping | is_captured
+    meaning = Meaning { value: binding.value, depth: binding.depth, is_captured }
     settled.push(Settled { site: use.site, meaning })
   })
 
   settled[start..].reverse()
-  edit binding = @bindings.at(position)
-  for answer in settled[start..] {
-    binding.last_used = @now
-    if answer.meaning.is_captured { binding.is_escaping = true }
-  }
+  binding.last_used = @now
+  binding.is_escaping = is_escaping
 }
 
 // Reports the innermost function's captures. The function around it inherits those that are outside
 // it too, unless it has them already. Doing that here keeps a lookup from visiting each function.
 fn SymbolTable.leave_function(edit self, edit report: Report<T>) {
-  closing = replace(edit @function, @outer_functions.remove(@outer_functions.size - 1))
+  outer = @outer_functions.pop() else panic("a function is open")
+  closing = replace(edit @function, outer)
 
-  report.captures.reserve(@captures.size - closing.first_capture)
+  report.captures.reserve_exact(@captures.size - closing.first_capture)
   var kept = closing.first_capture
   for at in closing.first_capture..@captures.size {
     capture = @captures[at]
+    @bindings[capture.position].is_escaping = true
     report.captures.push(@declaration_at(capture.position))
-    if @function.is_new_capture(capture) {
-      @captures[kept] = capture
-      kept += 1
-    }
+    @captures[kept] = capture
+    kept += Int(outer.is_new_capture(capture))
   }
 
   @captures.truncate(kept)
-  @deferred.leave_function(closing.deferred, @function.deferred, (namespace, name, site) => {
-    report.deferred_captures.push(DeferredUse { namespace: Namespace(namespace), name, site })
-  })
+  report.deferred_captures = @deferred.leave_function(
+    closing.deferred,
+    if outer.depth > 0 { outer.deferred } else { none },
+    use => deferred_use(@names, use),
+  )
 }
 
-fn Function.is_new_capture(self, capture: Capture) -> Bool {
-  capture.used_before < @scope.opened_at and capture.position < @scope.first_binding
+inline fn Function.is_new_capture(self, capture: Capture) -> Bool {
+  (capture.used_before < @scope.opened_at) & (capture.position < @scope.first_binding)
 }
 
 // Gives a name a meaning from here to the end of the innermost scope.
@@ -235,11 +245,7 @@ pub fn SymbolTable.declare(edit self, namespace: Namespace, name: Str, take valu
   tested claim if fails { identical(self, old self) }
 
   place = @place_to_declare(namespace, name)
-  @bindings.push(place, name, Binding {
-    value,
-    depth: u32(@depth()),
-    first_deferred: @deferred.count(),
-  })
+  @bind(place, name, value, @deferred.count())
 }
 
 // Gives a name a meaning in the whole of the innermost scope, including the uses that have been
@@ -255,67 +261,81 @@ pub fn SymbolTable.hoist(edit self, namespace: Namespace, name: Str, take value:
 
   place = @place_to_declare(namespace, name)
   scope = @innermost()
-  if place.newest() is some(outer) and @bindings.at(outer).last_used >= scope.opened_at {
+  outer = @names.at(place.number).binding
+  if @bindings.get(outer) is some(binding) and binding.last_used >= scope.opened_at {
     fail AlreadyResolved { outer: @declaration_at(outer) }
   }
 
-  @bindings.push(place, name, Binding {
-    value,
-    depth: u32(@depth()),
-    first_deferred: scope.first_deferred,
-  })
+  @bind(place, name, value, scope.first_deferred)
 }
 
 inline fn SymbolTable.place_to_declare(self, namespace: Namespace, name: Str) -> Place {
-  place = @bindings.find(u32(namespace), name)
-  if place.newest() is some(visible) and @bindings.at(visible).depth == @depth() {
+  place = @names.find(u32(namespace), name)
+  visible = @names.at(place.number).binding
+  if @bindings.get(visible) is some(binding) and binding.depth == @depth() {
     fail Duplicate { earlier: @declaration_at(visible) }
   }
 
   place
 }
 
+inline fn SymbolTable.bind(edit self, place: Place, name: Str, take value: T, first_deferred: u32) {
+  require @bindings.size < nothing
+
+  number = @names.add(place, name)
+  hidden = replace(edit @names.at(number).binding, u32(@bindings.size))
+  @bindings.push(Binding { value, name: number, hidden, depth: u32(@depth()), first_deferred })
+}
+
 // Uses a name that may be hoisted later. The answer is in the report of the scope that declares it,
 // or else in the `undeclared` list from `finish`. `site` is any number by which you'll know this
 // use.
 pub fn SymbolTable.defer(edit self, namespace: Namespace, name: Str, site: Int) {
-  @deferred.add(u32(namespace), name, site, @function.scope.opened_at, @function.deferred)
+  number = @names.add(@names.find(u32(namespace), name), name)
+  @deferred.add(edit @names, number, site, @function.depth, @function.deferred)
 }
 
 // Uses a name, and returns what it means here, or none if no open scope has declared it yet.
 pub fn SymbolTable.resolve(edit self, namespace: Namespace, name: Str) -> Meaning<T>? {
   tested claim identical(result, (old self).peek(namespace, name))
 
-  position = try @bindings.find(u32(namespace), name).newest()
-  edit binding = @bindings.at(position)
+  position = @innermost_binding(namespace, name)
+  edit binding = try @bindings.get(position)
   capture = Capture { position, used_before: replace(edit binding.last_used, @now) }
-  if @function.is_new_capture(capture) {
-    binding.is_escaping = true
-    @captures.push(capture)
-  }
-
+  push_if(edit @captures, capture, @function.is_new_capture(capture))
   @meaning_at(position)
 }
 
 // Returns what `resolve` would, without counting as a use. It suits a warning about shadowing.
 pub fn SymbolTable.peek(self, namespace: Namespace, name: Str) -> Meaning<T>? {
-  @meaning_at(try @bindings.find(u32(namespace), name).newest())
+  position = @innermost_binding(namespace, name)
+  if position < @bindings.size { @meaning_at(position) } else { none }
 }
 
-fn SymbolTable.meaning_at(self, position: Int) -> Meaning<T> {
-  binding = @bindings.at(position)
+// Returns `nothing`, which is past the end of the bindings, if the name isn't visible.
+inline fn SymbolTable.innermost_binding(self, namespace: Namespace, name: Str) -> u32 {
+  @names.at(@names.find(u32(namespace), name).number).binding
+}
+
+inline fn SymbolTable.meaning_at(self, position: Int) -> Meaning<T> {
+  binding = @bindings[position]
   is_captured = position < @function.scope.first_binding
   Meaning { value: binding.value, depth: binding.depth, is_captured }
 }
 
-fn SymbolTable.declaration_at(self, position: Int) -> Declaration<T> {
-  binding = @bindings.at(position)
+inline fn SymbolTable.declaration_at(self, position: Int) -> Declaration<T> {
+  binding = @bindings[position]
   Declaration {
-    namespace: Namespace(@bindings.namespace_at(position)),
-    name: @bindings.text_at(position),
+    namespace: Namespace(@names.namespace_of(binding.name)),
+    name: @names.text_of(binding.name),
     value: binding.value,
     depth: binding.depth,
   }
+}
+
+inline fn deferred_use(names: NameTable, use: Use) -> DeferredUse {
+  namespace = Namespace(names.namespace_of(use.name))
+  DeferredUse { namespace, name: names.text_of(use.name), site: use.site }
 }
 
 // The claims above describe a refusal in terms of what `peek` would have found.

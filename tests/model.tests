@@ -20,7 +20,11 @@ fn namespace_of(name: Int) -> Namespace { Namespace(u32(name % 2)) }
 
 fn spelling_of(name: Int) -> Text {
   number = name / 2
-  if number % 2 == 0 { "x{number}" } else { "the_long_{number}_name_of_something" }
+  match number % 5 {
+    0 | 2 => "x{number}"
+    1 | 3 => "the_long_{number}_name_of_something"
+    else => "é".repeat(number / 5)  // This is empty at first, and later long.
+  }
 }
 
 // Each declaration's value, and each deferred use's site, is the number of its step, so no two are
