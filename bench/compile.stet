@@ -2,7 +2,8 @@
 // program joined together. Each line ends with a checksum of every answer, which tuning mustn't
 // change.
 //
-// The argument is the number of passes, which is 10 unless you give one.
+// The first argument is the number of passes, which is 10 unless you give one. To profile just one
+// part, follow it with `ordinary` or `joined`.
 
 import scopes { AlreadyResolved, Declaration, DeferredUse, Duplicate, Meaning, Report, SymbolTable }
 import ./project { File, Project }
@@ -85,10 +86,13 @@ fn time(title: Str, files: [File], pass_count: Int) {
 }
 
 fn main() {
-  pass_count = Env.args().first()?.to_int() else 10
+  args = Env.args()
+  pass_count = args.get(0)?.to_int() else 10
   var project = Project.new(1)
   joined = project.file(100_000)
-  ordinary = List.filled_by(2000, _ => project.ordinary_file())
-  time("2,000 ordinary files", ordinary, pass_count)
-  time("one file of 100,000 names", [joined], pass_count)
+  if args.get(1) != "joined" {
+    time("2,000 ordinary files", List.filled_by(2000, _ => project.ordinary_file()), pass_count)
+  }
+
+  if args.get(1) != "ordinary" { time("one file of 100,000 names", [joined], pass_count) }
 }
