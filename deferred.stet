@@ -4,7 +4,7 @@
 // declaration covers the uses from some number on, so it settles them by cutting off the front of
 // that chain. A use stays where it is however many scopes close around it.
 
-import ./name_table { NameTable, nothing, unknown }
+import ./name_table { nothing, unknown }
 
 // `function_depth` is the depth of the innermost function around the use. `name` is a number in the
 // table of names, and becomes `unknown` once the use is settled.
@@ -36,8 +36,8 @@ pub fn DeferredUses.count(self) -> u32 { u32(@uses.size) }
 
 pub inline fn DeferredUses.add(
   edit self,
-  edit names: NameTable,
   name: u32,
+  edit newest_use: u32,
   site: Int,
   function_depth: u32,
   start: FunctionStart,
@@ -45,13 +45,13 @@ pub inline fn DeferredUses.add(
   require @uses.size < nothing
 
   number = @count()
-  previous = replace(edit names.at(name).newest_use, number)
+  previous = replace(edit newest_use, number)
   @uses.push(Use { site, function_depth, name, previous })
   push_if(edit @earliest, number, not is_since(previous, start.first_use))
 }
 
 // Pushes an item or doesn't, without a branch, for a condition that's hard to predict.
-pub inline fn push_if<T: Plain>(edit items: List<T>, take item: T, condition: Bool) {
+pub inline fn push_if<T>(edit items: List<T>, take item: T, condition: Bool) {
   size = items.size + Int(condition)
   items.push(item)
   items.truncate(size)

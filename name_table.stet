@@ -4,70 +4,104 @@
 // So undoing a declaration is one store, and linear probing needs no tombstones. When the table is
 // full, it forgets the names that are idle, and only grows if that doesn't free enough of it.
 
-import ./name_key { Hasher, NameKey, long_mark, max_short_size }
+import ./name_key { Hasher, NameKey, long_mark, max_short_size, short_key }
 
-// Stands for no binding, or no use.
+// Stands for no use, or no depth.
 pub const nothing = u32.max_value()
+
+// The caller's clock, which is past `never_used` whenever a name is used.
+pub type Time = Size
+
+pub const never_used: Time = 0
+
+// What a declaration made of a name. For a name that isn't visible, the value is none and the depth
+// is `nothing`. An optional Binding would be plainer, but a test of its depth would need a branch.
+pub data Binding<T: Owned> {
+  last_used: Time = never_used,
+  value: T? = none,
+  is_escaping: Bool = false,
+  depth: u32 = nothing,
+}
 
 // `binding` is the name's innermost declaration, and `newest_use` is the last deferred use that's
 // waiting for it. A name with neither is idle, and its number may go to another at the next `add`.
-// A long name's `key.high` also has the position of its text.
-pub type Name { key: NameKey, pub binding: u32 = nothing, pub newest_use: u32 = nothing }
+// The other fields are those of its key, but a long name's `high` also has the position of its
+// text.
+pub type Name<T: Owned> {
+  low: u64,
+  high: u64,
+  namespace: u32,
+  pub newest_use: u32 = nothing,
+  pub binding: Binding<T> = Binding {},
+}
 
-fn Name.is_idle(self) -> Bool { (@binding & @newest_use) == nothing }
+fn Name.is_idle(self) -> Bool { (@binding.depth & @newest_use) == nothing }
+
+inline fn Name.key(self) -> NameKey { NameKey { low: @low, high: @high, namespace: @namespace } }
+
+inline fn Name.new(key: NameKey) -> Name<T> {
+  Name { low: key.low, high: key.high, namespace: key.namespace }
+}
 
 // An empty slot has this number, and so does any name that isn't in the table. It's always idle.
 pub const unknown: u32 = 0
 
 // No name has this key, whose size is out of range.
-const blank = Name { key: NameKey { low: 0, high: 127 << 56, namespace: 0 } }
+const blank_key = NameKey { low: 0, high: 127 << 56, namespace: 0 }
 
-const initial_slots = 64
-
-// `slots` has a power of two of items, and a hash that's shifted by `shift` chooses one.
-// `free` has the numbers of forgotten names.
-pub type NameTable {
+// `capacity` is how many names it can have. The number of slots is a power of two, and a hash
+// that's shifted by `shift` chooses one. `free` has the numbers of forgotten names.
+pub type NameTable<T: Owned> {
   hasher: Hasher,
   slots: List<u32>,
   shift: Shift,
-  names: List<Name>,
+  capacity: Size,
+  names: List<Name<T>>,
   free: List<u32> = [],
   long_texts: List<Text> = [],
 }
 
 type Shift = Int where 0 <= it < 64
 
+const first_capacity = 16
+
+fn next_capacity(capacity: Size) -> Size {
+  capacity * (if capacity < 1024 { 8 } else { 2 })
+}
+
+fn slots_for(capacity: Size) -> Size { capacity * 4 }
+
+fn shift_for(slot_count: Size) -> Shift { 64 - slot_count.trailing_zeros() }
+
 // Where a name is in the table, or where it would go. It's good until the next `add`.
 pub type Place { key: NameKey, slot: Size, pub readonly number: u32 }
 
-pub fn NameTable.new(seed: u64) -> NameTable {
-  var names = List<Name>()
-  names.reserve(capacity_of(initial_slots))
-  names.push(blank)
+pub fn NameTable.new(seed: u64) -> NameTable<T> {
+  var names = List<Name<T>>()
+  names.reserve_exact(first_capacity)
+  names.push(Name.new(blank_key))
   NameTable {
     hasher: Hasher.new(seed),
-    slots: List.filled(initial_slots, unknown),
-    shift: shift_for(initial_slots),
+    slots: List.filled(slots_for(first_capacity), unknown),
+    shift: shift_for(slots_for(first_capacity)),
+    capacity: first_capacity,
     names,
   }
 }
 
-fn shift_for(slot_count: Size) -> Shift { 64 - slot_count.trailing_zeros() }
-
-// Returns how many names a table can have.
-fn capacity_of(slot_count: Size) -> Size { slot_count / 4 }
-
-pub inline fn NameTable.at(self, number: u32) -> edit Name { @names[number] }
+pub inline fn NameTable.at(self, number: u32) -> edit Name<T> { @names[number] }
 
 pub inline fn NameTable.find(self, namespace: u32, name: Str) -> Place {
-  key = @hasher.key(namespace, name)
-  if name.size > max_short_size { return @find_long(key, name) }
+  if not 0 < name.size <= max_short_size { return @find_unusual(namespace, name) }
+  key = short_key(namespace, name)
   @probe(key, other => {
     (other.low ^ key.low) | (other.high ^ key.high) | (other.namespace ^ key.namespace) == 0
   })
 }
 
-fn NameTable.find_long(self, key: NameKey, name: Str) -> Place {
+fn NameTable.find_unusual(self, namespace: u32, name: Str) -> Place {
+  key = @hasher.key(namespace, name)
+  if name.is_empty() { return @probe(key, other => other == key) }
   @probe(key, other => {
     other.low == key.low
       and other.namespace == key.namespace
@@ -80,18 +114,19 @@ inline fn NameTable.probe(self, key: NameKey, is_match: fn(NameKey) -> Bool) -> 
   var slot = Int.wrap(@hasher.hash(key) >> @shift)
   loop {
     number = @slots[slot]
-    if is_match(@names[number].key) or number == unknown { return Place { key, slot, number } }
+    if is_match(@names[number].key()) or number == unknown { return Place { key, slot, number } }
     slot = (slot + 1) & (@slots.size - 1)
   }
 }
 
 // Returns the number of the name that `find` has just returned a place for, adding it if it's new.
 pub inline fn NameTable.add(edit self, place: Place, name: Str) -> u32 {
-  if place.number != unknown { place.number } else { @add_new(place.key, place.slot, name) }
+  if place.number != unknown { place.number } else { @add_new(place, name) }
 }
 
-fn NameTable.add_new(edit self, take key: NameKey, take slot: Size, name: Str) -> u32 {
-  if @free.is_empty() and @names.size == capacity_of(@slots.size) {
+fn NameTable.add_new(edit self, place: Place, name: Str) -> u32 {
+  var key = place.key, slot = place.slot
+  if @free.is_empty() and @names.size == @capacity {
     @make_room()
     slot = @empty_slot(key)
   }
@@ -102,7 +137,7 @@ fn NameTable.add_new(edit self, take key: NameKey, take slot: Size, name: Str) -
   }
 
   number = @free.pop() else u32(@names.size)
-  if number == @names.size { @names.push(Name { key }) } else { @names[number] = Name { key } }
+  if number == @names.size { @names.push(Name.new(key)) } else { @names[number] = Name.new(key) }
   @slots[slot] = number
   number
 }
@@ -115,11 +150,13 @@ inline fn NameTable.empty_slot(self, key: NameKey) -> Size {
 
 // Forgets the idle names, and makes sure that at least half of the table's capacity is free.
 fn NameTable.make_room(edit self) {
-  var slot_count = @slots.size
-  if @names.count(name => not name.is_idle()) * 2 > @names.size { slot_count *= 4 }
-  @slots = List.filled(slot_count, unknown)
-  @shift = shift_for(slot_count)
-  @names.reserve_exact(capacity_of(slot_count) - @names.size)
+  if @names.count(name => not name.is_idle()) * 2 > @capacity {
+    @capacity = next_capacity(@capacity)
+  }
+
+  @slots = List.filled(slots_for(@capacity), unknown)
+  @shift = shift_for(@slots.size)
+  @names.reserve_exact(@capacity - @names.size)
 
   var old_texts = @long_texts.take()
   for number in 1..@names.size {
@@ -128,19 +165,19 @@ fn NameTable.make_room(edit self) {
       continue
     }
 
-    key = @names[number].key
+    key = @names[number].key()
     @slots[@empty_slot(key)] = u32(number)
     if key.high >= long_mark {
-      @names[number].key.high = long_mark + u64(@long_texts.size)
+      @names[number].high = long_mark + u64(@long_texts.size)
       @long_texts.push(replace(edit old_texts[key.high - long_mark], ""))
     }
   }
 }
 
-pub inline fn NameTable.namespace_of(self, number: u32) -> u32 { @names[number].key.namespace }
+pub inline fn NameTable.namespace_of(self, number: u32) -> u32 { @names[number].namespace }
 
 pub inline fn NameTable.text_of(self, number: u32) -> Text {
-  key = @names[number].key
+  key = @names[number].key()
   key.ascii_text() else @unusual_text(key)
 }
 

@@ -1,25 +1,34 @@
 import random
 
 // Gives a name a binding, so that it isn't idle.
-fn NameTable.keep(edit self, name: Str, namespace: u32 = 0) -> ignorable u32 {
-  number = @add(@find(namespace, name), name)
-  @at(number).binding = 0
+fn keep(edit table: NameTable<Int>, name: Str, namespace: u32 = 0) -> ignorable u32 {
+  number = table.add(table.find(namespace, name), name)
+  table.at(number).binding = Binding { value: 0, depth: 0 }
   number
 }
 
 test "idle names give their room back" {
   prefix = each("name", "a_name_too_long_for_a_key")
-  var table = NameTable.new(0)
-  for n in 0..10_000 { table.at(table.keep("{prefix}{n}")).binding = nothing }
-  expect table.slots.size == initial_slots
-  expect table.names.size <= initial_slots and table.long_texts.size <= initial_slots
+  var table = NameTable<Int>.new(0)
+  for n in 0..10_000 {
+    idle = keep(edit table, "{prefix}{n}")
+    table.at(idle).binding = Binding {}
+  }
+
+  expect table.capacity == first_capacity
+  expect table.names.size <= first_capacity and table.long_texts.size <= first_capacity
 }
 
 test "a name that a deferred use waits for isn't idle" {
-  var table = NameTable.new(0)
-  number = table.keep("awaited")
-  table.names[number] = Name { key: table.names[number].key, newest_use: 0 }
-  for n in 0..1000 { table.at(table.keep("name{n}")).binding = nothing }
+  var table = NameTable<Int>.new(0)
+  number = keep(edit table, "awaited")
+  table.at(number).newest_use = 0
+  table.at(number).binding = Binding {}
+  for n in 0..1000 {
+    idle = keep(edit table, "name{n}")
+    table.at(idle).binding = Binding {}
+  }
+
   expect table.find(0, "awaited").number == number
 }
 
@@ -27,9 +36,9 @@ test "a name that a deferred use waits for isn't idle" {
 // so in a crowded table, names that begin with these eight bytes all hash alike.
 const crowding_prefix = "crowding"
 
-fn crowded_table() -> NameTable {
+fn crowded_table() -> NameTable<Int> {
   NameTable {
-    ..NameTable.new(0),
+    ..NameTable<Int>.new(0),
     hasher: Hasher { low_mask: crowding_prefix.bytes.load_le64(0), high_mask: 1 },
   }
 }
@@ -58,7 +67,7 @@ test "names with the same hash are told apart" {
   expect table.hasher.key(0, "crowdingaaaaaaaa") == table.hasher.key(0, "crowdingaaaaaaab")
   numbers = names.map(((namespace, name)) => {
     expect table.find(namespace, name).number == unknown
-    table.keep(name, namespace)
+    keep(edit table, name, namespace)
   })
 
   for at, (namespace, name) in names {
@@ -69,8 +78,8 @@ test "names with the same hash are told apart" {
 
 test "a probe tells the namespaces apart" {
   name = each("", "x", "a_name_too_long_for_a_key")
-  var table = NameTable.new(0)
-  numbers = List.filled_by(500, n => table.keep(name, u32(n * n * n)))
+  var table = NameTable<Int>.new(0)
+  numbers = List.filled_by(500, n => keep(edit table, name, u32(n * n * n)))
   expect Set.of(numbers).size == 500
 }
 
@@ -86,13 +95,13 @@ test "a crowded table agrees with a Map as it grows and forgets" (seed: u16) {
   for _ in 0..4 {
     for _ in 0..rng.below(100) {
       n = rng.below(120)
-      number = table.keep(crowded_name(n), namespace)
+      number = keep(edit table, crowded_name(n), namespace)
       expect model.get_or_insert(n, number) == number
     }
 
     for n in model.keys() {
       if rng.chance(0.6) {
-        table.at(model.swap_remove(n) else unknown).binding = nothing
+        table.at(model.swap_remove(n) else unknown).binding = Binding {}
       }
     }
 

@@ -4,7 +4,7 @@
 pub module
 
 import ./deferred { DeferredUses, FunctionStart, Use, is_since, outermost_start, push_if }
-import ./name_table { NameTable, Place, nothing }
+import ./name_table { Binding, NameTable, Place, Time, never_used, nothing }
 
 // Names in different namespaces never hide or clash with each other. Number them as you like, as in
 // `const types = Namespace(1)`.
@@ -67,44 +67,36 @@ AlreadyResolved<T> is Shown {
 
 // The table's clock ticks whenever a scope opens. So something happened inside a scope that's still
 // open exactly if its time is at least the scope's `opened_at`, and no use has to visit the scopes.
-type Time = Size
 
-const never_used: Time = 0
+// The stack has one of these for each declaration. `name` is a number in the table of names, and
+// `hidden` is the position of the binding that it had before. The declaration covers the deferred
+// uses from `first_deferred` on, unless an inner one settles them first.
+type Undo { name: u32, hidden: u32, first_deferred: u32 }
 
-// A declaration in an open scope. `name` is a number in the table of names, and `hidden` is the
-// binding that the name had before. It covers the deferred uses from `first_deferred` on, unless an
-// inner one settles them first.
-type Binding<T: Copy + Owned> {
-  value: T,
-  name: u32,
-  hidden: u32,
-  depth: u32,
-  first_deferred: u32,
-  is_escaping: Bool = false,
-  last_used: Time = never_used,
-}
-
-// An open scope owns the bindings from `first_binding` up to where the next scope's begin.
-type Scope { opened_at: Time, first_binding: Size, first_deferred: u32 }
+// An open scope owns each stack from its position there up to where the next scope's part begins.
+type Scope { opened_at: Time, first_undo: u32, first_hidden: u32, first_deferred: u32 }
 
 // An open function owns captures in the same way. The outermost scope counts as a function.
-type Function { scope: Scope, depth: u32, first_capture: Size, deferred: FunctionStart }
+type Function { opened_at: Time, depth: u32, first_capture: Size, deferred: FunctionStart }
 
-// A function's first use of an outer binding, and when that binding had last been used until then.
-type Capture { position: u32, used_before: Time }
+// A function's first use of an outer name, and when its binding had last been used until then.
+type Capture { name: u32, used_before: Time }
 
-const outermost = Scope { opened_at: 1, first_binding: 0, first_deferred: 0 }
+const outermost = Scope { opened_at: 1, first_undo: 0, first_hidden: 1, first_deferred: 0 }
 
 // T is what a name means to the caller. Each answer has a copy of it, so keep it small, such as an
 // index into your own list of declarations.
+//
+// `hidden[0]` always has no value, and is what a declaration hides if it hides nothing.
 pub type SymbolTable<T: Copy + Owned> {
-  names: NameTable,
-  bindings: List<Binding<T>> = [],
+  names: NameTable<T>,
+  stack: List<Undo> = [],
+  hidden: List<Binding<T>> = [Binding {}],
   deferred: DeferredUses,
   now: Time = outermost.opened_at,
   scopes: List<Scope> = [],
   function: Function = Function {
-    scope: outermost,
+    opened_at: outermost.opened_at,
     depth: 0,
     first_capture: 0,
     deferred: outermost_start,
@@ -130,7 +122,8 @@ pub fn SymbolTable.open_block(edit self) {
   @now += 1
   @scopes.push(Scope {
     opened_at: @now,
-    first_binding: @bindings.size,
+    first_undo: u32(@stack.size),
+    first_hidden: u32(@hidden.size),
     first_deferred: @deferred.count(),
   })
 }
@@ -142,7 +135,7 @@ pub fn SymbolTable.open_function(edit self) {
   @open_block()
   @outer_functions.push(@function)
   @function = Function {
-    scope: @innermost(),
+    opened_at: @now,
     depth: u32(@depth()),
     first_capture: @captures.size,
     deferred: @deferred.function_start(),
@@ -158,7 +151,7 @@ pub fn SymbolTable.close(edit self) -> ignorable Report<T> {
 
   scope = @scopes.pop() else never
   var report = @leave(scope)
-  if scope.opened_at == @function.scope.opened_at { @leave_function(edit report) }
+  if scope.opened_at == @function.opened_at { @leave_function(edit report) }
   report
 }
 
@@ -173,37 +166,33 @@ pub fn SymbolTable.finish(take self) -> Report<T> {
 
 inline fn SymbolTable.leave(edit self, scope: Scope) -> Report<T> {
   var report = Report<T> {}
-  for position in scope.first_binding..@bindings.size {
-    Binding { name, hidden, first_deferred, .. } = @bindings[position]
-    @names.at(name).binding = hidden
-    if is_since(@names.at(name).newest_use, first_deferred) {
-      @settle(position, edit report.settled)
+  for undo in @stack[scope.first_undo..] {
+    edit name = @names.at(undo.name)
+    var binding = replace(edit name.binding, replace(edit @hidden[undo.hidden], Binding {}))
+    if is_since(name.newest_use, undo.first_deferred) {
+      start = report.settled.size
+      @deferred.settle(edit name.newest_use, undo.first_deferred, use => {
+        meaning = meaning_in(binding, use.function_depth)
+        binding.is_escaping = binding.is_escaping | meaning.is_captured
+        report.settled.push(Settled { site: use.site, meaning })
+      })
+
+      report.settled[start..].reverse()
+      binding.last_used = @now
     }
 
-    binding = @bindings[position]
-    if binding.last_used == never_used { report.unused.push(@declaration_at(position)) }
-    if binding.is_escaping { report.escaping.push(@declaration_at(position)) }
+    if binding.last_used == never_used {
+      report.unused.push(declaration(@names, undo.name, binding))
+    }
+
+    if binding.is_escaping {
+      report.escaping.push(declaration(@names, undo.name, binding))
+    }
   }
 
-  @bindings.truncate(scope.first_binding)
+  @stack.truncate(scope.first_undo)
+  @hidden.truncate(scope.first_hidden)
   report
-}
-
-// Answers the deferred uses that a binding of the closing scope covers.
-fn SymbolTable.settle(edit self, position: Int, edit settled: List<Settled<T>>) {
-  edit binding = @bindings[position]
-  start = settled.size
-  var is_escaping = binding.is_escaping
-  @deferred.settle(edit @names.at(binding.name).newest_use, binding.first_deferred, use => {
-    is_captured = use.function_depth > binding.depth
-    is_escaping = is_escaping | is_captured
-    meaning = Meaning { value: binding.value, depth: binding.depth, is_captured }
-    settled.push(Settled { site: use.site, meaning })
-  })
-
-  settled[start..].reverse()
-  binding.last_used = @now
-  binding.is_escaping = is_escaping
 }
 
 // Reports the innermost function's captures. The function around it inherits those that are outside
@@ -216,10 +205,12 @@ fn SymbolTable.leave_function(edit self, edit report: Report<T>) {
   var kept = closing.first_capture
   for at in closing.first_capture..@captures.size {
     capture = @captures[at]
-    @bindings[capture.position].is_escaping = true
-    report.captures.push(@declaration_at(capture.position))
+    edit binding = @names.at(capture.name).binding
+    binding.is_escaping = true
+    kept_now = Int(outer.is_new_capture(binding.depth, capture.used_before))
+    report.captures.push(@declaration_of(capture.name))
     @captures[kept] = capture
-    kept += Int(outer.is_new_capture(capture))
+    kept += kept_now
   }
 
   @captures.truncate(kept)
@@ -230,8 +221,8 @@ fn SymbolTable.leave_function(edit self, edit report: Report<T>) {
   )
 }
 
-inline fn Function.is_new_capture(self, capture: Capture) -> Bool {
-  (capture.used_before < @scope.opened_at) & (capture.position < @scope.first_binding)
+inline fn Function.is_new_capture(self, depth: u32, used_before: Time) -> Bool {
+  (used_before < @opened_at) & (depth < @depth)
 }
 
 // Gives a name a meaning from here to the end of the innermost scope.
@@ -261,9 +252,8 @@ pub fn SymbolTable.hoist(edit self, namespace: Namespace, name: Str, take value:
 
   place = @place_to_declare(namespace, name)
   scope = @innermost()
-  outer = @names.at(place.number).binding
-  if @bindings.get(outer) is some(binding) and binding.last_used >= scope.opened_at {
-    fail AlreadyResolved { outer: @declaration_at(outer) }
+  if @names.at(place.number).binding.last_used >= scope.opened_at {
+    fail AlreadyResolved { outer: @declaration_of(place.number) }
   }
 
   @bind(place, name, value, scope.first_deferred)
@@ -271,20 +261,19 @@ pub fn SymbolTable.hoist(edit self, namespace: Namespace, name: Str, take value:
 
 inline fn SymbolTable.place_to_declare(self, namespace: Namespace, name: Str) -> Place {
   place = @names.find(u32(namespace), name)
-  visible = @names.at(place.number).binding
-  if @bindings.get(visible) is some(binding) and binding.depth == @depth() {
-    fail Duplicate { earlier: @declaration_at(visible) }
+  if @names.at(place.number).binding.depth == @depth() {
+    fail Duplicate { earlier: @declaration_of(place.number) }
   }
 
   place
 }
 
 inline fn SymbolTable.bind(edit self, place: Place, name: Str, take value: T, first_deferred: u32) {
-  require @bindings.size < nothing
-
   number = @names.add(place, name)
-  hidden = replace(edit @names.at(number).binding, u32(@bindings.size))
-  @bindings.push(Binding { value, name: number, hidden, depth: u32(@depth()), first_deferred })
+  hidden = replace(edit @names.at(number).binding, Binding { value, depth: u32(@depth()) })
+  is_hiding = hidden.depth != nothing
+  @stack.push(Undo { name: number, hidden: u32(@hidden.size) * u32(is_hiding), first_deferred })
+  push_if(edit @hidden, hidden, is_hiding)
 }
 
 // Uses a name that may be hoisted later. The answer is in the report of the scope that declares it,
@@ -292,48 +281,63 @@ inline fn SymbolTable.bind(edit self, place: Place, name: Str, take value: T, fi
 // use.
 pub fn SymbolTable.defer(edit self, namespace: Namespace, name: Str, site: Int) {
   number = @names.add(@names.find(u32(namespace), name), name)
-  @deferred.add(edit @names, number, site, @function.depth, @function.deferred)
+  @deferred.add(
+    number,
+    edit @names.at(number).newest_use,
+    site,
+    @function.depth,
+    @function.deferred,
+  )
 }
 
 // Uses a name, and returns what it means here, or none if no open scope has declared it yet.
 pub fn SymbolTable.resolve(edit self, namespace: Namespace, name: Str) -> Meaning<T>? {
   tested claim identical(result, (old self).peek(namespace, name))
 
-  position = @innermost_binding(namespace, name)
-  edit binding = try @bindings.get(position)
-  capture = Capture { position, used_before: replace(edit binding.last_used, @now) }
-  push_if(edit @captures, capture, @function.is_new_capture(capture))
-  @meaning_at(position)
+  number = @names.find(u32(namespace), name).number
+  edit binding = @names.at(number).binding
+  if binding.value is none { return none }
+
+  used_before = replace(edit binding.last_used, @now)
+  is_new = @function.is_new_capture(binding.depth, used_before)
+  push_if(edit @captures, Capture { name: number, used_before }, is_new)
+  meaning_in(binding, @function.depth)
 }
 
 // Returns what `resolve` would, without counting as a use. It suits a warning about shadowing.
 pub fn SymbolTable.peek(self, namespace: Namespace, name: Str) -> Meaning<T>? {
-  position = @innermost_binding(namespace, name)
-  if position < @bindings.size { @meaning_at(position) } else { none }
+  binding = @names.at(@names.find(u32(namespace), name).number).binding
+  if binding.value is none { return none }
+  meaning_in(binding, @function.depth)
 }
 
-// Returns `nothing`, which is past the end of the bindings, if the name isn't visible.
-inline fn SymbolTable.innermost_binding(self, namespace: Namespace, name: Str) -> u32 {
-  @names.at(@names.find(u32(namespace), name).number).binding
+// Returns what the binding means to a use whose innermost function is at this depth.
+inline fn meaning_in<T: Copy + Owned>(binding: Binding<T>, function_depth: u32) -> Meaning<T> {
+  Meaning {
+    value: binding.value else panic("it's visible"),
+    depth: binding.depth,
+    is_captured: binding.depth < function_depth,
+  }
 }
 
-inline fn SymbolTable.meaning_at(self, position: Int) -> Meaning<T> {
-  binding = @bindings[position]
-  is_captured = position < @function.scope.first_binding
-  Meaning { value: binding.value, depth: binding.depth, is_captured }
+inline fn SymbolTable.declaration_of(self, number: u32) -> Declaration<T> {
+  declaration(@names, number, @names.at(number).binding)
 }
 
-inline fn SymbolTable.declaration_at(self, position: Int) -> Declaration<T> {
-  binding = @bindings[position]
+inline fn declaration<T: Copy + Owned>(
+  names: NameTable<T>,
+  number: u32,
+  binding: Binding<T>,
+) -> Declaration<T> {
   Declaration {
-    namespace: Namespace(@names.namespace_of(binding.name)),
-    name: @names.text_of(binding.name),
-    value: binding.value,
+    namespace: Namespace(names.namespace_of(number)),
+    name: names.text_of(number),
+    value: binding.value else panic("it's visible"),
     depth: binding.depth,
   }
 }
 
-inline fn deferred_use(names: NameTable, use: Use) -> DeferredUse {
+inline fn deferred_use<B: Owned>(names: NameTable<B>, use: Use) -> DeferredUse {
   namespace = Namespace(names.namespace_of(use.name))
   DeferredUse { namespace, name: names.text_of(use.name), site: use.site }
 }
