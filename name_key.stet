@@ -3,37 +3,50 @@
 // No processor can predict the size of the next name, and a wrong guess costs more than a lookup.
 // So nothing here branches on the size of a short name, on its way into a key or back out of one.
 
-// A key holds all of a name of up to this many bytes. For a longer one, compare the text as well.
-pub const max_short_size = 15
+const max_short_size = 15
+
+// A key holds all of a short name. For any other, even an empty one, compare the text as well.
+pub inline fn is_short(name: [u8]) -> Bool { 0 < name.size <= max_short_size }
 
 // `low` and `high` are sixteen bytes: a short name, padded with zeros, and last of all its size.
-// For a long name, `low` is a digest of its text, and `high` is `long_mark`.
+// For a long name, `low` is a digest of its text, and `high` has `long_mark` set. The rest of
+// `high` can say where the text is kept.
 pub data NameKey { low: u64, high: u64, namespace: u32 }
 
-pub const long_mark: u64 = 1 << 63
+const long_mark: u64 = 1 << 63
 
 const zeros: [u8] = [0; 8]
 const tiny_masks: [u64; 16] = [0, 0xff, 0xffff, 0xff_ffff, 0, 0, 0, 0, 0, 0, 0, 0, 0, 0, 0, 0]
 
-// Reads the name in three ways, for 1 to 3 bytes, 4 to 7 and 8 to 15. Two of them give zero.
+// Reads a name of 1 to 3 bytes a byte at a time, the first eight of any other in two halves that
+// may overlap, and the rest from its end. A load that's too wide for the name reads zeros instead.
+// The choices test bits of the size, since the compiler makes a branch of `size >= 4` and
+// `size > 8`.
 pub inline fn short_key(namespace: u32, name: [u8]) -> NameKey {
-  require 0 < name.size <= max_short_size
+  require is_short(name)
 
   size = name.size
   bytes = u64(name[0]) | (u64(name[size / 2]) << 8) | (u64(name[size - 1]) << 16)
-
-  halves = if size >= 4 { name } else { zeros[..4] }
-  at = min(halves.size, 8) - 4
-  joined = u64(halves.load_le32(0)) | (u64(halves.load_le32(at)) << (at * 8))
-
-  words = if size >= 8 { name } else { zeros[..8] }
-  rest = (words.load_le64(words.size - 8) >> 8) >> ((max_short_size - words.size) * 8)
+  head = if size & 12 != 0 { name } else { zeros[..4] }
+  at = min(head.size, 8) - 4
+  halves = u64(head.load_le32(0)) | (u64(head.load_le32(at)) << (at * 8))
+  tail = if (size - 1) & 8 != 0 { name[size - 8..] } else { zeros[..8] }
   NameKey {
-    low: (bytes & tiny_masks[size]) | joined | words.load_le64(0),
-    high: rest | (u64(size) << 56),
+    low: (bytes & tiny_masks[size]) | halves,
+    high: (tail.load_le64(0) >> ((-8 * size) & 63)) | (u64(size) << 56),
     namespace,
   }
 }
+
+pub fn NameKey.is_long(self) -> Bool { @high >= long_mark }
+
+pub fn NameKey.text_position(self) -> Size { Size(@high - long_mark) }
+
+pub fn NameKey.with_text_position(self, position: Size) -> NameKey {
+  NameKey { ..self, high: long_mark + u64(position) }
+}
+
+inline fn NameKey.size(self) -> Size { Size(@high >> 56) }
 
 // Written like this, it stays in registers. Two calls of `store_le64` would stall the next load.
 inline fn NameKey.bytes(self) -> [u8; 16] {
@@ -49,13 +62,13 @@ inline fn NameKey.bytes(self) -> [u8; 16] {
 pub inline fn NameKey.ascii_text(self) -> Text? {
   bytes = @bytes()
   var text: Text = (try bytes.ascii()).as_str()
-  text.truncate(Int(@high >> 56))
+  text.truncate(@size())
   text
 }
 
 pub fn NameKey.short_text(self) -> Text {
   bytes = @bytes()
-  bytes[..Int(@high >> 56)].utf8() else panic("a short name's key was made from its text")
+  bytes[..@size()].utf8() else panic("a short name's key was made from its text")
 }
 
 // These are digits of pi, so that the default seed of 0 still gives words with well-mixed bits.
@@ -72,20 +85,20 @@ pub fn Hasher.new(seed: u64) -> Hasher {
   }
 }
 
-pub inline fn Hasher.key(self, namespace: u32, name: [u8]) -> NameKey {
-  if 0 < name.size <= max_short_size { return short_key(namespace, name) }
-  if name.is_empty() { return NameKey { low: 0, high: 0, namespace } }
+pub inline fn Hasher.long_key(self, namespace: u32, name: [u8]) -> NameKey {
   NameKey { low: @digest(name), high: long_mark, namespace }
 }
 
-// The top bits of a hash are the best mixed, so choose a slot by those.
-pub inline fn Hasher.hash(self, key: NameKey) -> u64 {
-  (fold(key.low ^ @low_mask, key.high ^ @high_mask) ^ key.namespace) *% final_salt
+// A long name's key has to have a text position of 0.
+pub inline fn Hasher.hash(self, key: NameKey) -> u32 {
+  u32(((fold(key.low ^ @low_mask, key.high ^ @high_mask) ^ key.namespace) *% final_salt) >> 32)
 }
 
 // Three pieces of sixteen bytes cover any name of up to 48, so only a longer one needs the loop.
 fn Hasher.digest(self, name: [u8]) -> u64 {
-  require name.size > max_short_size
+  require not is_short(name)
+
+  if name.is_empty() { return 0 }
 
   var state = u64(name.size) +% @low_mask, rest = name
   while rest.size > 48 {

@@ -1,9 +1,12 @@
+fn Hasher.key(self, namespace: u32, name: [u8]) -> NameKey {
+  if is_short(name) { short_key(namespace, name) } else { @long_key(namespace, name) }
+}
+
 fn key_of(name: [u8]) -> NameKey { Hasher.new(0).key(0, name) }
 
-// A table chooses a slot by the top bits.
-fn hash_of(name: [u8], namespace: u32 = 0, seed: u64 = 0) -> u64 {
+fn hash_of(name: [u8], namespace: u32 = 0, seed: u64 = 0) -> u32 {
   hasher = Hasher.new(seed)
-  hasher.hash(hasher.key(namespace, name)) >> 32
+  hasher.hash(hasher.key(namespace, name))
 }
 
 test "every byte of a name affects its hash" {
@@ -17,7 +20,7 @@ test "every byte of a name affects its hash" {
 }
 
 test "a short name's key is its bytes, then zeros, and then its size" (bytes: [u8; 15]) {
-  for size in 0..=max_short_size {
+  for size in 1..=max_short_size {
     var expected = [u8(0); 16]
     expected[..size].copy_from(bytes[..size])
     expected[15] = u8(size)
@@ -26,9 +29,9 @@ test "a short name's key is its bytes, then zeros, and then its size" (bytes: [u
 }
 
 test "a key gives back a name that's short and ASCII, and no other" {
-  name = "abcdefghijklmno"[..each(0..=max_short_size)]
+  name = "abcdefghijklmno"[..each(1..=max_short_size)]
   expect key_of(name).ascii_text() == name
-  expect key_of(each("é", "abcdefghijklmnop")).ascii_text() is none
+  expect key_of(each("", "é", "abcdefghijklmnop")).ascii_text() is none
 }
 
 test "the size, the namespace and the seed each affect the hash" {
@@ -40,8 +43,8 @@ test "the size, the namespace and the seed each affect the hash" {
 test "numbered names spread over a table as random ones would" {
   prefix = each("", "t", "temporary_", "a_long_generated_name_")
   suffix = each("", "_with_a_long_ending")
-  var slots = Set<u64>()
-  for n in 0..4096 { slots.add(hash_of("{prefix}{n}{suffix}") >> 19) }
+  var slots = Set<u32>()
+  for n in 0..4096 { slots.add(hash_of("{prefix}{n}{suffix}") % 8192) }
 
   // Random hashes would take 3,223 of the slots, with a standard deviation of 21.
   expect slots.size > 3120

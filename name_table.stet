@@ -4,21 +4,19 @@
 // So undoing a declaration is one store, and linear probing needs no tombstones. When the table is
 // full, it forgets the names that are idle, and only grows if that doesn't free enough of it.
 
-import ./name_key { Hasher, NameKey, long_mark, max_short_size, short_key }
+import ./name_key { Hasher, NameKey, is_short, short_key }
 
 // Stands for no use, or no depth.
 pub const nothing = u32.max_value()
 
-// The caller's clock, which is past `never_used` whenever a name is used.
 pub type Time = Size
-
-pub const never_used: Time = 0
 
 // What a declaration made of a name. For a name that isn't visible, the value is none and the depth
 // is `nothing`. An optional Binding would be plainer, but a test of its depth would need a branch.
 pub data Binding<T: Owned> {
-  last_used: Time = never_used,
+  last_touched: Time = 0,
   value: T? = none,
+  is_used: Bool = false,
   is_escaping: Bool = false,
   depth: u32 = nothing,
 }
@@ -49,19 +47,16 @@ pub const unknown: u32 = 0
 // No name has this key, whose size is out of range.
 const blank_key = NameKey { low: 0, high: 127 << 56, namespace: 0 }
 
-// `capacity` is how many names it can have. The number of slots is a power of two, and a hash
-// that's shifted by `shift` chooses one. `free` has the numbers of forgotten names.
+// `capacity` is how many names it can have, and the number of slots is a power of two. `free` has
+// the numbers of forgotten names.
 pub type NameTable<T: Owned> {
   hasher: Hasher,
   slots: List<u32>,
-  shift: Shift,
   capacity: Size,
   names: List<Name<T>>,
   free: List<u32> = [],
   long_texts: List<Text> = [],
 }
-
-type Shift = Int where 0 <= it < 64
 
 const first_capacity = 16
 
@@ -70,8 +65,6 @@ fn next_capacity(capacity: Size) -> Size {
 }
 
 fn slots_for(capacity: Size) -> Size { capacity * 4 }
-
-fn shift_for(slot_count: Size) -> Shift { 64 - slot_count.trailing_zeros() }
 
 // Where a name is in the table, or where it would go. It's good until the next `add`.
 pub type Place { key: NameKey, slot: Size, pub readonly number: u32 }
@@ -83,7 +76,6 @@ pub fn NameTable.new(seed: u64) -> NameTable<T> {
   NameTable {
     hasher: Hasher.new(seed),
     slots: List.filled(slots_for(first_capacity), unknown),
-    shift: shift_for(slots_for(first_capacity)),
     capacity: first_capacity,
     names,
   }
@@ -92,49 +84,49 @@ pub fn NameTable.new(seed: u64) -> NameTable<T> {
 pub inline fn NameTable.at(self, number: u32) -> edit Name<T> { @names[number] }
 
 pub inline fn NameTable.find(self, namespace: u32, name: Str) -> Place {
-  if not 0 < name.size <= max_short_size { return @find_unusual(namespace, name) }
-  key = short_key(namespace, name)
-  @probe(key, other => {
-    (other.low ^ key.low) | (other.high ^ key.high) | (other.namespace ^ key.namespace) == 0
-  })
+  if is_short(name) {
+    key = short_key(namespace, name)
+    return @probe(key, other => other == key)
+  }
+
+  key = @hasher.long_key(namespace, name)
+  slot = @slot_of_long_name(key, name)
+  Place { key, slot, number: @slots[slot] }
 }
 
-fn NameTable.find_unusual(self, namespace: u32, name: Str) -> Place {
-  key = @hasher.key(namespace, name)
-  if name.is_empty() { return @probe(key, other => other == key) }
+// This returns no more than fits in a register, or a short name's Place would go through memory
+// too.
+fn NameTable.slot_of_long_name(self, key: NameKey, name: Str) -> Size {
   @probe(key, other => {
     other.low == key.low
       and other.namespace == key.namespace
-      and other.high >= long_mark
-      and @long_texts[other.high - long_mark] == name
-  })
+      and other.is_long()
+      and @long_texts[other.text_position()] == name
+  }).slot
 }
 
 inline fn NameTable.probe(self, key: NameKey, is_match: fn(NameKey) -> Bool) -> Place {
-  var slot = Int.wrap(@hasher.hash(key) >> @shift)
-  loop {
-    number = @slots[slot]
-    if is_match(@names[number].key()) or number == unknown { return Place { key, slot, number } }
+  var slot = Int(@hasher.hash(key)) & (@slots.size - 1)
+  var number = @slots[slot]
+  while not is_match(@names[number].key()) and number != unknown {
     slot = (slot + 1) & (@slots.size - 1)
+    number = @slots[slot]
   }
+
+  Place { key, slot, number }
 }
 
 // Returns the number of the name that `find` has just returned a place for, adding it if it's new.
 pub inline fn NameTable.add(edit self, place: Place, name: Str) -> u32 {
-  if place.number != unknown { place.number } else { @add_new(place, name) }
-}
+  if place.number != unknown { return place.number }
 
-fn NameTable.add_new(edit self, place: Place, name: Str) -> u32 {
   var key = place.key, slot = place.slot
   if @free.is_empty() and @names.size == @capacity {
     @make_room()
     slot = @empty_slot(key)
   }
 
-  if name.size > max_short_size {
-    key.high = long_mark + u64(@long_texts.size)
-    @long_texts.push(name)
-  }
+  if not is_short(name) { key = key.with_text_position(@keep_text(name)) }
 
   number = @free.pop() else u32(@names.size)
   if number == @names.size { @names.push(Name.new(key)) } else { @names[number] = Name.new(key) }
@@ -142,8 +134,13 @@ fn NameTable.add_new(edit self, place: Place, name: Str) -> u32 {
   number
 }
 
+fn NameTable.keep_text(edit self, take text: Text) -> Size {
+  @long_texts.push(text)
+  @long_texts.size - 1
+}
+
 inline fn NameTable.empty_slot(self, key: NameKey) -> Size {
-  var slot = Int.wrap(@hasher.hash(NameKey { ..key, high: min(key.high, long_mark) }) >> @shift)
+  var slot = Int(@hasher.hash(key)) & (@slots.size - 1)
   while @slots[slot] != unknown { slot = (slot + 1) & (@slots.size - 1) }
   slot
 }
@@ -155,7 +152,6 @@ fn NameTable.make_room(edit self) {
   }
 
   @slots = List.filled(slots_for(@capacity), unknown)
-  @shift = shift_for(@slots.size)
   @names.reserve_exact(@capacity - @names.size)
 
   var old_texts = @long_texts.take()
@@ -165,12 +161,14 @@ fn NameTable.make_room(edit self) {
       continue
     }
 
-    key = @names[number].key()
-    @slots[@empty_slot(key)] = u32(number)
-    if key.high >= long_mark {
-      @names[number].high = long_mark + u64(@long_texts.size)
-      @long_texts.push(replace(edit old_texts[key.high - long_mark], ""))
+    var key = @names[number].key()
+    if key.is_long() {
+      position = @keep_text(replace(edit old_texts[key.text_position()], ""))
+      @names[number].high = key.with_text_position(position).high
+      key = key.with_text_position(0)
     }
+
+    @slots[@empty_slot(key)] = u32(number)
   }
 }
 
@@ -182,5 +180,5 @@ pub inline fn NameTable.text_of(self, number: u32) -> Text {
 }
 
 fn NameTable.unusual_text(self, key: NameKey) -> Text {
-  if key.high >= long_mark { @long_texts[key.high - long_mark] } else { key.short_text() }
+  if key.is_long() { @long_texts[key.text_position()] } else { key.short_text() }
 }

@@ -64,7 +64,8 @@ test "names with the same hash are told apart" {
   ]
 
   var table = crowded_table()
-  expect table.hasher.key(0, "crowdingaaaaaaaa") == table.hasher.key(0, "crowdingaaaaaaab")
+  expect table.hasher.long_key(0, "crowdingaaaaaaaa")
+    == table.hasher.long_key(0, "crowdingaaaaaaab")
   numbers = names.map(((namespace, name)) => {
     expect table.find(namespace, name).number == unknown
     keep(edit table, name, namespace)

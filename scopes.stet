@@ -4,7 +4,7 @@
 pub module
 
 import ./deferred { DeferredUses, FunctionStart, Use, is_since, outermost_start, push_if }
-import ./name_table { Binding, NameTable, Place, Time, never_used, nothing }
+import ./name_table { Binding, NameTable, Place, Time, nothing }
 
 // Names in different namespaces never hide or clash with each other. Number them as you like, as in
 // `const types = Namespace(1)`.
@@ -178,12 +178,10 @@ inline fn SymbolTable.leave(edit self, scope: Scope) -> Report<T> {
       })
 
       report.settled[start..].reverse()
-      binding.last_used = @now
+      binding.is_used = true
     }
 
-    if binding.last_used == never_used {
-      report.unused.push(declaration(@names, undo.name, binding))
-    }
+    if not binding.is_used { report.unused.push(declaration(@names, undo.name, binding)) }
 
     if binding.is_escaping {
       report.escaping.push(declaration(@names, undo.name, binding))
@@ -201,17 +199,14 @@ fn SymbolTable.leave_function(edit self, edit report: Report<T>) {
   outer = @outer_functions.pop() else panic("a function is open")
   closing = replace(edit @function, outer)
 
-  report.captures.reserve_exact(@captures.size - closing.first_capture)
   var kept = closing.first_capture
-  for at in closing.first_capture..@captures.size {
-    capture = @captures[at]
-    edit binding = @names.at(capture.name).binding
-    binding.is_escaping = true
-    kept_now = Int(outer.is_new_capture(binding.depth, capture.used_before))
-    report.captures.push(@declaration_of(capture.name))
+  report.captures = List.filled_by(@captures.size - closing.first_capture, n => {
+    capture = @captures[closing.first_capture + n]
     @captures[kept] = capture
-    kept += kept_now
-  }
+    kept += Int(capture.used_before < outer.opened_at)
+    @names.at(capture.name).binding.is_escaping = true
+    @declaration_of(capture.name)
+  })
 
   @captures.truncate(kept)
   report.deferred_captures = @deferred.leave_function(
@@ -219,10 +214,6 @@ fn SymbolTable.leave_function(edit self, edit report: Report<T>) {
     if outer.depth > 0 { outer.deferred } else { none },
     use => deferred_use(@names, use),
   )
-}
-
-inline fn Function.is_new_capture(self, depth: u32, used_before: Time) -> Bool {
-  (used_before < @opened_at) & (depth < @depth)
 }
 
 // Gives a name a meaning from here to the end of the innermost scope.
@@ -252,7 +243,7 @@ pub fn SymbolTable.hoist(edit self, namespace: Namespace, name: Str, take value:
 
   place = @place_to_declare(namespace, name)
   scope = @innermost()
-  if @names.at(place.number).binding.last_used >= scope.opened_at {
+  if @names.at(place.number).binding.last_touched >= scope.opened_at {
     fail AlreadyResolved { outer: @declaration_of(place.number) }
   }
 
@@ -270,7 +261,12 @@ inline fn SymbolTable.place_to_declare(self, namespace: Namespace, name: Str) ->
 
 inline fn SymbolTable.bind(edit self, place: Place, name: Str, take value: T, first_deferred: u32) {
   number = @names.add(place, name)
-  hidden = replace(edit @names.at(number).binding, Binding { value, depth: u32(@depth()) })
+  hidden = replace(edit @names.at(number).binding, Binding {
+    value,
+    last_touched: @now,
+    depth: u32(@depth()),
+  })
+
   is_hiding = hidden.depth != nothing
   @stack.push(Undo { name: number, hidden: u32(@hidden.size) * u32(is_hiding), first_deferred })
   push_if(edit @hidden, hidden, is_hiding)
@@ -298,8 +294,9 @@ pub fn SymbolTable.resolve(edit self, namespace: Namespace, name: Str) -> Meanin
   edit binding = @names.at(number).binding
   if binding.value is none { return none }
 
-  used_before = replace(edit binding.last_used, @now)
-  is_new = @function.is_new_capture(binding.depth, used_before)
+  used_before = replace(edit binding.last_touched, @now)
+  binding.is_used = true
+  is_new = used_before < @function.opened_at
   push_if(edit @captures, Capture { name: number, used_before }, is_new)
   meaning_in(binding, @function.depth)
 }
