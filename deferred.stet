@@ -68,6 +68,28 @@ pub inline fn DeferredUses.settle(edit self, edit newest_use: u32, first: u32, v
   }
 }
 
+// The part of a chain from `link` back to the use that's numbered `first`.
+pub data Chain { link: u32, first: u32 }
+
+// About this many uses stay in a core's own cache, and gain nothing from `preload`.
+pub const uses_in_cache = 16_384
+
+// Brings the uses in some chains into the cache, and empties the list. Following one chain waits
+// for memory at each link, but following many side by side overlaps those waits.
+pub fn DeferredUses.preload(self, edit chains: List<Chain>) {
+  while not chains.is_empty() {
+    var kept: Size = 0
+    for at in 0..chains.size {
+      chain = chains[at]
+      chains[kept] = chain
+      kept += Int(is_since(chain.link, chain.first))
+    }
+
+    chains.truncate(kept)
+    for edit chain in chains { chain.link = @uses[chain.link].previous }
+  }
+}
+
 pub fn DeferredUses.function_start(self) -> FunctionStart {
   FunctionStart { first_use: @count(), first_earliest: @earliest.size }
 }

@@ -3,7 +3,9 @@
 
 pub module
 
-import ./deferred { DeferredUses, FunctionStart, Use, is_since, outermost_start, push_if }
+import ./deferred {
+  Chain, DeferredUses, uses_in_cache, FunctionStart, Use, is_since, outermost_start, push_if,
+}
 import ./name_table { Binding, NameTable, Place, Time, nothing }
 
 // Names in different namespaces never hide or clash with each other. Number them as you like, as in
@@ -166,7 +168,46 @@ pub fn SymbolTable.finish(take self) -> Report<T> {
 
 inline fn SymbolTable.leave(edit self, scope: Scope) -> Report<T> {
   var report = Report<T> {}
-  for undo in @stack[scope.first_undo..] {
+  if @stack.size - scope.first_undo < batch_size {
+    @undo(scope.first_undo, @stack.size, edit report)
+  } else {
+    @undo_in_batches(scope, edit report)
+  }
+
+  @stack.truncate(scope.first_undo)
+  @hidden.truncate(scope.first_hidden)
+  report
+}
+
+const batch_size = 128
+
+// Undoes a large scope's declarations. Their deferred uses are likely to be far apart in memory, so
+// those of a whole batch are fetched together.
+fn SymbolTable.undo_in_batches(edit self, scope: Scope, edit report: Report<T>) {
+  use_count = Int(@deferred.count() - scope.first_deferred)
+
+  // This is only a guess, and uses that were made in the scope may all be for names outside it.
+  report.settled.reserve_exact(min(use_count, (@stack.size - scope.first_undo) * 8))
+
+  var chains = List<Chain>()
+  for start in Int(scope.first_undo)..@stack.size by batch_size {
+    end = min(start + batch_size, @stack.size)
+    if use_count > uses_in_cache {
+      for undo in @stack[start..end] {
+        chains.push(Chain { link: @names.at(undo.name).newest_use, first: undo.first_deferred })
+      }
+
+      @deferred.preload(edit chains)
+    }
+
+    @undo(start, end, edit report)
+  }
+}
+
+// Reports the declarations in part of the stack, and gives their names back what they hid. A scope
+// has each name only once, so this can go in the report's order.
+inline fn SymbolTable.undo(edit self, from: Size, to: Size, edit report: Report<T>) {
+  for undo in @stack[from..to] {
     edit name = @names.at(undo.name)
     var binding = replace(edit name.binding, replace(edit @hidden[undo.hidden], Binding {}))
     if is_since(name.newest_use, undo.first_deferred) {
@@ -187,10 +228,6 @@ inline fn SymbolTable.leave(edit self, scope: Scope) -> Report<T> {
       report.escaping.push(declaration(@names, undo.name, binding))
     }
   }
-
-  @stack.truncate(scope.first_undo)
-  @hidden.truncate(scope.first_hidden)
-  report
 }
 
 // Reports the innermost function's captures. The function around it inherits those that are outside

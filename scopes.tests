@@ -162,3 +162,20 @@ test "a function reports the outer names that it's still waiting for, once each"
   table.hoist(values, "far", 3)
   expect answers_of(table.finish()) == [(0, 3), (3, 3), (4, 3)]
 }
+
+test "a large scope settles its many uses in order, and leaves those that came too early" {
+  var table = SymbolTable<Int>.new()
+  (name_count, use_count) = (300, uses_in_cache + 300)
+  for site in 0..use_count { table.defer(values, "f{site % name_count}", site) }
+  table.declare(values, "f0", 0)
+  for n in 1..name_count { table.hoist(values, "f{n}", n) }
+
+  var expected = List<(Int, Int)>()
+  for n in 1..name_count {
+    for site in n..use_count by name_count { expected.push((site, n)) }
+  }
+
+  report = table.finish()
+  expect answers_of(report) == expected and names_of(report.unused) == ["f0"]
+  expect report.undeclared.size == use_count - expected.size
+}
