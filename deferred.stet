@@ -4,7 +4,8 @@
 // declaration covers the uses from some number on, so it settles them by cutting off the front of
 // that chain. A use stays where it is however many scopes close around it.
 
-import ./name_table { nothing, unknown }
+import ./name_key { NameKey }
+import ./name_table { NameTable, nothing, unknown }
 
 // `function_depth` is the depth of the innermost function around the use. `name` is a number in the
 // table of names, and becomes `unknown` once the use is settled.
@@ -18,8 +19,15 @@ pub type Use {
 fn Use.is_waiting(self) -> Bool { @name != unknown }
 
 // `earliest` has, for each open function in turn, the uses that were the only ones in it to be
-// waiting for their name.
-pub type DeferredUses { uses: List<Use> = [], earliest: List<u32> = [] }
+// waiting for their name. `unlinked` has the names of the last few uses, if they're in no chain
+// yet.
+pub type DeferredUses {
+  uses: List<Use> = [],
+  earliest: List<u32> = [],
+  unlinked: List<NameKey> = [],
+}
+
+const max_unlinked = 32
 
 // Where a function's part of `uses` and of `earliest` begins.
 pub type FunctionStart { first_use: u32, first_earliest: Size }
@@ -34,20 +42,70 @@ pub fn DeferredUses.new() -> DeferredUses { DeferredUses {} }
 // Returns the number that the next use will get.
 pub fn DeferredUses.count(self) -> u32 { u32(@uses.size) }
 
-pub inline fn DeferredUses.add(
+// Adds a use of the name that has this number. There can't be any unlinked ones.
+pub inline fn DeferredUses.add<T: Owned>(
   edit self,
+  edit names: NameTable<T>,
   name: u32,
-  edit newest_use: u32,
   site: Int,
   function_depth: u32,
   start: FunctionStart,
 ) {
-  require @uses.size < nothing
-
   number = @count()
-  previous = replace(edit newest_use, number)
+  previous = @join_chain(edit names.at(name).newest_use, number, start)
   @uses.push(Use { site, function_depth, name, previous })
+}
+
+// Adds a use of a short name, and only starts to look it up. Call `link` before a function opens or
+// closes, and before anything could settle this use.
+pub inline fn DeferredUses.add_unlinked<T: Owned>(
+  edit self,
+  edit names: NameTable<T>,
+  key: NameKey,
+  site: Int,
+  function_depth: u32,
+  start: FunctionStart,
+) {
+  names.prefetch_slot(key)
+  @unlinked.push(key)
+  @uses.push(Use { site, function_depth, name: unknown, previous: nothing })
+  if @unlinked.size == max_unlinked { @link(edit names, start) }
+}
+
+// Puts any unlinked uses in their chains. Their lookups wait for memory together, and not in turn.
+pub inline fn DeferredUses.link<T: Owned>(
+  edit self,
+  edit names: NameTable<T>,
+  start: FunctionStart,
+) {
+  if not @unlinked.is_empty() { @link_all(edit names, start) }
+}
+
+fn DeferredUses.link_all<T: Owned>(edit self, edit names: NameTable<T>, start: FunctionStart) {
+  for key in @unlinked { names.prefetch_name(key) }
+
+  first = @uses.size - @unlinked.size
+  for at in 0..@unlinked.size {
+    name = names.add(names.find_short(@unlinked[at]))
+    previous = @join_chain(edit names.at(name).newest_use, u32(first + at), start)
+    @uses[first + at] = Use { ..@uses[first + at], name, previous }
+  }
+
+  @unlinked.clear()
+}
+
+// Puts a use at the front of its name's chain, and returns the one that was there.
+inline fn DeferredUses.join_chain(
+  edit self,
+  edit newest_use: u32,
+  number: u32,
+  start: FunctionStart,
+) -> u32 {
+  require number < nothing
+
+  previous = replace(edit newest_use, number)
   push_if(edit @earliest, number, not is_since(previous, start.first_use))
+  previous
 }
 
 // Pushes an item or doesn't, without a branch, for a condition that's hard to predict.

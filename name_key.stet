@@ -46,6 +46,9 @@ pub fn NameKey.with_text_position(self, position: Size) -> NameKey {
   NameKey { ..self, high: long_mark + u64(position) }
 }
 
+// One bit of 64, for a rough set of names. It needs no seed, since a clash only costs a lookup.
+pub inline fn NameKey.bit(self) -> u64 { u64(1) << ((@low *% final_salt) >> 58) }
+
 inline fn NameKey.size(self) -> Size { Size(@high >> 56) }
 
 // Written like this, it stays in registers. Two calls of `store_le64` would stall the next load.

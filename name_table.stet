@@ -67,7 +67,7 @@ fn next_capacity(capacity: Size) -> Size {
 fn slots_for(capacity: Size) -> Size { capacity * 4 }
 
 // Where a name is in the table, or where it would go. It's good until the next `add`.
-pub type Place { key: NameKey, slot: Size, pub readonly number: u32 }
+pub type Place { pub readonly key: NameKey, slot: Size, pub readonly number: u32 }
 
 pub fn NameTable.new(seed: u64) -> NameTable<T> {
   var names = List<Name<T>>()
@@ -84,14 +84,30 @@ pub fn NameTable.new(seed: u64) -> NameTable<T> {
 pub inline fn NameTable.at(self, number: u32) -> edit Name<T> { @names[number] }
 
 pub inline fn NameTable.find(self, namespace: u32, name: Str) -> Place {
-  if is_short(name) {
-    key = short_key(namespace, name)
-    return @probe(key, other => other == key)
-  }
+  if is_short(name) { return @find_short(short_key(namespace, name)) }
 
   key = @hasher.long_key(namespace, name)
   slot = @slot_of_long_name(key, name)
   Place { key, slot, number: @slots[slot] }
+}
+
+pub inline fn NameTable.find_short(self, key: NameKey) -> Place {
+  @probe(key, other => other == key)
+}
+
+// Whether a lookup is likely to wait for memory, first for the slot and then for the name.
+pub fn NameTable.is_large(self) -> Bool { @names.size > names_in_cache }
+
+const names_in_cache = 8192
+
+pub inline fn NameTable.prefetch_slot(self, key: NameKey) { @slots.prefetch(@first_slot(key)) }
+
+pub inline fn NameTable.prefetch_name(self, key: NameKey) {
+  @names.prefetch(@slots[@first_slot(key)])
+}
+
+inline fn NameTable.first_slot(self, key: NameKey) -> Size {
+  Int(@hasher.hash(key)) & (@slots.size - 1)
 }
 
 // This returns no more than fits in a register, or a short name's Place would go through memory
@@ -106,7 +122,7 @@ fn NameTable.slot_of_long_name(self, key: NameKey, name: Str) -> Size {
 }
 
 inline fn NameTable.probe(self, key: NameKey, is_match: fn(NameKey) -> Bool) -> Place {
-  var slot = Int(@hasher.hash(key)) & (@slots.size - 1)
+  var slot = @first_slot(key)
   var number = @slots[slot]
   while not is_match(@names[number].key()) and number != unknown {
     slot = (slot + 1) & (@slots.size - 1)
@@ -117,7 +133,8 @@ inline fn NameTable.probe(self, key: NameKey, is_match: fn(NameKey) -> Bool) -> 
 }
 
 // Returns the number of the name that `find` has just returned a place for, adding it if it's new.
-pub inline fn NameTable.add(edit self, place: Place, name: Str) -> u32 {
+// Only a long name needs its text.
+pub inline fn NameTable.add(edit self, place: Place, name: Str = "") -> u32 {
   if place.number != unknown { return place.number }
 
   var key = place.key, slot = place.slot
@@ -126,7 +143,7 @@ pub inline fn NameTable.add(edit self, place: Place, name: Str) -> u32 {
     slot = @empty_slot(key)
   }
 
-  if not is_short(name) { key = key.with_text_position(@keep_text(name)) }
+  if key.is_long() { key = key.with_text_position(@keep_text(name)) }
 
   number = @free.pop() else u32(@names.size)
   if number == @names.size { @names.push(Name.new(key)) } else { @names[number] = Name.new(key) }
@@ -140,7 +157,7 @@ fn NameTable.keep_text(edit self, take text: Text) -> Size {
 }
 
 inline fn NameTable.empty_slot(self, key: NameKey) -> Size {
-  var slot = Int(@hasher.hash(key)) & (@slots.size - 1)
+  var slot = @first_slot(key)
   while @slots[slot] != unknown { slot = (slot + 1) & (@slots.size - 1) }
   slot
 }

@@ -113,3 +113,10 @@ test "a crowded table agrees with a Map as it grows and forgets" (seed: u16) {
     }
   }
 }
+
+test "a table that has had 8,192 names stays large, which tests/model.tests relies on" {
+  var table = NameTable<Int>.new(0)
+  numbers = List.filled_by(8192, n => keep(edit table, "filler", u32(n)))
+  for number in numbers { table.at(number).binding = Binding {} }
+  expect table.is_large() and not NameTable<Int>.new(0).is_large()
+}

@@ -6,6 +6,7 @@ pub module
 import ./deferred {
   Chain, DeferredUses, uses_in_cache, FunctionStart, Use, is_since, outermost_start, push_if,
 }
+import ./name_key { is_short, short_key }
 import ./name_table { Binding, NameTable, Place, Time, nothing }
 
 // Names in different namespaces never hide or clash with each other. Number them as you like, as in
@@ -79,7 +80,14 @@ type Undo { name: u32, hidden: u32, first_deferred: u32 }
 type Scope { opened_at: Time, first_undo: u32, first_hidden: u32, first_deferred: u32 }
 
 // An open function owns captures in the same way. The outermost scope counts as a function.
-type Function { opened_at: Time, depth: u32, first_capture: Size, deferred: FunctionStart }
+// `declared` has the bit of each name that the function or its blocks have declared.
+type Function {
+  opened_at: Time,
+  depth: u32,
+  first_capture: Size,
+  deferred: FunctionStart,
+  declared: u64 = 0,
+}
 
 // A function's first use of an outer name, and when its binding had last been used until then.
 type Capture { name: u32, used_before: Time }
@@ -134,6 +142,7 @@ pub fn SymbolTable.open_block(edit self) {
 pub fn SymbolTable.open_function(edit self) {
   tested claim @depth() == (old self).depth() + 1
 
+  @link_uses()
   @open_block()
   @outer_functions.push(@function)
   @function = Function {
@@ -233,6 +242,7 @@ inline fn SymbolTable.undo(edit self, from: Size, to: Size, edit report: Report<
 // Reports the innermost function's captures. The function around it inherits those that are outside
 // it too, unless it has them already. Doing that here keeps a lookup from visiting each function.
 fn SymbolTable.leave_function(edit self, edit report: Report<T>) {
+  @link_uses()
   outer = @outer_functions.pop() else panic("a function is open")
   closing = replace(edit @function, outer)
 
@@ -285,6 +295,7 @@ pub fn SymbolTable.hoist(edit self, namespace: Namespace, name: Str, take value:
   }
 
   @bind(place, name, value, scope.first_deferred)
+  @link_uses()
 }
 
 inline fn SymbolTable.place_to_declare(self, namespace: Namespace, name: Str) -> Place {
@@ -297,6 +308,7 @@ inline fn SymbolTable.place_to_declare(self, namespace: Namespace, name: Str) ->
 }
 
 inline fn SymbolTable.bind(edit self, place: Place, name: Str, take value: T, first_deferred: u32) {
+  @function.declared |= place.key.bit()
   number = @names.add(place, name)
   hidden = replace(edit @names.at(number).binding, Binding {
     value,
@@ -313,15 +325,22 @@ inline fn SymbolTable.bind(edit self, place: Place, name: Str, take value: T, fi
 // or else in the `undeclared` list from `finish`. `site` is any number by which you'll know this
 // use.
 pub fn SymbolTable.defer(edit self, namespace: Namespace, name: Str, site: Int) {
+  // In a large table, the lookup is put off if nothing in this function can settle the use. Only a
+  // name that the function has declared could, or one that it hoists later, and `hoist` sees to
+  // that.
+  if @names.is_large() and @function.depth > 0 and is_short(name) {
+    key = short_key(u32(namespace), name)
+    if @function.declared & key.bit() == 0 {
+      return @deferred.add_unlinked(edit @names, key, site, @function.depth, @function.deferred)
+    }
+  }
+
+  @link_uses()
   number = @names.add(@names.find(u32(namespace), name), name)
-  @deferred.add(
-    number,
-    edit @names.at(number).newest_use,
-    site,
-    @function.depth,
-    @function.deferred,
-  )
+  @deferred.add(edit @names, number, site, @function.depth, @function.deferred)
 }
+
+inline fn SymbolTable.link_uses(edit self) { @deferred.link(edit @names, @function.deferred) }
 
 // Uses a name, and returns what it means here, or none if no open scope has declared it yet.
 pub fn SymbolTable.resolve(edit self, namespace: Namespace, name: Str) -> Meaning<T>? {

@@ -35,6 +35,18 @@ fn Pair.new(seed: u64) -> Pair {
   Pair { real: SymbolTable.new(seed), plain: PlainTable.new() }
 }
 
+// A table that has held many names at once puts off the lookups of some deferred uses.
+fn Pair.large() -> Pair {
+  var pair = Pair.new(0)
+  pair.real.open_block()
+  for n in 0..8192 {
+    pair.real.declare(Namespace(u32(n)), "filler", 0) catch _ { panic("it's new") }
+  }
+
+  pair.real.close()
+  pair
+}
+
 fn Pair.take_step(edit self, step: Step) {
   match step {
     :open_block => @call(:open_block)
@@ -125,8 +137,28 @@ test "long runs agree with the plain table" (seed: u64) {
   }
 }
 
+test "long runs agree with the plain table once the real one is large" (seed: u64) {
+  var rng = random.new(seed), pair = Pair.large()
+  for name_count in [1, 4, 20, 256] {
+    for _ in 0..300 { pair.take_step(random_step(edit rng, name_count)) }
+    while pair.plain.depth() > 0 { pair.take_step(:close) }
+  }
+
+  pair.finish()
+}
+
+test "a large table agrees with the plain one on a function that defers many uses in a row" {
+  var pair = Pair.large()
+  pair.call(:open_function)
+  for n in 0..100 { pair.call(:defer, Namespace(0), "f{n % 40}") }
+  pair.call(each(Kind.declare, Kind.hoist), Namespace(0), "f19")
+  pair.call(:defer, Namespace(0), "f19")
+  pair.finish()
+}
+
 test "the benchmark's files agree with the plain table, at the top or in a block" {
-  var project = Project.new(each(1..=3)), pair = Pair.new(0)
+  var project = Project.new(each(1..=3))
+  var pair = if each(false, true) { Pair.large() } else { Pair.new(0) }
   if each(false, true) { pair.call(:open_block) }
   project.file(each(20, 150))
     .each_token((_, kind, namespace, name) => { pair.call(kind, namespace, name) })
