@@ -5,25 +5,23 @@
 // that chain. A use stays where it is however many scopes close around it.
 
 import ./name_key { NameKey }
-import ./name_table { NameTable, nothing, unknown }
+import ./name_table { NameTable, nothing }
 
-// `function_depth` is the depth of the innermost function around the use. `name` is a number in the
-// table of names, and becomes `unknown` once the use is settled.
-pub type Use {
-  pub readonly site: Int,
-  pub readonly function_depth: u32,
-  pub readonly name: u32,
-  previous: u32,
-}
+// `function_depth` is the depth of the innermost function around the use, or `nothing` once it's
+// settled. A table keeps all of its uses, so they leave out the name, which their chain tells.
+pub type Use { pub readonly site: Int, pub readonly function_depth: u32, previous: u32 }
 
-fn Use.is_waiting(self) -> Bool { @name != unknown }
+fn Use.is_waiting(self) -> Bool { @function_depth != nothing }
+
+// The number of a use, and that of its name.
+type NamedUse { number: u32, name: u32 }
 
 // `earliest` has, for each open function in turn, the uses that were the only ones in it to be
 // waiting for their name. `unlinked` has the names of the last few uses, if they're in no chain
 // yet.
 pub type DeferredUses {
   uses: List<Use> = [],
-  earliest: List<u32> = [],
+  earliest: List<NamedUse> = [],
   unlinked: List<NameKey> = [],
 }
 
@@ -51,9 +49,8 @@ pub inline fn DeferredUses.add<T: Owned>(
   function_depth: u32,
   start: FunctionStart,
 ) {
-  number = @count()
-  previous = @join_chain(edit names.at(name).newest_use, number, start)
-  @uses.push(Use { site, function_depth, name, previous })
+  previous = @join_chain(edit names, NamedUse { number: @count(), name }, start)
+  @uses.push(Use { site, function_depth, previous })
 }
 
 // Adds a use of a short name, and only starts to look it up. Call `link` before a function opens or
@@ -68,7 +65,7 @@ pub inline fn DeferredUses.add_unlinked<T: Owned>(
 ) {
   names.prefetch_slot(key)
   @unlinked.push(key)
-  @uses.push(Use { site, function_depth, name: unknown, previous: nothing })
+  @uses.push(Use { site, function_depth, previous: nothing })
   if @unlinked.size == max_unlinked { @link(edit names, start) }
 }
 
@@ -87,24 +84,24 @@ fn DeferredUses.link_all<T: Owned>(edit self, edit names: NameTable<T>, start: F
   first = @uses.size - @unlinked.size
   for at in 0..@unlinked.size {
     name = names.add(names.find_short(@unlinked[at]))
-    previous = @join_chain(edit names.at(name).newest_use, u32(first + at), start)
-    @uses[first + at] = Use { ..@uses[first + at], name, previous }
+    previous = @join_chain(edit names, NamedUse { number: u32(first + at), name }, start)
+    @uses[first + at].previous = previous
   }
 
   @unlinked.clear()
 }
 
 // Puts a use at the front of its name's chain, and returns the one that was there.
-inline fn DeferredUses.join_chain(
+inline fn DeferredUses.join_chain<T: Owned>(
   edit self,
-  edit newest_use: u32,
-  number: u32,
+  edit names: NameTable<T>,
+  use: NamedUse,
   start: FunctionStart,
 ) -> u32 {
-  require number < nothing
+  require use.number < nothing
 
-  previous = replace(edit newest_use, number)
-  push_if(edit @earliest, number, not is_since(previous, start.first_use))
+  previous = replace(edit names.at(use.name).newest_use, use.number)
+  push_if(edit @earliest, use, not is_since(previous, start.first_use))
   previous
 }
 
@@ -121,7 +118,7 @@ pub inline fn DeferredUses.settle(edit self, edit newest_use: u32, first: u32, v
   while is_since(newest_use, first) {
     edit use = @uses[newest_use]
     visit(use)
-    use.name = unknown
+    use.function_depth = nothing
     newest_use = use.previous
   }
 }
@@ -153,22 +150,23 @@ pub fn DeferredUses.function_start(self) -> FunctionStart {
 }
 
 // Returns the oldest use of each name that a closing function still waits for, as `convert` makes
-// it. The function around it, which began at `outer`, then waits for those names too.
+// it from the name and the site. Any function around it, which began at `outer`, then waits for
+// those names too.
 pub inline fn DeferredUses.leave_function<R>(
   edit self,
   start: FunctionStart,
   outer: FunctionStart?,
-  convert: fn(Use) -> R,
+  convert: fn(u32, Int) -> R,
 ) -> List<R> {
   var waiting = List<R>(), kept = start.first_earliest
   waiting.reserve_exact(@earliest.size - start.first_earliest)
   for at in start.first_earliest..@earliest.size {
-    number = @earliest[at]
-    use = @uses[number]
+    named = @earliest[at]
+    use = @uses[named.number]
     if not use.is_waiting() { continue }
 
-    waiting.push(convert(use))
-    @earliest[kept] = number
+    waiting.push(convert(named.name, use.site))
+    @earliest[kept] = named
     if outer is some(function) { kept += Int(not is_since(use.previous, function.first_use)) }
   }
 
@@ -176,9 +174,21 @@ pub inline fn DeferredUses.leave_function<R>(
   waiting
 }
 
-// Visits each use that's still waiting, oldest first.
-pub fn DeferredUses.each_waiting(self, visit: fn(Use)) {
-  for use in @uses {
-    if use.is_waiting() { visit(use) }
+// Returns each use that's still waiting, oldest first, as `convert` makes it.
+pub fn DeferredUses.all_waiting<T: Owned, R>(
+  self,
+  names: NameTable<T>,
+  convert: fn(u32, Int) -> R,
+) -> List<R> {
+  var waiting = List<NamedUse>()
+  for name in 0..names.size() {
+    var number = names.at(name).newest_use
+    while number != nothing {
+      waiting.push(NamedUse { number, name })
+      number = @uses[number].previous
+    }
   }
+
+  waiting.sort_by_int(use => use.number)
+  waiting.map(use => convert(use.name, @uses[use.number].site))
 }

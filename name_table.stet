@@ -81,6 +81,12 @@ pub fn NameTable.new(seed: u64) -> NameTable<T> {
   }
 }
 
+// Every name's number is less than this.
+pub fn NameTable.size(self) -> u32 { u32(@names.size) }
+
+// Frees the slots. After this, a name can only be reached by its number.
+pub fn NameTable.end_lookups(edit self) { @slots = [] }
+
 pub inline fn NameTable.at(self, number: u32) -> edit Name<T> { @names[number] }
 
 pub inline fn NameTable.find(self, namespace: u32, name: Str) -> Place {

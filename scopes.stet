@@ -4,7 +4,7 @@
 pub module
 
 import ./deferred {
-  Chain, DeferredUses, uses_in_cache, FunctionStart, Use, is_since, outermost_start, push_if,
+  Chain, DeferredUses, uses_in_cache, FunctionStart, is_since, outermost_start, push_if,
 }
 import ./name_key { is_short, short_key }
 import ./name_table { Binding, NameTable, Place, Time, nothing }
@@ -118,7 +118,7 @@ pub type SymbolTable<T: Copy + Owned> {
 // Returns a table whose outermost scope is open. If the names come from someone who might choose
 // them to collide, pass a random seed. It only affects speed.
 pub fn SymbolTable.new(seed: u64 = 0) -> SymbolTable<T> {
-  tested claim result.depth() == 0
+  claim result.depth() == 0
 
   SymbolTable { names: NameTable.new(seed), deferred: DeferredUses.new() }
 }
@@ -127,7 +127,7 @@ pub fn SymbolTable.new(seed: u64 = 0) -> SymbolTable<T> {
 pub fn SymbolTable.depth(self) -> Size { @scopes.size }
 
 pub fn SymbolTable.open_block(edit self) {
-  tested claim @depth() == (old self).depth() + 1
+  claim @depth() == (old self).depth() + 1
 
   @now += 1
   @scopes.push(Scope {
@@ -140,7 +140,7 @@ pub fn SymbolTable.open_block(edit self) {
 
 // Opens a scope that's also a function boundary, so that it captures the outer names that it uses.
 pub fn SymbolTable.open_function(edit self) {
-  tested claim @depth() == (old self).depth() + 1
+  claim @depth() == (old self).depth() + 1
 
   @link_uses()
   @open_block()
@@ -158,7 +158,7 @@ fn SymbolTable.innermost(self) -> Scope { @scopes.last() else outermost }
 // Closes the innermost scope, which can't be the outermost one.
 pub fn SymbolTable.close(edit self) -> ignorable Report<T> {
   require @depth() > 0
-  tested claim @depth() == (old self).depth() - 1
+  claim @depth() == (old self).depth() - 1
 
   scope = @scopes.pop() else never
   var report = @leave(scope)
@@ -170,8 +170,11 @@ pub fn SymbolTable.close(edit self) -> ignorable Report<T> {
 pub fn SymbolTable.finish(take self) -> Report<T> {
   require @depth() == 0
 
+  // This report is the largest, and memory is at its peak while it's made.
+  @names.end_lookups()
   var report = @leave(outermost)
-  @deferred.each_waiting(use => report.undeclared.push(deferred_use(@names, use)))
+  report.undeclared =
+    @deferred.all_waiting(@names, (name, site) => deferred_use(@names, name, site))
   report
 }
 
@@ -195,8 +198,10 @@ const batch_size = 128
 fn SymbolTable.undo_in_batches(edit self, scope: Scope, edit report: Report<T>) {
   use_count = Int(@deferred.count() - scope.first_deferred)
 
-  // This is only a guess, and uses that were made in the scope may all be for names outside it.
-  report.settled.reserve_exact(min(use_count, (@stack.size - scope.first_undo) * 8))
+  // These are guesses that save copying the lists as they grow. Room that isn't used isn't touched.
+  count = @stack.size - scope.first_undo
+  report.settled.reserve_exact(min(use_count, count * 8))
+  report.escaping.reserve_exact(count)
 
   var chains = List<Chain>()
   for start in Int(scope.first_undo)..@stack.size by batch_size {
@@ -259,19 +264,17 @@ fn SymbolTable.leave_function(edit self, edit report: Report<T>) {
   report.deferred_captures = @deferred.leave_function(
     closing.deferred,
     if outer.depth > 0 { outer.deferred } else { none },
-    use => deferred_use(@names, use),
+    (name, site) => deferred_use(@names, name, site),
   )
 }
 
 // Gives a name a meaning from here to the end of the innermost scope.
 pub fn SymbolTable.declare(edit self, namespace: Namespace, name: Str, take value: T)
     fails Duplicate<T> {
-  tested claim fails == (old self).is_declared_here(namespace, name)
-  tested claim if fails Duplicate(refusal) {
-    (old self).is_visible(namespace, name, refusal.earlier)
-  }
+  claim fails == (old self).is_declared_here(namespace, name)
+  claim if fails Duplicate(refusal) { (old self).is_visible(namespace, name, refusal.earlier) }
 
-  tested claim if fails { identical(self, old self) }
+  claim if fails { identical(self, old self) }
 
   place = @place_to_declare(namespace, name)
   @bind(place, name, value, @deferred.count())
@@ -281,12 +284,10 @@ pub fn SymbolTable.declare(edit self, namespace: Namespace, name: Str, take valu
 // deferred since it opened.
 pub fn SymbolTable.hoist(edit self, namespace: Namespace, name: Str, take value: T)
     fails Duplicate<T> | AlreadyResolved<T> {
-  tested claim (fails Duplicate(_)) == (old self).is_declared_here(namespace, name)
-  tested claim if fails Duplicate(refusal) {
-    (old self).is_visible(namespace, name, refusal.earlier)
-  }
+  claim (fails Duplicate(_)) == (old self).is_declared_here(namespace, name)
+  claim if fails Duplicate(refusal) { (old self).is_visible(namespace, name, refusal.earlier) }
 
-  tested claim if fails { identical(self, old self) }
+  claim if fails { identical(self, old self) }
 
   place = @place_to_declare(namespace, name)
   scope = @innermost()
@@ -344,7 +345,7 @@ inline fn SymbolTable.link_uses(edit self) { @deferred.link(edit @names, @functi
 
 // Uses a name, and returns what it means here, or none if no open scope has declared it yet.
 pub fn SymbolTable.resolve(edit self, namespace: Namespace, name: Str) -> Meaning<T>? {
-  tested claim identical(result, (old self).peek(namespace, name))
+  claim identical(result, (old self).peek(namespace, name))
 
   number = @names.find(u32(namespace), name).number
   edit binding = @names.at(number).binding
@@ -390,9 +391,12 @@ inline fn declaration<T: Copy + Owned>(
   }
 }
 
-inline fn deferred_use<B: Owned>(names: NameTable<B>, use: Use) -> DeferredUse {
-  namespace = Namespace(names.namespace_of(use.name))
-  DeferredUse { namespace, name: names.text_of(use.name), site: use.site }
+inline fn deferred_use<T: Owned>(names: NameTable<T>, number: u32, site: Int) -> DeferredUse {
+  DeferredUse {
+    namespace: Namespace(names.namespace_of(number)),
+    name: names.text_of(number),
+    site,
+  }
 }
 
 // The claims above describe a refusal in terms of what `peek` would have found.
