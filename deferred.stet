@@ -6,6 +6,7 @@
 
 import ./name_key { NameKey }
 import ./name_table { NameTable, nothing }
+import ./push_if { push_if }
 
 // `function_depth` is the depth of the innermost function around the use, or `nothing` once it's
 // settled. A table keeps all of its uses, so they leave out the name, which their chain tells.
@@ -103,13 +104,6 @@ inline fn DeferredUses.join_chain<T: Owned>(
   previous = replace(edit names.at(use.name).newest_use, use.number)
   push_if(edit @earliest, use, not is_since(previous, start.first_use))
   previous
-}
-
-// Pushes an item or doesn't, without a branch, for a condition that's hard to predict.
-pub inline fn push_if<T>(edit items: List<T>, take item: T, condition: Bool) {
-  size = items.size + Int(condition)
-  items.push(item)
-  items.truncate(size)
 }
 
 // Visits the uses of a name that are waiting and are numbered `first` or more, newest first. They

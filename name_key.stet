@@ -31,6 +31,8 @@ pub inline fn short_key(namespace: u32, name: [u8]) -> NameKey {
   at = min(head.size, 8) - 4
   halves = u64(head.load_le32(0)) | (u64(head.load_le32(at)) << (at * 8))
   tail = if (size - 1) & 8 != 0 { name[size - 8..] } else { zeros[..8] }
+
+  // The shift is 8 * (16 - size) if there's a tail, and otherwise it doesn't matter.
   NameKey {
     low: (bytes & tiny_masks[size]) | halves,
     high: (tail.load_le64(0) >> ((-8 * size) & 63)) | (u64(size) << 56),

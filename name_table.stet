@@ -9,10 +9,13 @@ import ./name_key { Hasher, NameKey, is_short, short_key }
 // Stands for no use, or no depth.
 pub const nothing = u32.max_value()
 
+// The clock ticks whenever a scope opens. So something happened inside a scope that's still open
+// exactly if its time is at least the scope's `opened_at`, and no use has to visit the scopes.
 pub type Time = Size
 
 // What a declaration made of a name. For a name that isn't visible, the value is none and the depth
 // is `nothing`. An optional Binding would be plainer, but a test of its depth would need a branch.
+// `last_touched` is when it was declared or last resolved. In this order, the fields pack tightly.
 pub data Binding<T: Owned> {
   last_touched: Time = 0,
   value: T? = none,
@@ -60,6 +63,7 @@ pub type NameTable<T: Owned> {
 
 const first_capacity = 16
 
+// A small table grows in large steps, since most of its life would otherwise go on rebuilding it.
 fn next_capacity(capacity: Size) -> Size {
   capacity * (if capacity < 1024 { 8 } else { 2 })
 }

@@ -3,11 +3,10 @@
 
 pub module
 
-import ./deferred {
-  Chain, DeferredUses, uses_in_cache, FunctionStart, is_since, outermost_start, push_if,
-}
+import ./deferred { Chain, DeferredUses, FunctionStart, is_since, outermost_start, uses_in_cache }
 import ./name_key { is_short, short_key }
 import ./name_table { Binding, NameTable, Place, Time, nothing }
+import ./push_if { push_if }
 
 // Names in different namespaces never hide or clash with each other. Number them as you like, as in
 // `const types = Namespace(1)`.
@@ -68,9 +67,6 @@ AlreadyResolved<T> is Shown {
   }
 }
 
-// The table's clock ticks whenever a scope opens. So something happened inside a scope that's still
-// open exactly if its time is at least the scope's `opened_at`, and no use has to visit the scopes.
-
 // The stack has one of these for each declaration. `name` is a number in the table of names, and
 // `hidden` is the position of the binding that it had before. The declaration covers the deferred
 // uses from `first_deferred` on, unless an inner one settles them first.
@@ -89,7 +85,7 @@ type Function {
   declared: u64 = 0,
 }
 
-// A function's first use of an outer name, and when its binding had last been used until then.
+// A function's first use of an outer name, and when its binding had last been touched until then.
 type Capture { name: u32, used_before: Time }
 
 const outermost = Scope { opened_at: 1, first_undo: 0, first_hidden: 1, first_deferred: 0 }
@@ -128,6 +124,9 @@ pub fn SymbolTable.depth(self) -> Size { @scopes.size }
 
 pub fn SymbolTable.open_block(edit self) {
   claim @depth() == (old self).depth() + 1
+
+  // A depth is kept in 32 bits, and the last of those numbers is reserved.
+  if @depth() + 1 >= nothing { panic("too many scopes are open") }
 
   @now += 1
   @scopes.push(Scope {
@@ -237,7 +236,6 @@ inline fn SymbolTable.undo(edit self, from: Size, to: Size, edit report: Report<
     }
 
     if not binding.is_used { report.unused.push(declaration(@names, undo.name, binding)) }
-
     if binding.is_escaping {
       report.escaping.push(declaration(@names, undo.name, binding))
     }
@@ -273,7 +271,6 @@ pub fn SymbolTable.declare(edit self, namespace: Namespace, name: Str, take valu
     fails Duplicate<T> {
   claim fails == (old self).is_declared_here(namespace, name)
   claim if fails Duplicate(refusal) { (old self).is_visible(namespace, name, refusal.earlier) }
-
   claim if fails { identical(self, old self) }
 
   place = @place_to_declare(namespace, name)
@@ -286,7 +283,6 @@ pub fn SymbolTable.hoist(edit self, namespace: Namespace, name: Str, take value:
     fails Duplicate<T> | AlreadyResolved<T> {
   claim (fails Duplicate(_)) == (old self).is_declared_here(namespace, name)
   claim if fails Duplicate(refusal) { (old self).is_visible(namespace, name, refusal.earlier) }
-
   claim if fails { identical(self, old self) }
 
   place = @place_to_declare(namespace, name)
@@ -351,6 +347,7 @@ pub fn SymbolTable.resolve(edit self, namespace: Namespace, name: Str) -> Meanin
   edit binding = @names.at(number).binding
   if binding.value is none { return none }
 
+  // If the function had declared the name or used it already, it would have been touched since.
   used_before = replace(edit binding.last_touched, @now)
   binding.is_used = true
   is_new = used_before < @function.opened_at

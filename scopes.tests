@@ -179,3 +179,13 @@ test "a large scope settles its many uses in order, and leaves those that came t
   expect answers_of(report) == expected and names_of(report.unused) == ["f0"]
   expect report.undeclared.size == use_count - expected.size
 }
+
+test "a name can mean none, and still be declared" {
+  var table = SymbolTable<Int?>.new()
+  table.declare(values, "x", none)
+  table.open_block()
+  table.declare(values, "x", 1)
+  table.close()
+  expect table.resolve(values, "x") is some(found) and found.value is none
+  expect table.declare(values, "x", 2) fails Duplicate { .. }
+}
