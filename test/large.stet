@@ -64,9 +64,26 @@ fn many_names() {
   check(report.undeclared.size == million, "every use of the missing name is reported")
 }
 
+// The table forgets these as it fills. If it did that too often, each time would cost all it holds.
+fn passing_names() {
+  var table = SymbolTable<Int>.new()
+  kept_count = 131_070  // This leaves room for one more.
+  for n in 0..kept_count { table.declare(values, "kept{n}", n) }
+  for n in 0..million {
+    name = if n % 2 == 0 { "t{n}" } else { "a_long_temporary_{n}" }
+    table.open_block()
+    table.declare(values, name, n)
+    check(table.close().unused.map(each => each.name) == [name], "a passing name is reported")
+    check(table.peek(values, name) is none, "and is then gone")
+  }
+
+  check(table.finish().unused.all(each => each.name == "kept{each.value}"), "the others are kept")
+}
+
 fn main() {
   start = Clock.monotonic()
   deep_functions()
   many_names()
+  passing_names()
   Console.print("passed in {Clock.monotonic() - start}")
 }
