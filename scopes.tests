@@ -189,3 +189,47 @@ test "a name can mean none, and still be declared" {
   expect table.resolve(values, "x") is some(found) and found.value is none
   expect table.declare(values, "x", 2) fails Duplicate { .. }
 }
+
+// The sizes of the lists that grow as scopes open and declare, and so have to shrink as they close.
+fn SymbolTable.list_sizes(self) -> List<Size> {
+  [@stack.size, @hidden.size, @scopes.size, @outer_functions.size, @captures.size]
+}
+
+test "closing a scope gives back all the room that it took" {
+  name_count = each(1, batch_size + 1)
+  var table = SymbolTable<Int>.new()
+  for n in 0..name_count { table.declare(values, "outer{n}", n) }
+  if each(false, true) { table.open_function() }
+  for n in 0..name_count { _ = table.resolve(values, "outer{n}") }
+
+  sizes = table.list_sizes()
+  for round in 0..40 {
+    if round % 2 == 0 { table.open_function() } else { table.open_block() }
+    for n in 0..name_count {
+      _ = table.resolve(values, "outer{n}")
+      table.declare(values, "outer{n}", n)
+      table.defer(values, "inner{round}_{n}", site: n)
+      table.hoist(values, "inner{round}_{n}", n)
+    }
+
+    table.close()
+    expect table.list_sizes() == sizes
+  }
+
+  // It has seen 41 names for each outer one, but never more than two at once.
+  expect table.names.size() <= 16 * name_count
+}
+
+test "using a name again, or being refused, takes no more room" {
+  var table = SymbolTable<Int>.new()
+  table.declare(values, "outer", 1)
+  table.open_function()
+  table.declare(values, "inner", 2)
+  _ = table.resolve(values, "outer")
+
+  sizes = (table.list_sizes(), table.names.size())
+  for name in ["outer", "inner", "missing"] { _ = table.resolve(values, name) }
+  expect table.declare(values, "inner", 3) fails Duplicate { .. }
+  expect table.hoist(values, "outer", 3) fails AlreadyResolved { .. }
+  expect (table.list_sizes(), table.names.size()) == sizes
+}
