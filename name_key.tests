@@ -49,3 +49,14 @@ test "numbered names spread over a table as random ones would" {
   // Random hashes would take 3,223 of the slots, with a standard deviation of 21.
   expect slots.size > 3120
 }
+
+// Someone who knows either mask can make a product zero, whatever the other one is.
+test "each bit of the seed changes both masks, and a long name's digest" {
+  (known, seeded) = (Hasher.new(0), Hasher.new(u64(1) << each(0..64)))
+  expect seeded.low_mask != known.low_mask and seeded.high_mask != known.high_mask
+
+  var one = [u8(1); 16], other = [u8(2); 16]
+  one.store_le64(0, known.low_mask)
+  other.store_le64(0, known.low_mask)
+  expect known.digest(one) == known.digest(other) and seeded.digest(one) != seeded.digest(other)
+}

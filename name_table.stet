@@ -53,7 +53,7 @@ const blank_key = NameKey { low: 0, high: 127 << 56, namespace: 0 }
 // `capacity` is how many names it can have, and the number of slots is a power of two. `free` has
 // the numbers of forgotten names.
 pub type NameTable<T: Owned> {
-  hasher: Hasher,
+  pub readonly hasher: Hasher,
   slots: List<u32>,
   capacity: Size,
   names: List<Name<T>>,

@@ -120,3 +120,16 @@ test "a table that has had 8,192 names stays large, which tests/model.tests reli
   for number in numbers { table.at(number).binding = Binding {} }
   expect table.is_large() and not NameTable<Int>.new(0).is_large()
 }
+
+test "names that were chosen to collide are scattered by a change to any bit of the seed" {
+  prefix = each("", "8_bytes_", "a_name_too_long_for_a_key", "long".repeat(20))
+  known = NameTable<Int>.new(0)
+  names = List.filled_by(3000, n => "{prefix}{n}").filter(name => known.find(0, name).slot == 0)
+  expect names.size >= 32
+
+  // Random hashes would put 32 names in about 25 of the 64 slots, with a standard deviation of 2.
+  for bit in 0..64 {
+    table = NameTable<Int>.new(u64(1) << bit)
+    expect Set.of(names[..32].map(name => table.find(0, name).slot)).size >= 16
+  }
+}

@@ -1,3 +1,5 @@
+import ./name_key { Hasher }
+
 const values = Namespace(0)
 const types = Namespace(1)
 
@@ -232,4 +234,10 @@ test "using a name again, or being refused, takes no more room" {
   expect table.declare(values, "inner", 3) fails Duplicate { .. }
   expect table.hoist(values, "outer", 3) fails AlreadyResolved { .. }
   expect (table.list_sizes(), table.names.size()) == sizes
+}
+
+test "a table hashes with the whole of its seed, even after it has grown" (seed: u64) {
+  var table = SymbolTable<Int>.new(seed)
+  for n in 0..20 { table.declare(values, "name{n}", n) }
+  expect table.names.hasher == Hasher.new(seed)
 }
