@@ -24,6 +24,9 @@ const tiny_masks: [u64; 16] = [0, 0xff, 0xffff, 0xff_ffff, 0, 0, 0, 0, 0, 0, 0, 
 // `size > 8`.
 pub inline fn short_key(namespace: u32, name: [u8]) -> NameKey {
   require is_short(name)
+  claim result.holds(name) by { cases name.size }
+  claim result.namespace == namespace
+  claim never panics
 
   size = name.size
   bytes = u64(name[0]) | (u64(name[size / 2]) << 8) | (u64(name[size - 1]) << 16)
@@ -31,6 +34,20 @@ pub inline fn short_key(namespace: u32, name: [u8]) -> NameKey {
   at = min(head.size, 8) - 4
   halves = u64(head.load_le32(0)) | (u64(head.load_le32(at)) << (at * 8))
   tail = if (size - 1) & 8 != 0 { name[size - 8..] } else { zeros[..8] }
+
+  spec low = (bytes & tiny_masks[size]) | halves
+  spec high = (tail.load_le64(0) >> ((-8 * size) & 63)) | (u64(size) << 56)
+  prove every k in 0..8 {
+    (low >> (k * 8)) & 255 == if k < size { name[k] } else { 0 }
+  } by {
+    cases size
+  }
+
+  prove every k in 8..15 {
+    (high >> ((k - 8) * 8)) & 255 == if k < size { name[k] } else { 0 }
+  } by {
+    cases size
+  }
 
   // The shift is 8 * (16 - size) if there's a tail, and otherwise it doesn't matter.
   NameKey {
@@ -55,6 +72,8 @@ inline fn NameKey.size(self) -> Size { Size(@high >> 56) }
 
 // Written like this, it stays in registers. Two calls of `store_le64` would stall the next load.
 inline fn NameKey.bytes(self) -> [u8; 16] {
+  claim every k in 0..16 { result[k] == @byte(k) }
+
   var bytes = [u8(0); 16]
   for k in 0..16 {
     bytes[k] = u8.wrap((if k < 8 { @low } else { @high }) >> (k % 8 * 8))
@@ -65,6 +84,8 @@ inline fn NameKey.bytes(self) -> [u8; 16] {
 
 // Returns the name if it's short and ASCII, by copying all sixteen bytes and then cutting them.
 pub inline fn NameKey.ascii_text(self) -> Text? {
+  claim if result is some(text) { not @is_long() and @starts_with(text) }
+
   bytes = @bytes()
   var text: Text = (try bytes.ascii()).as_str()
   text.truncate(@size())
@@ -72,6 +93,8 @@ pub inline fn NameKey.ascii_text(self) -> Text? {
 }
 
 pub fn NameKey.short_text(self) -> Text {
+  claim @starts_with(result)
+
   bytes = @bytes()
   bytes[..@size()].utf8() else panic("a short name's key was made from its text")
 }
@@ -102,6 +125,8 @@ pub inline fn Hasher.hash(self, key: NameKey) -> u32 {
 // Three pieces of sixteen bytes cover any name of up to 48, so only a longer one needs the loop.
 fn Hasher.digest(self, name: [u8]) -> u64 {
   require not is_short(name)
+  claim never panics
+  claim terminates
 
   if name.is_empty() { return 0 }
 
@@ -124,3 +149,30 @@ inline fn Hasher.mix(self, state: u64, bytes: [u8], at: Int) -> u64 {
 
 // Combines the two halves of a 128-bit product.
 inline fn fold(a: u64, b: u64) -> u64 { (a *% b) ^ a.mul_high(b) }
+
+spec fn NameKey.byte(self, k: Int) -> Int {
+  require 0 <= k < 16
+
+  (if k < 8 { @low >> (k * 8) } else { @high >> ((k - 8) * 8) }) & 255
+}
+
+// Whether this is the key of a short name: its bytes, then zeros, and then its size.
+pub spec fn NameKey.holds(self, name: [u8]) -> Bool {
+  0 < name.size <= max_short_size and @high >> 56 == name.size and every k in 0..15 {
+    @byte(k) == if k < name.size { name[k] } else { 0 }
+  }
+}
+
+pub spec fn NameKey.starts_with(self, text: [u8]) -> Bool {
+  text.size == min(@high >> 56, 16) and every k in 0..text.size { text[k] == @byte(k) }
+}
+
+pub proof fn same_key_same_name(key: NameKey, one: [u8], other: [u8]) {
+  require key.holds(one), key.holds(other) or key.starts_with(other)
+  claim one == other
+}
+
+pub proof fn same_name_same_key(one: NameKey, other: NameKey, name: [u8]) {
+  require one.holds(name), other.holds(name), one.namespace == other.namespace
+  claim one == other
+}
