@@ -25,6 +25,7 @@ pub type DeferredUses {
   earliest: List<NamedUse> = [],
   unlinked: List<NameKey> = [],
 }
+  claim every key in @unlinked { not key.is_long() }
 
 const max_unlinked = 32
 
@@ -50,6 +51,8 @@ pub inline fn DeferredUses.add<T: Owned>(
   function_depth: u32,
   start: FunctionStart,
 ) {
+  claim names.keeps_bindings_of(old names)
+
   previous = @join_chain(edit names, NamedUse { number: @count(), name }, start)
   @uses.push(Use { site, function_depth, previous })
 }
@@ -64,6 +67,9 @@ pub inline fn DeferredUses.add_unlinked<T: Owned>(
   function_depth: u32,
   start: FunctionStart,
 ) {
+  proved require not key.is_long()
+  claim names.keeps_bindings_of(old names)
+
   names.prefetch_slot(key)
   @unlinked.push(key)
   @uses.push(Use { site, function_depth, previous: nothing })
@@ -76,14 +82,20 @@ pub inline fn DeferredUses.link<T: Owned>(
   edit names: NameTable<T>,
   start: FunctionStart,
 ) {
+  claim names.keeps_bindings_of(old names)
+
   if not @unlinked.is_empty() { @link_all(edit names, start) }
 }
 
 fn DeferredUses.link_all<T: Owned>(edit self, edit names: NameTable<T>, start: FunctionStart) {
+  claim names.keeps_bindings_of(old names)
+
   for key in @unlinked { names.prefetch_name(key) }
 
   first = @uses.size - @unlinked.size
   for at in 0..@unlinked.size {
+    invariant names.keeps_bindings_of(old names)
+
     name = names.add(names.find_short(@unlinked[at]))
     previous = @join_chain(edit names, NamedUse { number: u32(first + at), name }, start)
     @uses[first + at].previous = previous
@@ -100,8 +112,9 @@ inline fn DeferredUses.join_chain<T: Owned>(
   start: FunctionStart,
 ) -> u32 {
   require use.number < nothing
+  claim names.keeps_bindings_of(old names)
 
-  previous = replace(edit names.at(use.name).newest_use, use.number)
+  previous = replace(edit names.newest_use_of(use.name), use.number)
   push_if(edit @earliest, use, not is_since(previous, start.first_use))
   previous
 }
@@ -176,7 +189,7 @@ pub fn DeferredUses.all_waiting<T: Owned, R>(
 ) -> List<R> {
   var waiting = List<NamedUse>()
   for name in 0..names.size() {
-    var number = names.at(name).newest_use
+    var number = names.newest_use_of(name)
     while number != nothing {
       waiting.push(NamedUse { number, name })
       number = @uses[number].previous

@@ -84,7 +84,7 @@ inline fn NameKey.bytes(self) -> [u8; 16] {
 
 // Returns the name if it's short and ASCII, by copying all sixteen bytes and then cutting them.
 pub inline fn NameKey.ascii_text(self) -> Text? {
-  claim if result is some(text) { not @is_long() and @starts_with(text) }
+  claim if result is some(text) { not @is_long() and text == @spelling() }
 
   bytes = @bytes()
   var text: Text = (try bytes.ascii()).as_str()
@@ -93,7 +93,7 @@ pub inline fn NameKey.ascii_text(self) -> Text? {
 }
 
 pub fn NameKey.short_text(self) -> Text {
-  claim @starts_with(result)
+  claim result == @spelling()
 
   bytes = @bytes()
   bytes[..@size()].utf8() else panic("a short name's key was made from its text")
@@ -163,16 +163,10 @@ pub spec fn NameKey.holds(self, name: [u8]) -> Bool {
   }
 }
 
-pub spec fn NameKey.starts_with(self, text: [u8]) -> Bool {
-  text.size == min(@high >> 56, 16) and every k in 0..text.size { text[k] == @byte(k) }
+pub spec fn NameKey.spelling(self) -> [u8] {
+  range_list(0, 16).map(k => u8(@byte(k)))[..min(Int(@high >> 56), 16)]
 }
 
-pub proof fn same_key_same_name(key: NameKey, one: [u8], other: [u8]) {
-  require key.holds(one), key.holds(other) or key.starts_with(other)
-  claim one == other
-}
-
-pub proof fn same_name_same_key(one: NameKey, other: NameKey, name: [u8]) {
-  require one.holds(name), other.holds(name), one.namespace == other.namespace
-  claim one == other
+pub spec fn NameKey.without_position(self) -> NameKey {
+  if @is_long() { NameKey { ..self, high: long_mark } } else { self }
 }

@@ -4,6 +4,8 @@
 // So undoing a declaration is one store, and linear probing needs no tombstones. When the table is
 // full, it forgets the names that are idle, and only grows if that doesn't free enough of it.
 
+part proofs/name_table
+
 import ./name_key { Hasher, NameKey, is_short, short_key }
 
 // Stands for no use, or no depth.
@@ -28,12 +30,12 @@ pub data Binding<T: Owned> {
 // waiting for it. A name with neither is idle, and its number may go to another at the next `add`.
 // The other fields are those of its key, but a long name's `high` also has the position of its
 // text.
-pub type Name<T: Owned> {
+type Name<T: Owned> {
   low: u64,
   high: u64,
   namespace: u32,
-  pub newest_use: u32 = nothing,
-  pub binding: Binding<T> = Binding {},
+  newest_use: u32 = nothing,
+  binding: Binding<T> = Binding {},
 }
 
 fn Name.is_idle(self) -> Bool { (@binding.depth & @newest_use) == nothing }
@@ -51,7 +53,8 @@ pub const unknown: u32 = 0
 const blank_key = NameKey { low: 0, high: 127 << 56, namespace: 0 }
 
 // `capacity` is how many names it can have, and the number of slots is a power of two. `free` has
-// the numbers of forgotten names.
+// the numbers of forgotten names. For proofs, `ids` says which name has each number, if any does,
+// and `slot_of` says where it is.
 pub type NameTable<T: Owned> {
   pub readonly hasher: Hasher,
   slots: List<u32>,
@@ -59,7 +62,14 @@ pub type NameTable<T: Owned> {
   names: List<Name<T>>,
   free: List<u32> = [],
   long_texts: List<Text> = [],
+  ids: ProofOnly<List<NameId?>> = proof_only([none]),
+  slot_of: ProofOnly<List<Size>> = proof_only([0]),
 }
+  claim is_power_of_two(@capacity) and (@slots.is_empty() or is_power_of_two(@slots.size))
+  claim are_stored(@ids, @names, @long_texts)
+  claim are_distinct(@ids) and @slot_of.size == @ids.size
+  claim are_free(@ids, @free)
+  claim @slots.is_empty() or are_reachable(@ids, @ids.size, @hasher, @slots, @slot_of)
 
 const first_capacity = 16
 
@@ -74,6 +84,9 @@ fn slots_for(capacity: Size) -> Size { capacity * 4 }
 pub type Place { pub readonly key: NameKey, slot: Size, pub readonly number: u32 }
 
 pub fn NameTable.new(seed: u64) -> NameTable<T> {
+  claim result.hasher == Hasher.new(seed)
+  claim every number: u32 { result.binding(number).is_blank() }
+
   var names = List<Name<T>>()
   names.reserve_exact(first_capacity)
   names.push(Name.new(blank_key))
@@ -91,9 +104,14 @@ pub fn NameTable.size(self) -> u32 { u32(@names.size) }
 // Frees the slots. After this, a name can only be reached by its number.
 pub fn NameTable.end_lookups(edit self) { @slots = [] }
 
-pub inline fn NameTable.at(self, number: u32) -> edit Name<T> { @names[number] }
+// Only these two parts of a name are lent, so no other module can disturb its key.
+pub inline fn NameTable.binding_of(self, number: u32) -> edit Binding<T> { @names[number].binding }
+
+pub inline fn NameTable.newest_use_of(self, number: u32) -> edit u32 { @names[number].newest_use }
 
 pub inline fn NameTable.find(self, namespace: u32, name: Str) -> Place {
+  claim @is_place_of(@id_for(namespace, name), result)
+
   if is_short(name) { return @find_short(short_key(namespace, name)) }
 
   key = @hasher.long_key(namespace, name)
@@ -102,6 +120,9 @@ pub inline fn NameTable.find(self, namespace: u32, name: Str) -> Place {
 }
 
 pub inline fn NameTable.find_short(self, key: NameKey) -> Place {
+  proved require not key.is_long()
+  claim @is_place_of(NameId { key, text: [] }, result)
+
   @probe(key, other => other == key)
 }
 
@@ -116,13 +137,32 @@ pub inline fn NameTable.prefetch_name(self, key: NameKey) {
   @names.prefetch(@slots[@first_slot(key)])
 }
 
-inline fn NameTable.first_slot(self, key: NameKey) -> Size {
-  Int(@hasher.hash(key)) & (@slots.size - 1)
+inline fn NameTable.first_slot(self, key: NameKey) -> Size { first_slot(@hasher, @slots, key) }
+
+inline fn first_slot(hasher: Hasher, slots: [u32], key: NameKey) -> Size {
+  claim result == home(hasher, slots.size, key)
+
+  Int(hasher.hash(key)) & (slots.size - 1)
+}
+
+inline fn next_slot(slots: [u32], slot: Size) -> Size {
+  claim if is_power_of_two(slots.size) and slot < slots.size {
+    result == if slot + 1 < slots.size { slot + 1 } else { 0 }
+  }
+
+  (slot + 1) & (slots.size - 1)
 }
 
 // This returns no more than fits in a register, or a short name's Place would go through memory
 // too.
 fn NameTable.slot_of_long_name(self, key: NameKey, name: Str) -> Size {
+  proved require key.is_long() and key == key.without_position()
+  claim result < @slots.size
+    and @is_place_of(
+      NameId { key, text: name },
+      Place { key, slot: result, number: @slots[result] },
+    )
+
   @probe(key, other => {
     other.low == key.low
       and other.namespace == key.namespace
@@ -132,10 +172,27 @@ fn NameTable.slot_of_long_name(self, key: NameKey, name: Str) -> Size {
 }
 
 inline fn NameTable.probe(self, key: NameKey, is_match: fn(NameKey) -> Bool) -> Place {
+  spec first = home(@hasher, @slots.size, key)
+
+  claim result.key == key and result.slot < @slots.size and result.number == @slots[result.slot]
+  claim result.number == unknown or is_match(@names[result.number].key())
+  claim every at in 0..@slots.size {
+    if is_on_way(first, at, result.slot) {
+      @slots[at] != unknown and not is_match(@names[@slots[at]].key())
+    }
+  }
+
   var slot = @first_slot(key)
   var number = @slots[slot]
   while not is_match(@names[number].key()) and number != unknown {
-    slot = (slot + 1) & (@slots.size - 1)
+    invariant slot < @slots.size and number == @slots[slot]
+    invariant every at in 0..@slots.size {
+      if is_on_way(first, at, slot) {
+        @slots[at] != unknown and not is_match(@names[@slots[at]].key())
+      }
+    }
+
+    slot = next_slot(@slots, slot)
     number = @slots[slot]
   }
 
@@ -145,35 +202,62 @@ inline fn NameTable.probe(self, key: NameKey, is_match: fn(NameKey) -> Bool) -> 
 // Returns the number of the name that `find` has just returned a place for, adding it if it's new.
 // Only a long name needs its text.
 pub inline fn NameTable.add(edit self, place: Place, name: Str = "") -> u32 {
+  spec id = NameId.of(place.key, name)
+
+  proved require @is_place_of(id, place)
+  claim @id(result) == id
+  claim @keeps_bindings_of(old self)
+
   if place.number != unknown { return place.number }
 
   var key = place.key, slot = place.slot
   if @free.is_empty() and @names.size == @capacity {
     @make_room()
-    slot = @empty_slot(key)
+    slot = empty_slot(@hasher, @slots, key)
   }
 
-  if key.is_long() { key = key.with_text_position(@keep_text(name)) }
+  if key.is_long() {
+    key = key.with_text_position(keep_text(edit @long_texts, name))
+  }
 
   number = @free.pop() else u32(@names.size)
   if number == @names.size { @names.push(Name.new(key)) } else { @names[number] = Name.new(key) }
+  proof placing(@ids, @ids.size, @hasher, @slots, @slot_of, id, number, slot)
   @slots[slot] = number
+  @ids = proof_only(put(@ids, number, some(id)))
+  @slot_of = proof_only(put(@slot_of, number, slot))
   number
 }
 
-fn NameTable.keep_text(edit self, take text: Text) -> Size {
-  @long_texts.push(text)
-  @long_texts.size - 1
+fn keep_text(edit texts: List<Text>, take text: Text) -> Size {
+  texts.push(text)
+  texts.size - 1
 }
 
-inline fn NameTable.empty_slot(self, key: NameKey) -> Size {
-  var slot = @first_slot(key)
-  while @slots[slot] != unknown { slot = (slot + 1) & (@slots.size - 1) }
+inline fn empty_slot(hasher: Hasher, slots: [u32], key: NameKey) -> Size {
+  proved require is_power_of_two(slots.size)
+  claim is_reached(hasher, slots, key, result) and slots[result] == unknown
+
+  var slot = first_slot(hasher, slots, key)
+  while slots[slot] != unknown {
+    invariant is_full_between(slots, home(hasher, slots.size, key), slot)
+
+    slot = next_slot(slots, slot)
+  }
+
   slot
 }
 
 // Forgets the idle names, and makes sure that at least half of the table's capacity is free.
 fn NameTable.make_room(edit self) {
+  proved require @free.is_empty()
+  claim @hasher == old @hasher and not @slots.is_empty()
+  claim every number: u32 { identical(@binding(number), (old self).binding(number)) }
+  claim every number: u32 {
+    @id(number) == (old self).id(number)
+      or (@id(number) is none and @binding(number).depth == nothing)
+  }
+
   if @names.count(name => not name.is_idle()) * 2 > @capacity {
     @capacity = next_capacity(@capacity)
   }
@@ -183,29 +267,120 @@ fn NameTable.make_room(edit self) {
 
   var old_texts = @long_texts.take()
   for number in 1..@names.size {
+    invariant @names.size == old @names.size and @ids.size == @names.size
+    invariant is_power_of_two(@slots.size)
+    invariant every n in 0..@names.size { identical(@names[n].binding, (old @names)[n].binding) }
+    invariant every n in number..@names.size { identical(@names[n], (old @names)[n]) }
+    invariant every n in 0..@names.size {
+      @ids[n] == (old @ids)[n]
+        or (n < number and @ids[n] is none and @names[n].binding.depth == nothing)
+    }
+
+    invariant every n in 0..number { is_stored(@ids[n], @names[n], @long_texts) }
+    invariant every n in number..@names.size { is_stored(@ids[n], @names[n], old_texts) }
+    invariant have_own_texts(@ids, @names, number)
+    invariant are_free(@ids, @free)
+    invariant are_reachable(@ids, number, @hasher, @slots, @slot_of)
+
     if @names[number].is_idle() {
       @free.push(u32(number))
+      @ids = proof_only(@ids.with_item_at(number, none))
       continue
     }
 
     var key = @names[number].key()
     if key.is_long() {
-      position = @keep_text(replace(edit old_texts[key.text_position()], ""))
+      position = keep_text(edit @long_texts, replace(edit old_texts[key.text_position()], ""))
       @names[number].high = key.with_text_position(position).high
       key = key.with_text_position(0)
     }
 
-    @slots[@empty_slot(key)] = u32(number)
+    slot = empty_slot(@hasher, @slots, key)
+    proof if @ids[number] is some(id) {
+      placing(@ids, number, @hasher, @slots, @slot_of, id, u32(number), slot)
+    }
+
+    @slots[slot] = u32(number)
+    @slot_of = proof_only(put(@slot_of, number, slot))
   }
 }
 
-pub inline fn NameTable.namespace_of(self, number: u32) -> u32 { @names[number].namespace }
+pub inline fn NameTable.namespace_of(self, number: u32) -> u32 {
+  claim if @id(number) is some(id) { result == id.key.namespace }
+
+  @names[number].namespace
+}
 
 pub inline fn NameTable.text_of(self, number: u32) -> Text {
+  claim if @id(number) is some(id) { result == id.spelling() }
+
   key = @names[number].key()
   key.ascii_text() else @unusual_text(key)
 }
 
 fn NameTable.unusual_text(self, key: NameKey) -> Text {
   if key.is_long() { @long_texts[key.text_position()] } else { key.short_text() }
+}
+
+// The claims above are written in these terms, and in those of proofs/name_table.stet.
+
+// What tells one name from another: its key, with no text position, and its text if it's long.
+pub spec data NameId { key: NameKey, text: List<u8> }
+
+pub spec fn NameId.of(key: NameKey, name: [u8]) -> NameId {
+  NameId { key, text: if key.is_long() { name } else { [] } }
+}
+
+pub spec fn NameId.spelling(self) -> [u8] {
+  if @key.is_long() { @text } else { @key.spelling() }
+}
+
+pub spec fn id_for(hasher: Hasher, namespace: u32, name: [u8]) -> NameId {
+  opaque
+
+  // An id gives back its name, so no two names share one.
+  claim result.key.namespace == namespace and result.spelling() == name
+
+  NameId.of(
+    if is_short(name) { short_key(namespace, name) } else { hasher.long_key(namespace, name) },
+    name,
+  )
+}
+
+pub spec fn NameTable.id_for(self, namespace: u32, name: [u8]) -> NameId {
+  id_for(@hasher, namespace, name)
+}
+
+pub spec fn NameTable.id(self, number: u32) -> NameId? {
+  if number < @ids.size { @ids[number] } else { none }
+}
+
+pub spec fn NameTable.binding(self, number: u32) -> Binding<T> {
+  if number < @names.size { @names[number].binding } else { Binding {} }
+}
+
+pub spec fn Binding.is_blank(self) -> Bool { identical(self, Binding {}) }
+
+// The place has the name's number, or else no number is the name's and the place is where it goes.
+pub spec fn NameTable.is_place_of(self, id: NameId, place: Place) -> Bool {
+  place.key == id.key
+    and id.key == id.key.without_position()
+    and if place.number != unknown {
+      @id(place.number) == id
+    } else {
+      (every number: u32 { @id(number) != id })
+        and is_reached(@hasher, @slots, id.key, place.slot)
+        and @slots[place.slot] == unknown
+    }
+}
+
+// Each name that was visible has the same number and binding, and no other has become visible.
+pub spec fn NameTable.keeps_bindings_of(self, before: NameTable<T>) -> Bool {
+  @hasher == before.hasher and every number: u32 {
+    if before.id(number) is not none and before.binding(number).depth != nothing {
+      @id(number) == before.id(number) and identical(@binding(number), before.binding(number))
+    } else {
+      @binding(number).is_blank() or identical(@binding(number), before.binding(number))
+    }
+  }
 }

@@ -3,7 +3,7 @@ import random
 // Gives a name a binding, so that it isn't idle.
 fn keep(edit table: NameTable<Int>, name: Str, namespace: u32 = 0) -> ignorable u32 {
   number = table.add(table.find(namespace, name), name)
-  table.at(number).binding = Binding { value: 0, depth: 0 }
+  table.binding_of(number) = Binding { value: 0, depth: 0 }
   number
 }
 
@@ -12,7 +12,7 @@ test "idle names give their room back" {
   var table = NameTable<Int>.new(0)
   for n in 0..10_000 {
     idle = keep(edit table, "{prefix}{n}")
-    table.at(idle).binding = Binding {}
+    table.binding_of(idle) = Binding {}
   }
 
   expect table.capacity == first_capacity
@@ -22,11 +22,11 @@ test "idle names give their room back" {
 test "a name that a deferred use waits for isn't idle" {
   var table = NameTable<Int>.new(0)
   number = keep(edit table, "awaited")
-  table.at(number).newest_use = 0
-  table.at(number).binding = Binding {}
+  table.newest_use_of(number) = 0
+  table.binding_of(number) = Binding {}
   for n in 0..1000 {
     idle = keep(edit table, "name{n}")
-    table.at(idle).binding = Binding {}
+    table.binding_of(idle) = Binding {}
   }
 
   expect table.find(0, "awaited").number == number
@@ -102,13 +102,13 @@ test "a crowded table agrees with a Map as it grows and forgets" (seed: u16) {
 
     for n in model.keys() {
       if rng.chance(0.6) {
-        table.at(model.swap_remove(n) else unknown).binding = Binding {}
+        table.binding_of(model.swap_remove(n) else unknown) = Binding {}
       }
     }
 
     for n in 0..120 {
       found = table.find(namespace, crowded_name(n)).number
-      expect (if table.at(found).is_idle() { none } else { found }) == model.get(n)
+      expect (if table.names[found].is_idle() { none } else { found }) == model.get(n)
       if found != unknown { expect table.text_of(found) == crowded_name(n) }
     }
   }
@@ -117,7 +117,7 @@ test "a crowded table agrees with a Map as it grows and forgets" (seed: u16) {
 test "a table that has had 8,192 names stays large, which tests/model.tests relies on" {
   var table = NameTable<Int>.new(0)
   numbers = List.filled_by(8192, n => keep(edit table, "filler", u32(n)))
-  for number in numbers { table.at(number).binding = Binding {} }
+  for number in numbers { table.binding_of(number) = Binding {} }
   expect table.is_large() and not NameTable<Int>.new(0).is_large()
 }
 

@@ -5,7 +5,7 @@ pub module
 
 import ./deferred { Chain, DeferredUses, FunctionStart, is_since, outermost_start, uses_in_cache }
 import ./name_key { is_short, short_key }
-import ./name_table { Binding, NameTable, Place, Time, nothing }
+import ./name_table { Binding, NameId, NameTable, Place, Time, nothing }
 import ./push_if { push_if }
 
 // Names in different namespaces never hide or clash with each other. Number them as you like, as in
@@ -207,7 +207,7 @@ fn SymbolTable.undo_in_batches(edit self, scope: Scope, edit report: Report<T>) 
     end = min(start + batch_size, @stack.size)
     if use_count > uses_in_cache {
       for undo in @stack[start..end] {
-        chains.push(Chain { link: @names.at(undo.name).newest_use, first: undo.first_deferred })
+        chains.push(Chain { link: @names.newest_use_of(undo.name), first: undo.first_deferred })
       }
 
       @deferred.preload(edit chains)
@@ -221,11 +221,11 @@ fn SymbolTable.undo_in_batches(edit self, scope: Scope, edit report: Report<T>) 
 // has each name only once, so this can go in the report's order.
 inline fn SymbolTable.undo(edit self, from: Size, to: Size, edit report: Report<T>) {
   for undo in @stack[from..to] {
-    edit name = @names.at(undo.name)
-    var binding = replace(edit name.binding, replace(edit @hidden[undo.hidden], Binding {}))
-    if is_since(name.newest_use, undo.first_deferred) {
+    var binding =
+      replace(edit @names.binding_of(undo.name), replace(edit @hidden[undo.hidden], Binding {}))
+    if is_since(@names.newest_use_of(undo.name), undo.first_deferred) {
       start = report.settled.size
-      @deferred.settle(edit name.newest_use, undo.first_deferred, use => {
+      @deferred.settle(edit @names.newest_use_of(undo.name), undo.first_deferred, use => {
         meaning = meaning_in(binding, use.function_depth)
         binding.is_escaping = binding.is_escaping | meaning.is_captured
         report.settled.push(Settled { site: use.site, meaning })
@@ -254,7 +254,7 @@ fn SymbolTable.leave_function(edit self, edit report: Report<T>) {
     capture = @captures[closing.first_capture + n]
     @captures[kept] = capture
     kept += Int(capture.used_before < outer.opened_at)
-    @names.at(capture.name).binding.is_escaping = true
+    @names.binding_of(capture.name).is_escaping = true
     @declaration_of(capture.name)
   })
 
@@ -287,7 +287,7 @@ pub fn SymbolTable.hoist(edit self, namespace: Namespace, name: Str, take value:
 
   place = @place_to_declare(namespace, name)
   scope = @innermost()
-  if @names.at(place.number).binding.last_touched >= scope.opened_at {
+  if @names.binding_of(place.number).last_touched >= scope.opened_at {
     fail AlreadyResolved { outer: @declaration_of(place.number) }
   }
 
@@ -297,7 +297,7 @@ pub fn SymbolTable.hoist(edit self, namespace: Namespace, name: Str, take value:
 
 inline fn SymbolTable.place_to_declare(self, namespace: Namespace, name: Str) -> Place {
   place = @names.find(u32(namespace), name)
-  if @names.at(place.number).binding.depth == @depth() {
+  if @names.binding_of(place.number).depth == @depth() {
     fail Duplicate { earlier: @declaration_of(place.number) }
   }
 
@@ -305,9 +305,11 @@ inline fn SymbolTable.place_to_declare(self, namespace: Namespace, name: Str) ->
 }
 
 inline fn SymbolTable.bind(edit self, place: Place, name: Str, take value: T, first_deferred: u32) {
+  proved require @names.is_place_of(NameId.of(place.key, name), place)
+
   @function.declared |= place.key.bit()
   number = @names.add(place, name)
-  hidden = replace(edit @names.at(number).binding, Binding {
+  hidden = replace(edit @names.binding_of(number), Binding {
     value,
     last_touched: @now,
     depth: u32(@depth()),
@@ -344,7 +346,7 @@ pub fn SymbolTable.resolve(edit self, namespace: Namespace, name: Str) -> Meanin
   claim identical(result, (old self).peek(namespace, name))
 
   number = @names.find(u32(namespace), name).number
-  edit binding = @names.at(number).binding
+  edit binding = @names.binding_of(number)
   if binding.value is none { return none }
 
   // If the function had declared the name or used it already, it would have been touched since.
@@ -357,7 +359,7 @@ pub fn SymbolTable.resolve(edit self, namespace: Namespace, name: Str) -> Meanin
 
 // Returns what `resolve` would, without counting as a use. It suits a warning about shadowing.
 pub fn SymbolTable.peek(self, namespace: Namespace, name: Str) -> Meaning<T>? {
-  binding = @names.at(@names.find(u32(namespace), name).number).binding
+  binding = @names.binding_of(@names.find(u32(namespace), name).number)
   if binding.value is none { return none }
   meaning_in(binding, @function.depth)
 }
@@ -372,7 +374,7 @@ inline fn meaning_in<T: Copy + Owned>(binding: Binding<T>, function_depth: u32) 
 }
 
 inline fn SymbolTable.declaration_of(self, number: u32) -> Declaration<T> {
-  declaration(@names, number, @names.at(number).binding)
+  declaration(@names, number, @names.binding_of(number))
 }
 
 inline fn declaration<T: Copy + Owned>(
