@@ -18,12 +18,14 @@ pub type Time = Size
 // What a declaration made of a name. For a name that isn't visible, the value is none and the depth
 // is `nothing`. An optional Binding would be plainer, but a test of its depth would need a branch.
 // `last_touched` is when it was declared or last resolved. In this order, the fields pack tightly.
+// For proofs, `position` says which of the open declarations it is.
 pub data Binding<T: Owned> {
   last_touched: Time = 0,
   value: T? = none,
   is_used: Bool = false,
   is_escaping: Bool = false,
   depth: u32 = nothing,
+  position: ProofOnly<Int> = proof_only(-1),
 }
 
 // `binding` is the name's innermost declaration, and `newest_use` is the last deferred use that's

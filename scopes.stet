@@ -3,8 +3,10 @@
 
 pub module
 
+part proofs/scopes
+
 import ./deferred { Chain, DeferredUses, FunctionStart, is_since, outermost_start, uses_in_cache }
-import ./name_key { is_short, short_key }
+import ./name_key { Hasher, is_short, short_key }
 import ./name_table { Binding, NameId, NameTable, Place, Time, nothing }
 import ./push_if { push_if }
 
@@ -109,12 +111,29 @@ pub type SymbolTable<T: Copy + Owned> {
   },
   outer_functions: List<Function> = [],
   captures: List<Capture> = [],
+
+  // For proofs, what the open scopes have declared, oldest first.
+  declarations: ProofOnly<List<Declaration<T>>> = proof_only([]),
 }
+  // A new table is valid, so every table that a caller can have is.
+  claim every pub method {
+    if (old self).is_valid() { @is_valid() }
+  }
+
+  // Nothing but declaring a name or closing a scope changes what's declared.
+  claim every pub method except [declare, hoist, close] {
+    identical(@declarations, old @declarations)
+  }
+
+  // A table keeps its seed.
+  claim every pub method { @names.hasher == old @names.hasher }
 
 // Returns a table whose outermost scope is open. If the names come from someone who might choose
 // them to collide, pass a random seed. It only affects speed.
 pub fn SymbolTable.new(seed: u64 = 0) -> SymbolTable<T> {
   claim result.depth() == 0
+  claim result.is_valid() and result.declarations.is_empty()
+  claim result.names.hasher == Hasher.new(seed)
 
   SymbolTable { names: NameTable.new(seed), deferred: DeferredUses.new() }
 }
@@ -159,6 +178,9 @@ pub fn SymbolTable.close(edit self) -> ignorable Report<T> {
   require @depth() > 0
   claim @depth() == (old self).depth() - 1
 
+  // It removes the innermost scope's declarations, and no others.
+  claim if (old self).is_valid() { are_outer_part(@declarations, old @declarations, @depth()) }
+
   scope = @scopes.pop() else never
   var report = @leave(scope)
   if scope.opened_at == @function.opened_at { @leave_function(edit report) }
@@ -178,15 +200,33 @@ pub fn SymbolTable.finish(take self) -> Report<T> {
 }
 
 inline fn SymbolTable.leave(edit self, scope: Scope) -> Report<T> {
+  claim @names.hasher == old @names.hasher
+  claim identical(self, SymbolTable {
+    ..old self,
+    names: @names,
+    stack: @stack,
+    hidden: @hidden,
+    deferred: @deferred,
+    declarations: @declarations,
+  })
+
+  claim if (old self).is_undone_to(scope, scope.first_undo) {
+    @has_right_bindings()
+      and @stack == (old @stack)[..scope.first_undo]
+      and identical(@declarations, (old @declarations)[..scope.first_undo])
+      and @hidden.size == scope.first_hidden
+  }
+
   var report = Report<T> {}
   if @stack.size - scope.first_undo < batch_size {
-    @undo(scope.first_undo, @stack.size, edit report)
+    @undo(scope, scope.first_undo, @stack.size, edit report)
   } else {
     @undo_in_batches(scope, edit report)
   }
 
   @stack.truncate(scope.first_undo)
   @hidden.truncate(scope.first_hidden)
+  @declarations = proof_only(@declarations[..min(Int(scope.first_undo), @declarations.size)])
   report
 }
 
@@ -195,6 +235,11 @@ const batch_size = 128
 // Undoes a large scope's declarations. Their deferred uses are likely to be far apart in memory, so
 // those of a whole batch are fetched together.
 fn SymbolTable.undo_in_batches(edit self, scope: Scope, edit report: Report<T>) {
+  spec was_ready = (old self).is_undone_to(scope, scope.first_undo)
+
+  claim @only_undid(old self)
+  claim if was_ready { @is_undone_to(scope, @stack.size) }
+
   use_count = Int(@deferred.count() - scope.first_deferred)
 
   // These are guesses that save copying the lists as they grow. Room that isn't used isn't touched.
@@ -203,7 +248,13 @@ fn SymbolTable.undo_in_batches(edit self, scope: Scope, edit report: Report<T>) 
   report.escaping.reserve_exact(count)
 
   var chains = List<Chain>()
+  spec var done = Int(scope.first_undo)
   for start in Int(scope.first_undo)..@stack.size by batch_size {
+    invariant @only_undid(old self)
+    invariant if was_ready {
+      done == min(start, @stack.size) and @is_undone_to(scope, done)
+    }
+
     end = min(start + batch_size, @stack.size)
     if use_count > uses_in_cache {
       for undo in @stack[start..end] {
@@ -213,14 +264,23 @@ fn SymbolTable.undo_in_batches(edit self, scope: Scope, edit report: Report<T>) 
       @deferred.preload(edit chains)
     }
 
-    @undo(start, end, edit report)
+    @undo(scope, start, end, edit report)
+    spec done = end
   }
 }
 
 // Reports the declarations in part of the stack, and gives their names back what they hid. A scope
 // has each name only once, so this can go in the report's order.
-inline fn SymbolTable.undo(edit self, from: Size, to: Size, edit report: Report<T>) {
-  for undo in @stack[from..to] {
+inline fn SymbolTable.undo(edit self, _scope: Scope, from: Size, to: Size, edit report: Report<T>) {
+  spec was_ready = (old self).is_undone_to(_scope, from)
+
+  claim @only_undid(old self)
+  claim if was_ready { @is_undone_to(_scope, to) }
+
+  for done, undo in @stack[from..to] {
+    invariant @only_undid(old self)
+    invariant if was_ready { @is_undone_to(_scope, from + done) }
+
     var binding =
       replace(edit @names.binding_of(undo.name), replace(edit @hidden[undo.hidden], Binding {}))
     if is_since(@names.newest_use_of(undo.name), undo.first_deferred) {
@@ -245,12 +305,16 @@ inline fn SymbolTable.undo(edit self, from: Size, to: Size, edit report: Report<
 // Reports the innermost function's captures. The function around it inherits those that are outside
 // it too, unless it has them already. Doing that here keeps a lookup from visiting each function.
 fn SymbolTable.leave_function(edit self, edit report: Report<T>) {
+  claim if (old self).has_right_bindings() { @has_right_bindings() }
+
   @link_uses()
   outer = @outer_functions.pop() else panic("a function is open")
   closing = replace(edit @function, outer)
 
   var kept = closing.first_capture
   report.captures = List.filled_by(@captures.size - closing.first_capture, n => {
+    invariant if (old self).has_right_bindings() { @has_right_bindings() }
+
     capture = @captures[closing.first_capture + n]
     @captures[kept] = capture
     kept += Int(capture.used_before < outer.opened_at)
@@ -272,6 +336,11 @@ pub fn SymbolTable.declare(edit self, namespace: Namespace, name: Str, take valu
   claim fails == (old self).is_declared_here(namespace, name)
   claim if fails Duplicate(refusal) { (old self).is_visible(namespace, name, refusal.earlier) }
   claim if fails { identical(self, old self) }
+  claim if (old self).is_valid() and fails Duplicate(refusal) {
+    identical(some(refusal.earlier), (old self).visible(namespace, name))
+  }
+
+  claim if succeeds { @has_added(old self, namespace, name, value) }
 
   place = @place_to_declare(namespace, name)
   @bind(place, name, value, @deferred.count())
@@ -284,6 +353,11 @@ pub fn SymbolTable.hoist(edit self, namespace: Namespace, name: Str, take value:
   claim (fails Duplicate(_)) == (old self).is_declared_here(namespace, name)
   claim if fails Duplicate(refusal) { (old self).is_visible(namespace, name, refusal.earlier) }
   claim if fails { identical(self, old self) }
+  claim if (old self).is_valid() and fails Duplicate(refusal) {
+    identical(some(refusal.earlier), (old self).visible(namespace, name))
+  }
+
+  claim if succeeds { @has_added(old self, namespace, name, value) }
 
   place = @place_to_declare(namespace, name)
   scope = @innermost()
@@ -295,8 +369,18 @@ pub fn SymbolTable.hoist(edit self, namespace: Namespace, name: Str, take value:
   @link_uses()
 }
 
+inline fn SymbolTable.find(self, namespace: Namespace, name: Str) -> Place {
+  claim @names.is_place_of(@names.id_for(u32(namespace), name), result)
+  claim @names.id_for(u32(namespace), name) == NameId.of(result.key, name)
+  claim if @is_valid() {
+    @names.binding(result.number).position == (@position_of(namespace, name) else -1)
+  }
+
+  @names.find(u32(namespace), name)
+}
+
 inline fn SymbolTable.place_to_declare(self, namespace: Namespace, name: Str) -> Place {
-  place = @names.find(u32(namespace), name)
+  place = @find(namespace, name)
   if @names.binding_of(place.number).depth == @depth() {
     fail Duplicate { earlier: @declaration_of(place.number) }
   }
@@ -305,14 +389,23 @@ inline fn SymbolTable.place_to_declare(self, namespace: Namespace, name: Str) ->
 }
 
 inline fn SymbolTable.bind(edit self, place: Place, name: Str, take value: T, first_deferred: u32) {
+  spec namespace = Namespace(place.key.namespace)
+
   proved require @names.is_place_of(NameId.of(place.key, name), place)
+  proved require NameId.of(place.key, name) == @names.id_for(u32(namespace), name)
+  proved require @names.binding(place.number).depth != @depth()
+  claim if (old self).is_valid() { @is_valid() }
+  claim @has_added(old self, namespace, name, value) and @names.hasher == old @names.hasher
 
   @function.declared |= place.key.bit()
   number = @names.add(place, name)
+  @declarations =
+    proof_only(@declarations + [Declaration { namespace, name, value, depth: @depth() }])
   hidden = replace(edit @names.binding_of(number), Binding {
     value,
     last_touched: @now,
     depth: u32(@depth()),
+    position: proof_only(@stack.size),
   })
 
   is_hiding = hidden.depth != nothing
@@ -339,13 +432,18 @@ pub fn SymbolTable.defer(edit self, namespace: Namespace, name: Str, site: Int) 
   @deferred.add(edit @names, number, site, @function.depth, @function.deferred)
 }
 
-inline fn SymbolTable.link_uses(edit self) { @deferred.link(edit @names, @function.deferred) }
+inline fn SymbolTable.link_uses(edit self) {
+  claim if (old self).has_right_bindings() { @has_right_bindings() }
+
+  @deferred.link(edit @names, @function.deferred)
+}
 
 // Uses a name, and returns what it means here, or none if no open scope has declared it yet.
 pub fn SymbolTable.resolve(edit self, namespace: Namespace, name: Str) -> Meaning<T>? {
   claim identical(result, (old self).peek(namespace, name))
+  claim if (old self).is_valid() { identical(result, (old self).meaning_of(namespace, name)) }
 
-  number = @names.find(u32(namespace), name).number
+  number = @find(namespace, name).number
   edit binding = @names.binding_of(number)
   if binding.value is none { return none }
 
@@ -359,7 +457,10 @@ pub fn SymbolTable.resolve(edit self, namespace: Namespace, name: Str) -> Meanin
 
 // Returns what `resolve` would, without counting as a use. It suits a warning about shadowing.
 pub fn SymbolTable.peek(self, namespace: Namespace, name: Str) -> Meaning<T>? {
-  binding = @names.binding_of(@names.find(u32(namespace), name).number)
+  // It finds the innermost declaration of this name in this namespace, if there's any.
+  claim if @is_valid() { identical(result, @meaning_of(namespace, name)) }
+
+  binding = @names.binding_of(@find(namespace, name).number)
   if binding.value is none { return none }
   meaning_in(binding, @function.depth)
 }
@@ -398,7 +499,47 @@ inline fn deferred_use<T: Owned>(names: NameTable<T>, number: u32, site: Int) ->
   }
 }
 
-// The claims above describe a refusal in terms of what `peek` would have found.
+// The claims above are written in these terms. proofs/scopes.stet says what makes a table valid.
+
+// Scopes nest, so a name's newest declaration that's still open is its innermost.
+spec fn SymbolTable.position_of(self, namespace: Namespace, name: Str) -> Int? {
+  @declarations.find_last_where(each => each.namespace == namespace and each.name == name)
+}
+
+spec fn SymbolTable.visible(self, namespace: Namespace, name: Str) -> Declaration<T>? {
+  @declarations[try @position_of(namespace, name)]
+}
+
+spec fn SymbolTable.meaning_of(self, namespace: Namespace, name: Str) -> Meaning<T>? {
+  found = try @visible(namespace, name)
+  Meaning { value: found.value, depth: found.depth, is_captured: found.depth < @function.depth }
+}
+
+// The table has what it had before, and this declaration in its innermost scope.
+spec fn SymbolTable.has_added(
+  self,
+  before: SymbolTable<T>,
+  namespace: Namespace,
+  name: Str,
+  value: T,
+) -> Bool {
+  @depth() == before.depth()
+    and identical(
+      @declarations,
+      before.declarations + [Declaration { namespace, name, value, depth: @depth() }],
+    )
+}
+
+// `outer` is the start of `all`, and has just those of them that are no deeper than `depth`.
+spec fn are_outer_part<T: Copy + Owned>(
+  outer: [Declaration<T>],
+  all: [Declaration<T>],
+  depth: Int,
+) -> Bool {
+  outer.size <= all.size
+    and identical(outer, all[..outer.size])
+    and every at in 0..all.size { (at < outer.size) == (all[at].depth <= depth) }
+}
 
 spec fn SymbolTable.is_declared_here(self, namespace: Namespace, name: Str) -> Bool {
   @peek(namespace, name) is some(meaning) and meaning.depth == @depth()

@@ -1,0 +1,99 @@
+// How a SymbolTable's stacks and bindings stand for its plain list of declarations.
+
+part of scopes
+
+pub spec fn SymbolTable.is_valid(self) -> Bool {
+  @has_right_bindings() and @has_right_scopes() and @hidden.size <= @stack.size + 1
+}
+
+// Whether this is the binding of a name's newest declaration before `end`, or blank if it has none.
+spec fn SymbolTable.is_newest(self, binding: Binding<T>, number: u32, end: Int) -> Bool {
+  at = binding.position
+  -1 <= at < end
+    and end <= @stack.size
+    and end <= @declarations.size
+    and (every later in at + 1..end { @stack[later].name != number })
+    and if at < 0 {
+      binding.is_blank()
+    } else {
+      @stack[at].name == number
+        and identical(binding.value, some(@declarations[at].value))
+        and binding.depth == @declarations[at].depth
+        and binding.depth != nothing
+    }
+}
+
+// Whether the declaration at this position has kept the binding that it hid.
+spec fn SymbolTable.keeps_hidden(self, at: Int) -> Bool {
+  0 <= at < @stack.size
+    and @stack[at].hidden < @hidden.size
+    and @is_newest(@hidden[@stack[at].hidden], @stack[at].name, at)
+}
+
+// The stack has each declaration's name. No two share a hidden binding, or a name and a scope.
+spec fn SymbolTable.has_right_stack(self) -> Bool {
+  @stack.size == @declarations.size
+    and @hidden.size > 0
+    and @hidden[0].is_blank()
+    and (every at in 0..@stack.size {
+      @names.id(@stack[at].name)
+        == @names.id_for(u32(@declarations[at].namespace), @declarations[at].name)
+    })
+    and every j in 0..@stack.size {
+      every i in 0..j {
+        (@stack[j].hidden == 0 or @stack[i].hidden != @stack[j].hidden)
+          and (@stack[i].name != @stack[j].name or @declarations[i].depth < @declarations[j].depth)
+      }
+    }
+}
+
+spec fn SymbolTable.has_right_bindings(self) -> Bool {
+  @has_right_stack()
+    and (every number: u32 { @is_newest(@names.binding(number), number, @stack.size) })
+    and every at in 0..@stack.size { @keeps_hidden(at) }
+}
+
+// Each scope's positions divide the stacks between it and the scopes around it.
+spec fn SymbolTable.has_right_scopes(self) -> Bool {
+  @scopes.size < nothing
+    and (every at in 0..@declarations.size { @declarations[at].depth <= @scopes.size })
+    and (every depth in 0..@scopes.size {
+      @divides_stacks(@scopes[depth]) and every at in 0..@declarations.size {
+        (at < @scopes[depth].first_undo) == (@declarations[at].depth <= depth)
+      }
+    })
+    and every inner in 0..@scopes.size {
+      every outer in 0..inner {
+        @scopes[outer].first_undo <= @scopes[inner].first_undo
+          and @scopes[outer].first_hidden <= @scopes[inner].first_hidden
+      }
+    }
+}
+
+spec fn SymbolTable.divides_stacks(self, scope: Scope) -> Bool {
+  scope.first_undo <= @stack.size
+    and 0 < scope.first_hidden <= @hidden.size
+    and scope.first_hidden <= scope.first_undo + 1
+    and every at in 0..Int(scope.first_undo) { @stack[at].hidden < scope.first_hidden }
+}
+
+// A scope is closing, and its declarations before `next` have given back what they hid.
+spec fn SymbolTable.is_undone_to(self, scope: Scope, next: Int) -> Bool {
+  first = Int(scope.first_undo)
+  @has_right_stack()
+    and @divides_stacks(scope)
+    and first <= next <= @stack.size
+    and (every at in first..@stack.size { @declarations[at].depth == @scopes.size + 1 })
+    and (every at in 0..@stack.size { first <= at < next or @keeps_hidden(at) })
+    and every number: u32 {
+      at = @names.binding(number).position
+      @is_newest(@names.binding(number), number, first)
+        or (next <= at < @stack.size and @stack[at].name == number)
+    }
+}
+
+// Undoing declarations only changes bindings and deferred uses.
+spec fn SymbolTable.only_undid(self, before: SymbolTable<T>) -> Bool {
+  identical(self, SymbolTable { ..before, names: @names, hidden: @hidden, deferred: @deferred })
+    and @names.hasher == before.names.hasher
+}
