@@ -112,8 +112,10 @@ pub type SymbolTable<T: Copy + Owned> {
   outer_functions: List<Function> = [],
   captures: List<Capture> = [],
 
-  // For proofs, what the open scopes have declared, oldest first.
-  declarations: ProofOnly<List<Declaration<T>>> = proof_only([]),
+  // For proofs, what the open scopes have declared, oldest first, and which of `scopes` are
+  // functions.
+  pub readonly declarations: ProofOnly<List<Declaration<T>>> = proof_only([]),
+  pub readonly is_function: ProofOnly<List<Bool>> = proof_only([]),
 }
   // A new table is valid, so every table that a caller can have is.
   claim every pub method {
@@ -123,6 +125,11 @@ pub type SymbolTable<T: Copy + Owned> {
   // Nothing but declaring a name or closing a scope changes what's declared.
   claim every pub method except [declare, hoist, close] {
     identical(@declarations, old @declarations)
+  }
+
+  // Nothing but opening or closing a scope changes which are open.
+  claim every pub method except [open_block, open_function, close] {
+    @depth() == (old self).depth() and @is_function == old @is_function
   }
 
   // A table keeps its seed.
@@ -143,11 +150,13 @@ pub fn SymbolTable.depth(self) -> Size { @scopes.size }
 
 pub fn SymbolTable.open_block(edit self) {
   claim @depth() == (old self).depth() + 1
+  claim @is_function == old @is_function + [false]
 
   // A depth is kept in 32 bits, and the last of those numbers is reserved.
   if @depth() + 1 >= nothing { panic("too many scopes are open") }
 
   @now += 1
+  @is_function = proof_only(@is_function + [false])
   @scopes.push(Scope {
     opened_at: @now,
     first_undo: u32(@stack.size),
@@ -159,9 +168,11 @@ pub fn SymbolTable.open_block(edit self) {
 // Opens a scope that's also a function boundary, so that it captures the outer names that it uses.
 pub fn SymbolTable.open_function(edit self) {
   claim @depth() == (old self).depth() + 1
+  claim @is_function == old @is_function + [true]
 
   @link_uses()
   @open_block()
+  @is_function = proof_only(@is_function.with_item_at(@is_function.size - 1, true))
   @outer_functions.push(@function)
   @function = Function {
     opened_at: @now,
@@ -180,10 +191,12 @@ pub fn SymbolTable.close(edit self) -> ignorable Report<T> {
 
   // It removes the innermost scope's declarations, and no others.
   claim if (old self).is_valid() { are_outer_part(@declarations, old @declarations, @depth()) }
+  claim if (old self).is_valid() { @is_function == (old @is_function)[..@depth()] }
 
   scope = @scopes.pop() else never
   var report = @leave(scope)
   if scope.opened_at == @function.opened_at { @leave_function(edit report) }
+  @is_function = proof_only(@is_function[..min(@scopes.size, @is_function.size)])
   report
 }
 
@@ -305,6 +318,7 @@ inline fn SymbolTable.undo(edit self, _scope: Scope, from: Size, to: Size, edit 
 // Reports the innermost function's captures. The function around it inherits those that are outside
 // it too, unless it has them already. Doing that here keeps a lookup from visiting each function.
 fn SymbolTable.leave_function(edit self, edit report: Report<T>) {
+  claim old @outer_functions == @outer_functions + [@function]
   claim if (old self).has_right_bindings() { @has_right_bindings() }
 
   @link_uses()
@@ -460,6 +474,17 @@ pub fn SymbolTable.peek(self, namespace: Namespace, name: Str) -> Meaning<T>? {
   // It finds the innermost declaration of this name in this namespace, if there's any.
   claim if @is_valid() { identical(result, @meaning_of(namespace, name)) }
 
+  // It never misses a declaration, or passes over one for another that's further out.
+  claim if @is_valid() {
+    every each in @declarations {
+      if each.namespace == namespace and each.name == name {
+        result is some(found)
+          and (found.depth > each.depth
+            or (found.depth == each.depth and identical(found.value, each.value)))
+      }
+    }
+  }
+
   binding = @names.binding_of(@find(namespace, name).number)
   if binding.value is none { return none }
   meaning_in(binding, @function.depth)
@@ -506,13 +531,17 @@ spec fn SymbolTable.position_of(self, namespace: Namespace, name: Str) -> Int? {
   @declarations.find_last_where(each => each.namespace == namespace and each.name == name)
 }
 
-spec fn SymbolTable.visible(self, namespace: Namespace, name: Str) -> Declaration<T>? {
+pub spec fn SymbolTable.visible(self, namespace: Namespace, name: Str) -> Declaration<T>? {
   @declarations[try @position_of(namespace, name)]
 }
 
-spec fn SymbolTable.meaning_of(self, namespace: Namespace, name: Str) -> Meaning<T>? {
+pub spec fn SymbolTable.meaning_of(self, namespace: Namespace, name: Str) -> Meaning<T>? {
   found = try @visible(namespace, name)
-  Meaning { value: found.value, depth: found.depth, is_captured: found.depth < @function.depth }
+  Meaning {
+    value: found.value,
+    depth: found.depth,
+    is_captured: any inner in found.depth..@is_function.size { @is_function[inner] },
+  }
 }
 
 // The table has what it had before, and this declaration in its innermost scope.
@@ -531,7 +560,7 @@ spec fn SymbolTable.has_added(
 }
 
 // `outer` is the start of `all`, and has just those of them that are no deeper than `depth`.
-spec fn are_outer_part<T: Copy + Owned>(
+pub spec fn are_outer_part<T: Copy + Owned>(
   outer: [Declaration<T>],
   all: [Declaration<T>],
   depth: Int,

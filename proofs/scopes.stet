@@ -3,7 +3,11 @@
 part of scopes
 
 pub spec fn SymbolTable.is_valid(self) -> Bool {
-  @has_right_bindings() and @has_right_scopes() and @hidden.size <= @stack.size + 1
+  @has_right_bindings()
+    and @has_right_scopes()
+    and @has_right_times()
+    and @has_right_functions()
+    and @hidden.size <= @stack.size + 1
 }
 
 // Whether this is the binding of a name's newest declaration before `end`, or blank if it has none.
@@ -75,6 +79,38 @@ spec fn SymbolTable.divides_stacks(self, scope: Scope) -> Bool {
     and 0 < scope.first_hidden <= @hidden.size
     and scope.first_hidden <= scope.first_undo + 1
     and every at in 0..Int(scope.first_undo) { @stack[at].hidden < scope.first_hidden }
+}
+
+// No two open scopes opened at the same time.
+spec fn SymbolTable.has_right_times(self) -> Bool {
+  outermost.opened_at <= @now and every inner in 0..@scopes.size {
+    outermost.opened_at < @scopes[inner].opened_at <= @now
+      and every outer in 0..inner { @scopes[outer].opened_at < @scopes[inner].opened_at }
+  }
+}
+
+// `function` is the innermost function, and each of `outer_functions` is the one around the next.
+spec fn SymbolTable.has_right_functions(self) -> Bool {
+  @is_function.size == @scopes.size
+    and @is_function_at(@function, @scopes.size)
+    and every at in 0..@outer_functions.size {
+      next = if at + 1 < @outer_functions.size { @outer_functions[at + 1] } else { @function }
+      @is_function_at(@outer_functions[at], Int(next.depth) - 1)
+        and @outer_functions[at].depth < @function.depth
+        and every outer in 0..at { @outer_functions[outer].depth < @outer_functions[at].depth }
+    }
+}
+
+// Whether this is the innermost function for code at this depth.
+spec fn SymbolTable.is_function_at(self, function: Function, depth: Int) -> Bool {
+  function.depth <= depth <= min(@scopes.size, @is_function.size)
+    and (every inner in Int(function.depth)..depth { not @is_function[inner] })
+    and if function.depth == 0 {
+      function.opened_at == outermost.opened_at
+    } else {
+      @is_function[function.depth - 1]
+        and function.opened_at == @scopes[function.depth - 1].opened_at
+    }
 }
 
 // A scope is closing, and its declarations before `next` have given back what they hid.
