@@ -1,7 +1,7 @@
 // Laws about several calls. Each is a function that makes them, and is only here to be proved.
 // `meaning_of` is what `peek` and `resolve` are proved to return, in any table that is valid.
 
-import ./scopes { Namespace, SymbolTable, are_outer_part }
+import ./scopes { AlreadyResolved, Duplicate, Meaning, Namespace, SymbolTable, are_outer_part }
 
 pub type Call =
   | open_block
@@ -70,8 +70,7 @@ pub fn add_name(
   proved require table.is_valid()
   claim table.is_valid()
   claim if succeeds {
-    table.meaning_of(namespace, name)
-      == scopes.Meaning { value, depth: table.depth(), is_captured: false }
+    table.meaning_of(namespace, name) == Meaning { value, depth: table.depth(), is_captured: false }
   }
 
   claim every other_space: Namespace {
@@ -86,4 +85,67 @@ pub fn add_name(
   } else {
     table.declare(namespace, name, value)
   }
+}
+
+// Whatever has happened in a scope, `hoist` accepts a name that isn't a duplicate exactly if
+// `resolve` hasn't answered for it, there or further in, with a declaration from outside.
+pub fn hoist_after(
+  take table: SymbolTable<Int>,
+  is_function: Bool,
+  calls: [Call],
+  namespace: Namespace,
+  name: Str,
+) -> Bool {
+  proved require table.is_valid()
+  claim result
+
+  spec outer = table
+  spec position = table.position_of(namespace, name) else -1
+  if is_function { table.open_function() } else { table.open_block() }
+  depth = table.depth()
+  var was_answered = false
+  for call in calls {
+    invariant table.depth() >= depth and is_inside(table, outer)
+    invariant was_answered == table.was_resolved_in(depth, position)
+
+    proof outer_name_is_found(table, outer, namespace, name)
+    if call == :resolve(namespace, name) {
+      if table.resolve(namespace, name) is some(found) and found.depth < depth {
+        was_answered = true
+      }
+    } else {
+      make(edit table, call, depth)
+    }
+  }
+
+  while table.depth() > depth {
+    invariant table.depth() >= depth and is_inside(table, outer)
+    invariant was_answered == table.was_resolved_in(depth, position)
+
+    table.close()
+  }
+
+  proof outer_name_is_found(table, outer, namespace, name)
+  is_duplicate = table.peek(namespace, name)?.depth == depth
+  table.hoist(namespace, name, 0) catch e {
+    return match e {
+      Duplicate(_) => is_duplicate
+      AlreadyResolved(_) => was_answered
+    }
+  }
+
+  not is_duplicate and not was_answered
+}
+
+// A name that no inner scope has declared still has the declaration that it had outside them.
+proof fn outer_name_is_found(
+  table: SymbolTable<Int>,
+  outer: SymbolTable<Int>,
+  namespace: Namespace,
+  name: Str,
+) {
+  require are_outer_part(outer.declarations, table.declarations, outer.depth())
+  claim table.position_of(namespace, name) == outer.position_of(namespace, name)
+    or (table.position_of(namespace, name) is some(at)
+      and table.declarations[at].depth > outer.depth())
 }

@@ -116,6 +116,9 @@ pub type SymbolTable<T: Copy + Owned> {
   // functions.
   pub readonly declarations: ProofOnly<List<Declaration<T>>> = proof_only([]),
   pub readonly is_function: ProofOnly<List<Bool>> = proof_only([]),
+
+  // When each of `declarations` was made or last resolved.
+  touched_at: ProofOnly<List<Time>> = proof_only([]),
 }
   // A new table is valid, so every table that a caller can have is.
   claim every pub method {
@@ -130,6 +133,11 @@ pub type SymbolTable<T: Copy + Owned> {
   // Nothing but opening or closing a scope changes which are open.
   claim every pub method except [open_block, open_function, close] {
     @depth() == (old self).depth() and @is_function == old @is_function
+  }
+
+  // Nothing but `resolve` changes what has been resolved in a scope.
+  claim every pub method except [resolve] {
+    if (old self).is_valid() { @has_only_resolved(old self, none) }
   }
 
   // A table keeps its seed.
@@ -196,7 +204,7 @@ pub fn SymbolTable.close(edit self) -> ignorable Report<T> {
   scope = @scopes.pop() else never
   var report = @leave(scope)
   if scope.opened_at == @function.opened_at { @leave_function(edit report) }
-  @is_function = proof_only(@is_function[..min(@scopes.size, @is_function.size)])
+  @is_function = proof_only(cut_to(@is_function, @scopes.size))
   report
 }
 
@@ -221,12 +229,14 @@ inline fn SymbolTable.leave(edit self, scope: Scope) -> Report<T> {
     hidden: @hidden,
     deferred: @deferred,
     declarations: @declarations,
+    touched_at: @touched_at,
   })
 
   claim if (old self).is_undone_to(scope, scope.first_undo) {
     @has_right_bindings()
       and @stack == (old @stack)[..scope.first_undo]
       and identical(@declarations, (old @declarations)[..scope.first_undo])
+      and @touched_at == (old @touched_at)[..scope.first_undo]
       and @hidden.size == scope.first_hidden
   }
 
@@ -239,7 +249,8 @@ inline fn SymbolTable.leave(edit self, scope: Scope) -> Report<T> {
 
   @stack.truncate(scope.first_undo)
   @hidden.truncate(scope.first_hidden)
-  @declarations = proof_only(@declarations[..min(Int(scope.first_undo), @declarations.size)])
+  @declarations = proof_only(cut_to(@declarations, scope.first_undo))
+  @touched_at = proof_only(cut_to(@touched_at, scope.first_undo))
   report
 }
 
@@ -373,6 +384,15 @@ pub fn SymbolTable.hoist(edit self, namespace: Namespace, name: Str, take value:
 
   claim if succeeds { @has_added(old self, namespace, name, value) }
 
+  // It refuses any other name only if `resolve` has answered for it since this scope opened.
+  claim if (old self).is_valid() {
+    (fails AlreadyResolved(_)) == (old self).has_outer_answer(namespace, name)
+  }
+
+  claim if (old self).is_valid() and fails AlreadyResolved(refusal) {
+    identical(some(refusal.outer), (old self).visible(namespace, name))
+  }
+
   place = @place_to_declare(namespace, name)
   scope = @innermost()
   if @names.binding_of(place.number).last_touched >= scope.opened_at {
@@ -410,9 +430,11 @@ inline fn SymbolTable.bind(edit self, place: Place, name: Str, take value: T, fi
   proved require @names.binding(place.number).depth != @depth()
   claim if (old self).is_valid() { @is_valid() }
   claim @has_added(old self, namespace, name, value) and @names.hasher == old @names.hasher
+  claim @touched_at == old @touched_at + [@now]
 
   @function.declared |= place.key.bit()
   number = @names.add(place, name)
+  @touched_at = proof_only(@touched_at + [@now])
   @declarations =
     proof_only(@declarations + [Declaration { namespace, name, value, depth: @depth() }])
   hidden = replace(edit @names.binding_of(number), Binding {
@@ -456,6 +478,9 @@ inline fn SymbolTable.link_uses(edit self) {
 pub fn SymbolTable.resolve(edit self, namespace: Namespace, name: Str) -> Meaning<T>? {
   claim identical(result, (old self).peek(namespace, name))
   claim if (old self).is_valid() { identical(result, (old self).meaning_of(namespace, name)) }
+  claim if (old self).is_valid() {
+    @has_only_resolved(old self, (old self).position_of(namespace, name))
+  }
 
   number = @find(namespace, name).number
   edit binding = @names.binding_of(number)
@@ -464,6 +489,7 @@ pub fn SymbolTable.resolve(edit self, namespace: Namespace, name: Str) -> Meanin
   // If the function had declared the name or used it already, it would have been touched since.
   used_before = replace(edit binding.last_touched, @now)
   binding.is_used = true
+  @touched_at = proof_only(with_time(@touched_at, binding.position, @now))
   is_new = used_before < @function.opened_at
   push_if(edit @captures, Capture { name: number, used_before }, is_new)
   meaning_in(binding, @function.depth)
@@ -527,7 +553,7 @@ inline fn deferred_use<T: Owned>(names: NameTable<T>, number: u32, site: Int) ->
 // The claims above are written in these terms. proofs/scopes.stet says what makes a table valid.
 
 // Scopes nest, so a name's newest declaration that's still open is its innermost.
-spec fn SymbolTable.position_of(self, namespace: Namespace, name: Str) -> Int? {
+pub spec fn SymbolTable.position_of(self, namespace: Namespace, name: Str) -> Int? {
   @declarations.find_last_where(each => each.namespace == namespace and each.name == name)
 }
 
@@ -542,6 +568,28 @@ pub spec fn SymbolTable.meaning_of(self, namespace: Namespace, name: Str) -> Mea
     depth: found.depth,
     is_captured: any inner in found.depth..@is_function.size { @is_function[inner] },
   }
+}
+
+// Whether a declaration from outside the open scope at this depth has been resolved inside it.
+pub spec fn SymbolTable.was_resolved_in(self, depth: Int, position: Int) -> Bool {
+  0 <= position < min(@declarations.size, @touched_at.size)
+    and @declarations[position].depth < depth <= @scopes.size
+    and @touched_at[position] >= @scopes[depth - 1].opened_at
+}
+
+// Each scope that's still open has resolved what it had before, and the declaration at `used`.
+spec fn SymbolTable.has_only_resolved(self, before: SymbolTable<T>, used: Int?) -> Bool {
+  every depth in 1..=min(@depth(), before.depth()) {
+    every at in 0..before.declarations.size {
+      @was_resolved_in(depth, at)
+        == (before.was_resolved_in(depth, at)
+          or (used == at and before.declarations[at].depth < depth))
+    }
+  }
+}
+
+spec fn SymbolTable.has_outer_answer(self, namespace: Namespace, name: Str) -> Bool {
+  @position_of(namespace, name) is some(position) and @was_resolved_in(@depth(), position)
 }
 
 // The table has what it had before, and this declaration in its innermost scope.

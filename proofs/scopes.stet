@@ -16,6 +16,7 @@ spec fn SymbolTable.is_newest(self, binding: Binding<T>, number: u32, end: Int) 
   -1 <= at < end
     and end <= @stack.size
     and end <= @declarations.size
+    and end <= @touched_at.size
     and (every later in at + 1..end { @stack[later].name != number })
     and if at < 0 {
       binding.is_blank()
@@ -24,6 +25,7 @@ spec fn SymbolTable.is_newest(self, binding: Binding<T>, number: u32, end: Int) 
         and identical(binding.value, some(@declarations[at].value))
         and binding.depth == @declarations[at].depth
         and binding.depth != nothing
+        and binding.last_touched == @touched_at[at]
     }
 }
 
@@ -37,6 +39,7 @@ spec fn SymbolTable.keeps_hidden(self, at: Int) -> Bool {
 // The stack has each declaration's name. No two share a hidden binding, or a name and a scope.
 spec fn SymbolTable.has_right_stack(self) -> Bool {
   @stack.size == @declarations.size
+    and @stack.size == @touched_at.size
     and @hidden.size > 0
     and @hidden[0].is_blank()
     and (every at in 0..@stack.size {
@@ -81,12 +84,14 @@ spec fn SymbolTable.divides_stacks(self, scope: Scope) -> Bool {
     and every at in 0..Int(scope.first_undo) { @stack[at].hidden < scope.first_hidden }
 }
 
-// No two open scopes opened at the same time.
+// No time is in the future, and no two open scopes opened at the same one.
 spec fn SymbolTable.has_right_times(self) -> Bool {
-  outermost.opened_at <= @now and every inner in 0..@scopes.size {
-    outermost.opened_at < @scopes[inner].opened_at <= @now
-      and every outer in 0..inner { @scopes[outer].opened_at < @scopes[inner].opened_at }
-  }
+  outermost.opened_at <= @now
+    and (every at in 0..@touched_at.size { @touched_at[at] <= @now })
+    and every inner in 0..@scopes.size {
+      outermost.opened_at < @scopes[inner].opened_at <= @now
+        and every outer in 0..inner { @scopes[outer].opened_at < @scopes[inner].opened_at }
+    }
 }
 
 // `function` is the innermost function, and each of `outer_functions` is the one around the next.
@@ -132,4 +137,10 @@ spec fn SymbolTable.is_undone_to(self, scope: Scope, next: Int) -> Bool {
 spec fn SymbolTable.only_undid(self, before: SymbolTable<T>) -> Bool {
   identical(self, SymbolTable { ..before, names: @names, hidden: @hidden, deferred: @deferred })
     and @names.hasher == before.names.hasher
+}
+
+spec fn cut_to<Item: Exact>(items: [Item], size: Size) -> [Item] { items[..min(size, items.size)] }
+
+spec fn with_time(times: [Time], at: Int, time: Time) -> [Time] {
+  if 0 <= at < times.size { times.with_item_at(at, time) } else { times }
 }
