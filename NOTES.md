@@ -21,6 +21,8 @@
 6. Every use that comes before its declaration gets exactly one answer: the innermost declaration
    that covers it, or that there is none.
 7. A lookup costs the same at any depth, and closing a scope doesn't pay for the names around it.
+8. A table's memory doesn't grow with the scopes that have closed, apart from their deferred uses.
+9. Every bit of the seed affects where names go in the table, and none affects an answer.
 
 ## Other rules
 - Names are compared byte for byte, with no case folding or Unicode normalization. Any text is a
