@@ -1,3 +1,5 @@
+import sim
+import tasks
 import ./name_key { Hasher }
 
 const values = Namespace(0)
@@ -201,6 +203,7 @@ test "closing a scope gives back all the room that it took" {
   name_count = each(1, batch_size + 1)
   var table = SymbolTable<Int>.new()
   for n in 0..name_count { table.declare(values, "outer{n}", n) }
+  expect table.hidden.size == 1  // They hide nothing, so they share one blank binding.
   if each(false, true) { table.open_function() }
   for n in 0..name_count { _ = table.resolve(values, "outer{n}") }
 
@@ -240,4 +243,19 @@ test "a table hashes with the whole of its seed, even after it has grown" (seed:
   var table = SymbolTable<Int>.new(seed)
   for n in 0..20 { table.declare(values, "name{n}", n) }
   expect table.names.hasher == Hasher.new(seed)
+}
+
+test "closing the outermost scope, or finishing inside another, panics" {
+  sim.allow_panics(1)
+  (is_nested, should_finish) = (each(false, true), each(false, true))
+  did_return = tasks.isolated(() => {
+    var table = SymbolTable<Int>.new()
+    if is_nested { table.open_block() }
+    _ = if should_finish { table.finish() } else { table.close() }
+    true
+  }) catch _ {
+    false
+  }
+
+  expect did_return == (is_nested != should_finish)
 }
