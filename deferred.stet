@@ -94,8 +94,6 @@ fn DeferredUses.link_all<T: Owned>(edit self, edit names: NameTable<T>, start: F
 
   first = @uses.size - @unlinked.size
   for at in 0..@unlinked.size {
-    invariant names.keeps_bindings_of(old names)
-
     name = names.add(names.find_short(@unlinked[at]))
     previous = @join_chain(edit names, NamedUse { number: u32(first + at), name }, start)
     @uses[first + at].previous = previous

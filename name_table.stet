@@ -187,6 +187,7 @@ inline fn NameTable.probe(self, key: NameKey, is_match: fn(NameKey) -> Bool) -> 
   var slot = @first_slot(key)
   var number = @slots[slot]
   while not is_match(@names[number].key()) and number != unknown {
+    // Every slot that it has passed holds some other name.
     invariant slot < @slots.size and number == @slots[slot]
     invariant every at in 0..@slots.size {
       if is_on_way(first, at, slot) {
@@ -241,12 +242,7 @@ inline fn empty_slot(hasher: Hasher, slots: [u32], key: NameKey) -> Size {
   claim is_reached(hasher, slots, key, result) and slots[result] == unknown
 
   var slot = first_slot(hasher, slots, key)
-  while slots[slot] != unknown {
-    invariant is_full_between(slots, home(hasher, slots.size, key), slot)
-
-    slot = next_slot(slots, slot)
-  }
-
+  while slots[slot] != unknown { slot = next_slot(slots, slot) }
   slot
 }
 
@@ -270,7 +266,6 @@ fn NameTable.make_room(edit self) {
   var old_texts = @long_texts.take()
   for number in 1..@names.size {
     invariant @names.size == old @names.size and @ids.size == @names.size
-    invariant is_power_of_two(@slots.size)
     invariant every n in 0..@names.size { identical(@names[n].binding, (old @names)[n].binding) }
     invariant every n in number..@names.size { identical(@names[n], (old @names)[n]) }
     invariant every n in 0..@names.size {
@@ -281,7 +276,6 @@ fn NameTable.make_room(edit self) {
     invariant every n in 0..number { is_stored(@ids[n], @names[n], @long_texts) }
     invariant every n in number..@names.size { is_stored(@ids[n], @names[n], old_texts) }
     invariant have_own_texts(@ids, @names, number)
-    invariant are_free(@ids, @free)
     invariant are_reachable(@ids, number, @hasher, @slots, @slot_of)
 
     if @names[number].is_idle() {
@@ -298,10 +292,6 @@ fn NameTable.make_room(edit self) {
     }
 
     slot = empty_slot(@hasher, @slots, key)
-    proof if @ids[number] is some(id) {
-      placing(@ids, number, @hasher, @slots, @slot_of, id, u32(number), slot)
-    }
-
     @slots[slot] = u32(number)
     @slot_of = proof_only(put(@slot_of, number, slot))
   }

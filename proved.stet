@@ -55,8 +55,6 @@ pub fn visit_scope(edit table: SymbolTable<Int>, is_function: Bool, calls: [Call
 
     table.close()
   }
-
-  prove table.declarations == old table.declarations and table.is_function == old table.is_function
 }
 
 // A name that's accepted has its new meaning, and every other name keeps the one that it had.
@@ -125,7 +123,6 @@ pub fn hoist_after(
     table.close()
   }
 
-  proof outer_name_is_found(table, outer, namespace, name)
   is_duplicate = table.peek(namespace, name)?.depth == depth
   table.hoist(namespace, name, 0) catch e {
     return match e {

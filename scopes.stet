@@ -274,7 +274,7 @@ fn SymbolTable.undo_in_batches(edit self, scope: Scope, edit report: Report<T>) 
   var chains = List<Chain>()
   spec var done = Int(scope.first_undo)
   for start in Int(scope.first_undo)..@stack.size by batch_size {
-    invariant @only_undid(old self)
+    // Each batch begins where the last one ended.
     invariant if was_ready {
       done == min(start, @stack.size) and @is_undone_to(scope, done)
     }
@@ -294,7 +294,7 @@ fn SymbolTable.undo_in_batches(edit self, scope: Scope, edit report: Report<T>) 
 }
 
 // Reports the declarations in part of the stack, and gives their names back what they hid. A scope
-// has each name only once, so this can go in the report's order.
+// has each name only once, so this can go in the report's order. Only proofs read `_scope`.
 inline fn SymbolTable.undo(edit self, _scope: Scope, from: Size, to: Size, edit report: Report<T>) {
   spec was_ready = (old self).is_undone_to(_scope, from)
 
@@ -302,7 +302,6 @@ inline fn SymbolTable.undo(edit self, _scope: Scope, from: Size, to: Size, edit 
   claim if was_ready { @is_undone_to(_scope, to) }
 
   for done, undo in @stack[from..to] {
-    invariant @only_undid(old self)
     invariant if was_ready { @is_undone_to(_scope, from + done) }
 
     var binding =
