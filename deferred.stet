@@ -59,7 +59,7 @@ pub inline fn DeferredUses.add<T: Owned>(
 
 // Adds a use of a short name, and only starts to look it up. Call `link` before a function opens or
 // closes, and before anything could settle this use.
-pub inline fn DeferredUses.add_unlinked<T: Owned>(
+internal inline fn DeferredUses.add_unlinked<T: Owned>(
   edit self,
   edit names: NameTable<T>,
   key: NameKey,

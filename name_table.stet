@@ -121,7 +121,7 @@ pub inline fn NameTable.find(self, namespace: u32, name: Str) -> Place {
   Place { key, slot, number: @slots[slot] }
 }
 
-pub inline fn NameTable.find_short(self, key: NameKey) -> Place {
+internal inline fn NameTable.find_short(self, key: NameKey) -> Place {
   proved require not key.is_long()
   claim @is_place_of(NameId { key, text: [] }, result)
 
@@ -204,7 +204,7 @@ inline fn NameTable.probe(self, key: NameKey, is_match: fn(NameKey) -> Bool) -> 
 
 // Returns the number of the name that `find` has just returned a place for, adding it if it's new.
 // Only a long name needs its text.
-pub inline fn NameTable.add(edit self, place: Place, name: Str = "") -> u32 {
+internal inline fn NameTable.add(edit self, place: Place, name: Str = "") -> u32 {
   spec id = NameId.of(place.key, name)
 
   proved require @is_place_of(id, place)

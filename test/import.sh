@@ -1,0 +1,27 @@
+#!/bin/sh
+# Releases a program that imports the package, with values of a type that the proofs here don't use.
+# A `proved require` on any `pub` function would make that release prove the table all over again.
+set -e
+package=$PWD
+user=$(mktemp -d)
+trap 'rm -rf "$user"' EXIT
+stet new "$user/compiler" tool empty
+cd "$user/compiler"
+stet add "$package" local/scopes
+rm -f src/*.tests
+cat > src/main.stet <<'END'
+import local/scopes { Namespace, SymbolTable }
+
+fn main() {
+  var table = SymbolTable<Text>.new()
+  table.declare(Namespace(0), "x", "outer")
+  table.open_function()
+  table.defer(Namespace(0), "x", site: 1)
+  table.hoist(Namespace(0), "x", "inner")
+  inner = table.close().settled[0].meaning.value
+  outer = table.resolve(Namespace(0), "x")?.value else "missing"
+  Console.print("{inner} {outer} {table.finish().unused.size}")
+}
+END
+stet release
+test "$(out/main)" = "inner outer 0"
