@@ -25,3 +25,27 @@ fn main() {
 END
 stet release
 test "$(out/main)" = "inner outer 0"
+
+# A claim on a function that calls the table has the release prove the package's claims again.
+cat > src/main.stet <<'END'
+import local/scopes { Namespace, SymbolTable }
+
+fn count_new(edit table: SymbolTable<Text>, names: [Text]) -> Size {
+  claim result <= names.size
+
+  var count: Size = 0
+  for name in names {
+    table.declare(Namespace(0), name, "") catch _ { continue }
+    count += 1
+  }
+
+  count
+}
+
+fn main() {
+  var table = SymbolTable<Text>.new()
+  Console.print("{count_new(edit table, ["x", "y", "x"])}")
+}
+END
+stet release
+test "$(out/main)" = 2
