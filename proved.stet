@@ -3,17 +3,21 @@
 
 import ./scopes { AlreadyResolved, Duplicate, Meaning, Namespace, SymbolTable, are_outer_part }
 
+// test/laws.sh proves this file again in a program that imports the package, with a record here.
+pub type Value = Int
+
 pub type Call =
   | open_block
   | open_function
   | close
-  | declare(Namespace, Text, Int)
-  | hoist(Namespace, Text, Int)
+  | declare(Namespace, Text, Value)
+  | hoist(Namespace, Text, Value)
   | defer(Namespace, Text, Int)
   | resolve(Namespace, Text)
+  | peek(Namespace, Text)
 
 // Makes a call, unless it would close the scope whose depth is `floor`.
-inline fn make(edit table: SymbolTable<Int>, call: Call, floor: Size) {
+inline fn make(edit table: SymbolTable<Value>, call: Call, floor: Size) {
   match call {
     :open_block => table.open_block()
     :open_function => table.open_function()
@@ -22,18 +26,19 @@ inline fn make(edit table: SymbolTable<Int>, call: Call, floor: Size) {
     :hoist(namespace, name, value) => table.hoist(namespace, name, value) catch _ {}
     :defer(namespace, name, site) => table.defer(namespace, name, site)
     :resolve(namespace, name) => _ = table.resolve(namespace, name)
+    :peek(namespace, name) => _ = table.peek(namespace, name)
   }
 }
 
 // The table has all that `outer` has, and anything else is in scopes that have opened since.
-spec fn is_inside(table: SymbolTable<Int>, outer: SymbolTable<Int>) -> Bool {
+spec fn is_inside(table: SymbolTable<Value>, outer: SymbolTable<Value>) -> Bool {
   table.is_valid()
     and are_outer_part(outer.declarations, table.declarations, outer.depth())
     and outer.is_function.is_prefix_of(table.is_function)
 }
 
 // Whatever happens in a scope, closing it restores exactly the meanings from before it opened.
-pub fn visit_scope(edit table: SymbolTable<Int>, is_function: Bool, calls: [Call]) {
+pub fn visit_scope(edit table: SymbolTable<Value>, is_function: Bool, calls: [Call]) {
   proved require table.is_valid()
   claim table.is_valid()
   claim every namespace: Namespace {
@@ -59,10 +64,10 @@ pub fn visit_scope(edit table: SymbolTable<Int>, is_function: Bool, calls: [Call
 
 // A name that's accepted has its new meaning, and every other name keeps the one that it had.
 pub fn add_name(
-  edit table: SymbolTable<Int>,
+  edit table: SymbolTable<Value>,
   namespace: Namespace,
   name: Str,
-  value: Int,
+  value: Value,
   is_hoisted: Bool,
 ) {
   proved require table.is_valid()
@@ -88,11 +93,12 @@ pub fn add_name(
 // Whatever has happened in a scope, `hoist` accepts a name that isn't a duplicate exactly if
 // `resolve` hasn't answered for it, there or further in, with a declaration from outside.
 pub fn hoist_after(
-  take table: SymbolTable<Int>,
+  take table: SymbolTable<Value>,
   is_function: Bool,
   calls: [Call],
   namespace: Namespace,
   name: Str,
+  value: Value,
 ) -> Bool {
   proved require table.is_valid()
   claim result
@@ -124,7 +130,7 @@ pub fn hoist_after(
   }
 
   is_duplicate = table.peek(namespace, name)?.depth == depth
-  table.hoist(namespace, name, 0) catch e {
+  table.hoist(namespace, name, value) catch e {
     return match e {
       Duplicate(_) => is_duplicate
       AlreadyResolved(_) => was_answered
@@ -136,8 +142,8 @@ pub fn hoist_after(
 
 // A name that no inner scope has declared still has the declaration that it had outside them.
 proof fn outer_name_is_found(
-  table: SymbolTable<Int>,
-  outer: SymbolTable<Int>,
+  table: SymbolTable<Value>,
+  outer: SymbolTable<Value>,
   namespace: Namespace,
   name: Str,
 ) {

@@ -1,0 +1,26 @@
+#!/bin/sh
+# Releases a program that imports the package and proves proved.stet's laws for itself. They make
+# every call, so this fails if any call has a claim that only the package's own project can prove.
+set -e
+package=$PWD
+user=$(mktemp -d)
+trap 'rm -rf "$user"' EXIT
+stet new "$user/compiler" tool empty
+cd "$user/compiler"
+stet add "$package" local/scopes
+rm -f src/*.tests
+sed -e 's|^import ./scopes|import local/scopes|' -e '/^pub type Value = /d' \
+  "$package/proved.stet" > src/main.stet
+cat >> src/main.stet <<'END'
+
+pub data Value { line: Int = 1, type_name: Text? = none }
+
+fn main() {
+  var table = SymbolTable<Value>.new()
+  add_name(edit table, Namespace(0), "x", Value {}, is_hoisted: false)
+  visit_scope(edit table, true, [:resolve(Namespace(0), "x")])
+  Console.print("{hoist_after(table, true, [], Namespace(0), "x", Value {})}")
+}
+END
+stet release
+test "$(out/main)" = true
