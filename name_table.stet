@@ -333,6 +333,9 @@ pub spec fn id_for(hasher: Hasher, namespace: u32, name: [u8]) -> NameId {
   // An id gives back its name, so no two names share one.
   claim result.key.namespace == namespace and result.spelling() == name
 
+  // A proof's list may be longer than any that code can take.
+  if name.size > Size.max_items() { return NameId.of(hasher.long_key(namespace, []), name) }
+
   NameId.of(
     if is_short(name) { short_key(namespace, name) } else { hasher.long_key(namespace, name) },
     name,

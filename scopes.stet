@@ -357,8 +357,7 @@ fn SymbolTable.leave_function(edit self, edit report: Report<T>) {
 // Gives a name a meaning from here to the end of the innermost scope.
 pub fn SymbolTable.declare(edit self, namespace: Namespace, name: Str, take value: T)
     fails Duplicate<T> {
-  claim fails == (old self).is_declared_here(namespace, name)
-  claim if fails Duplicate(refusal) { (old self).is_visible(namespace, name, refusal.earlier) }
+  claim if (old self).is_valid() { fails == (old self).is_declared_here(namespace, name) }
   claim if fails { identical(self, old self) }
   claim if (old self).is_valid() and fails Duplicate(refusal) {
     identical(some(refusal.earlier), (old self).visible(namespace, name))
@@ -374,8 +373,10 @@ pub fn SymbolTable.declare(edit self, namespace: Namespace, name: Str, take valu
 // deferred since it opened.
 pub fn SymbolTable.hoist(edit self, namespace: Namespace, name: Str, take value: T)
     fails Duplicate<T> | AlreadyResolved<T> {
-  claim (fails Duplicate(_)) == (old self).is_declared_here(namespace, name)
-  claim if fails Duplicate(refusal) { (old self).is_visible(namespace, name, refusal.earlier) }
+  claim if (old self).is_valid() {
+    (fails Duplicate(_)) == (old self).is_declared_here(namespace, name)
+  }
+
   claim if fails { identical(self, old self) }
   claim if (old self).is_valid() and fails Duplicate(refusal) {
     identical(some(refusal.earlier), (old self).visible(namespace, name))
@@ -475,7 +476,6 @@ inline fn SymbolTable.link_uses(edit self) {
 
 // Uses a name, and returns what it means here, or none if no open scope has declared it yet.
 pub fn SymbolTable.resolve(edit self, namespace: Namespace, name: Str) -> Meaning<T>? {
-  claim identical(result, (old self).peek(namespace, name))
   claim if (old self).is_valid() { identical(result, (old self).meaning_of(namespace, name)) }
   claim if (old self).is_valid() {
     @has_only_resolved(old self, (old self).position_of(namespace, name))
@@ -550,6 +550,7 @@ inline fn deferred_use<T: Owned>(names: NameTable<T>, number: u32, site: Int) ->
 }
 
 // The claims above are written in these terms. proofs/scopes.stet says what makes a table valid.
+// None of them may call `peek`, or an importer can't prove the package's claims again.
 
 // Scopes nest, so a name's newest declaration that's still open is its innermost.
 pub spec fn SymbolTable.position_of(self, namespace: Namespace, name: Str) -> Int? {
@@ -618,16 +619,5 @@ pub spec fn are_outer_part<T: Copy + Owned>(
 }
 
 spec fn SymbolTable.is_declared_here(self, namespace: Namespace, name: Str) -> Bool {
-  @peek(namespace, name) is some(meaning) and meaning.depth == @depth()
-}
-
-spec fn SymbolTable.is_visible(
-  self,
-  namespace: Namespace,
-  name: Str,
-  declaration: Declaration<T>,
-) -> Bool {
-  @peek(namespace, name) is some(meaning)
-    and identical(meaning.value, declaration.value)
-    and meaning.depth == declaration.depth
+  @visible(namespace, name) is some(found) and found.depth == @depth()
 }
