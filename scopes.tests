@@ -136,6 +136,18 @@ test "neither a later plain declaration nor a later scope answers a use" {
   expect names_of(report.unused) == ["f"]
 }
 
+test "uses that share a site each get an answer" {
+  site = each(Int.min_value(), 0, Int.max_value())
+  var table = SymbolTable<Int>.new()
+  table.open_function()
+  for name in ["f", "f", "missing", "missing"] { table.defer(values, name, site) }
+  expect table.close().deferred_captures.map(use => use.site) == [site, site]
+  table.hoist(values, "f", 1)
+  report = table.finish()
+  expect answers_of(report) == [(site, 1), (site, 1)]
+  expect report.undeclared.map(use => use.site) == [site, site]
+}
+
 test "a name can't be hoisted over a use that has had its answer" {
   var table = SymbolTable<Int>.new()
   table.declare(values, "f", 1)

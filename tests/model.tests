@@ -27,8 +27,10 @@ fn spelling_of(name: Int) -> Text {
   }
 }
 
-// Each declaration's value, and each deferred use's site, is the number of its step, so no two are
-// alike.
+// A site is any number, so these are in no order, and half are negative. No two are alike.
+fn site_of(step: Int) -> Int { Int.wrap(u64(step) *% 0x9e37_79b9_7f4a_7c15) }
+
+// Each declaration's value is the number of its step, so no two are alike.
 type Pair { real: SymbolTable<Int>, plain: PlainTable, step_count: Int = 0 }
 
 fn Pair.new(seed: u64) -> Pair {
@@ -80,8 +82,8 @@ fn Pair.call(edit self, kind: Kind, namespace: Namespace = Namespace(0), name: S
     :hoist => expect refusal_of(() => @real.hoist(namespace, name, @step_count))
       == refusal_of(() => @plain.hoist(namespace, name, @step_count))
     :defer => {
-      @real.defer(namespace, name, @step_count)
-      @plain.defer(namespace, name, @step_count)
+      @real.defer(namespace, name, site_of(@step_count))
+      @plain.defer(namespace, name, site_of(@step_count))
     }
     :resolve => expect @real.resolve(namespace, name) == @plain.resolve(namespace, name)
   }
