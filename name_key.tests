@@ -50,6 +50,15 @@ test "numbered names spread over a table as random ones would" {
   expect slots.size > 3120
 }
 
+test "one name in many namespaces spreads over a table" {
+  shift = each(0, 10, 20)
+  var slots = Set<u32>()
+  for n in 0..4096 { slots.add(hash_of("new", u32(n << shift)) % 16_384) }
+
+  // These are evenly spaced and not random, and some spacings share more slots than others.
+  expect slots.size > 2048
+}
+
 // Someone who knows either mask can make a product zero, whatever the other one is.
 test "each bit of the seed changes both masks, and a long name's digest" {
   (known, seeded) = (Hasher.new(0), Hasher.new(u64(1) << each(0..64)))

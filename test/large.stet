@@ -64,6 +64,28 @@ fn many_names() {
   check(report.undeclared.size == million, "every use of the missing name is reported")
 }
 
+// A large scope fetches its names' uses ahead of time, and has to stop at those from before it. If
+// it didn't, it would take hundreds of times as long here.
+fn large_scopes() {
+  check(time_to_close(10 * million) < time_to_close(0) * 20, "earlier uses cost a scope nothing")
+}
+
+// Returns the best of many times, so that a busy machine doesn't matter.
+fn time_to_close(earlier_use_count: Int) -> Duration {
+  var table = SymbolTable<Int>.new(), best = 1h
+  for n in 0..earlier_use_count { table.defer(values, "f0", site: n) }
+  for _ in 0..100 {
+    table.open_block()
+    for n in 0..200 { table.hoist(values, "f{n}", n) }
+    for n in 0..20_000 { table.defer(values, "f0", site: n) }
+    start = Clock.monotonic()
+    check(table.close().settled.size == 20_000, "a large scope settles only its own uses")
+    best = min(best, Clock.monotonic() - start)
+  }
+
+  best
+}
+
 // The table forgets these as it fills. If it did that too often, each time would cost all it holds.
 fn passing_names() {
   var table = SymbolTable<Int>.new()
@@ -84,6 +106,7 @@ fn main() {
   start = Clock.monotonic()
   deep_functions()
   many_names()
+  large_scopes()
   passing_names()
   Console.print("passed in {Clock.monotonic() - start}")
 }
