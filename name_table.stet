@@ -73,6 +73,11 @@ pub type NameTable<T: Owned> {
   claim are_free(@ids, @free)
   claim @slots.is_empty() or are_reachable(@ids, @ids.size, @hasher, @slots, @slot_of)
 
+  // Most slots are empty, so every probe comes to one.
+  claim max(@names.size, first_capacity) <= @capacity
+  claim @slots.is_empty()
+    or (@slots.size >= 2 * @capacity and taken_count(@slots) + @free.size < @names.size)
+
 const first_capacity = 16
 
 // A small table grows in large steps, since most of its life would otherwise go on rebuilding it.
@@ -184,9 +189,13 @@ inline fn NameTable.probe(self, key: NameKey, is_match: fn(NameKey) -> Bool) -> 
     }
   }
 
+  claim terminates
+
   var slot = @first_slot(key)
   var number = @slots[slot]
   while not is_match(@names[number].key()) and number != unknown {
+    decreases steps_to_gap(@slots, slot)
+
     // Every slot that it has passed holds some other name.
     invariant slot < @slots.size and number == @slots[slot]
     invariant every at in 0..@slots.size {
@@ -238,11 +247,17 @@ fn keep_text(edit texts: List<Text>, take text: Text) -> Size {
 }
 
 inline fn empty_slot(hasher: Hasher, slots: [u32], key: NameKey) -> Size {
-  proved require is_power_of_two(slots.size)
+  proved require is_power_of_two(slots.size) and taken_count(slots) < slots.size
+  claim terminates
   claim is_reached(hasher, slots, key, result) and slots[result] == unknown
 
   var slot = first_slot(hasher, slots, key)
-  while slots[slot] != unknown { slot = next_slot(slots, slot) }
+  while slots[slot] != unknown {
+    decreases steps_to_gap(slots, slot)
+
+    slot = next_slot(slots, slot)
+  }
+
   slot
 }
 
@@ -250,10 +265,17 @@ inline fn empty_slot(hasher: Hasher, slots: [u32], key: NameKey) -> Size {
 fn NameTable.make_room(edit self) {
   proved require @free.is_empty()
   claim @hasher == old @hasher and not @slots.is_empty()
+  claim not @free.is_empty() or @names.size < @capacity
   claim every number: u32 { identical(@binding(number), (old self).binding(number)) }
   claim every number: u32 {
     @id(number) == (old self).id(number)
       or (@id(number) is none and @binding(number).depth == nothing)
+  }
+
+  // If there's nothing to forget, it grows.
+  prove if (every n in 1..@names.size { not @names[n].is_idle() }) {
+    @names[1..].count(name => not name.is_idle()) == @names.size - 1
+      and @names.count(name => not name.is_idle()) >= @names.size - 1
   }
 
   if @names.count(name => not name.is_idle()) * 2 > @capacity {
@@ -276,6 +298,11 @@ fn NameTable.make_room(edit self) {
     invariant every n in 0..number { is_stored(@ids[n], @names[n], @long_texts) }
     invariant every n in number..@names.size { is_stored(@ids[n], @names[n], old_texts) }
     invariant have_own_texts(@ids, @names, number)
+    invariant taken_count(@slots) + @free.size < number
+    invariant if @free.is_empty() {
+      every n in 1..number { not (old @names)[n].is_idle() }
+    }
+
     invariant are_reachable(@ids, number, @hasher, @slots, @slot_of)
 
     if @names[number].is_idle() {

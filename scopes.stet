@@ -159,6 +159,7 @@ pub fn SymbolTable.depth(self) -> Size { @scopes.size }
 pub fn SymbolTable.open_block(edit self) {
   claim @depth() == (old self).depth() + 1
   claim @is_function == old @is_function + [false]
+  claim terminates
 
   // A depth is kept in 32 bits, and the last of those numbers is reserved.
   if @depth() + 1 >= nothing { panic("too many scopes are open") }
@@ -177,6 +178,7 @@ pub fn SymbolTable.open_block(edit self) {
 pub fn SymbolTable.open_function(edit self) {
   claim @depth() == (old self).depth() + 1
   claim @is_function == old @is_function + [true]
+  claim terminates
 
   @link_uses()
   @open_block()
@@ -364,6 +366,7 @@ pub fn SymbolTable.declare(edit self, namespace: Namespace, name: Str, take valu
   }
 
   claim if succeeds { @has_added(old self, namespace, name, value) }
+  claim terminates
 
   place = @place_to_declare(namespace, name)
   @bind(place, name, value, @deferred.count())
@@ -383,6 +386,7 @@ pub fn SymbolTable.hoist(edit self, namespace: Namespace, name: Str, take value:
   }
 
   claim if succeeds { @has_added(old self, namespace, name, value) }
+  claim terminates
 
   // It refuses any other name only if `resolve` has answered for it since this scope opened.
   claim if (old self).is_valid() {
@@ -453,6 +457,8 @@ inline fn SymbolTable.bind(edit self, place: Place, name: Str, take value: T, fi
 // or else in the `undeclared` list from `finish`. `site` is any number by which you'll know this
 // use.
 pub fn SymbolTable.defer(edit self, namespace: Namespace, name: Str, site: Int) {
+  claim terminates
+
   // In a large table, the lookup is put off if nothing in this function can settle the use. Only a
   // name that the function has declared could, or one that it hoists later, and `hoist` sees to
   // that.
@@ -480,6 +486,8 @@ pub fn SymbolTable.resolve(edit self, namespace: Namespace, name: Str) -> Meanin
   claim if (old self).is_valid() {
     @has_only_resolved(old self, (old self).position_of(namespace, name))
   }
+
+  claim terminates
 
   number = @find(namespace, name).number
   edit binding = @names.binding_of(number)
@@ -509,6 +517,8 @@ pub fn SymbolTable.peek(self, namespace: Namespace, name: Str) -> Meaning<T>? {
       }
     }
   }
+
+  claim terminates
 
   binding = @names.binding_of(@find(namespace, name).number)
   if binding.value is none { return none }

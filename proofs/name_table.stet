@@ -69,6 +69,14 @@ spec fn home(hasher: Hasher, slot_count: Int, key: NameKey) -> Int {
   Int(hasher.hash(key)) & (slot_count - 1)
 }
 
+spec fn taken_count(slots: [u32]) -> Int { slots.count(number => number != unknown) }
+
+// How far a probe has to go from here to the table's first empty slot. It may stop sooner.
+spec fn steps_to_gap(slots: [u32], slot: Int) -> Int {
+  gap = slots.find(unknown) else 0
+  if slot <= gap { gap - slot } else { gap + slots.size - slot }
+}
+
 // Whether a probe that goes from one slot to another passes over `at`. It may wrap around.
 spec fn is_on_way(from: Int, at: Int, to: Int) -> Bool {
   if from <= to { from <= at < to } else { from <= at or at < to }
