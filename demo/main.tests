@@ -30,3 +30,12 @@ test "a function can't be declared twice" {
 test "unbalanced braces are a syntax error" {
   expect check(each("\{", "}", "fn f(")) fails scan.ParseError { .. }
 }
+
+test "a name doesn't end at a digit or an accent" {
+  expect remarks_for("let x1; x2") == ["1: x2 isn't declared", "1: x1 is never used"]
+  expect remarks_for("let größe; let grün; größe + grün") == []
+}
+
+test "a call may have a space before its arguments" {
+  expect remarks_for("fn f() \{} f ()") == ["1: this calls the function on line 1"]
+}
