@@ -39,3 +39,12 @@ test "a name doesn't end at a digit or an accent" {
 test "a call may have a space before its arguments" {
   expect remarks_for("fn f() \{} f ()") == ["1: this calls the function on line 1"]
 }
+
+test "neither the spelling of names and numbers nor the spacing changes a remark" {
+  stem = each("x", "_", "é", "名", "let", "fn") + each("", "0", "e\u{301}")
+  (one, other) = each(("a", "b"), ("1", "2"), ("_", "__"), ("ä", "ö"))
+  (a, b, number) = (stem + one, stem + other, each("1", "0x1f", "1e5"))
+  source = "fn {a}~(~{a}~,~{b}~)~\{~{a}~+~{number}~}\n{a}~(~)\n{b}\n;"
+  expect remarks_for(source.replace("~", each("", " ", "\t ")))
+    == ["1: {b} is never used", "2: this calls the function on line 1", "3: {b} isn't declared"]
+}
