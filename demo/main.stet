@@ -3,12 +3,12 @@
 
 import scan { Scanner }
 import scopes { AlreadyResolved, Duplicate, Namespace, Report, SymbolTable }
+import unicode
 
 const sample: Str = embed "sample.txt"
 
 const variables = Namespace(0)
 const functions = Namespace(1)
-const name_bytes = ascii_set_where(c => c is 'a'..='z' | 'A'..='Z' | '_')
 
 data Remark { line: Int, message: Text }
 
@@ -35,12 +35,14 @@ fn check(source: Str) -> List<Remark> {
 }
 
 fn Checker.step(edit self) {
-  match @source.eat_word(name_bytes) {
+  line = @line()
+  match @word() {
     "" => @punctuation()
     "let" => @declare_variable()
     "fn" => @open_function()
-    name if @source.eat("(") => @table.defer(functions, name, site: @line())
-    name => if @table.resolve(variables, name) is none { @remark("{name} isn't declared") }
+    number if number[0].is_digit() => {}
+    name if @source.eat_token("(") => @table.defer(functions, name, site: line)
+    name => if @table.resolve(variables, name) is none { @remark(line, "{name} isn't declared") }
   }
 }
 
@@ -49,20 +51,22 @@ fn Checker.punctuation(edit self) {
     '{' => @table.open_block()
     '}' if @table.depth() == 0 => fail @source.error("unexpected }")
     '}' => @remarks.append(remarks_on(@table.close(), @line()))
-    else => {}  // Numbers and operators have no names in them.
+    else => {}  // Operators have no names in them.
   }
 }
 
 fn Checker.declare_variable(edit self) {
   name = @name()
-  @table.declare(variables, name, @line()) catch e { @remark("{e}, on line {e.earlier.value}") }
+  @table.declare(variables, name, @line()) catch e {
+    @remark(@line(), "{e}, on line {e.earlier.value}")
+  }
 }
 
 fn Checker.open_function(edit self) {
   name = @name()
   @table.hoist(functions, name, @line()) catch e {
     match e {
-      Duplicate(duplicate) => @remark("{duplicate}, on line {duplicate.earlier.value}")
+      Duplicate(duplicate) => @remark(@line(), "{duplicate}, on line {duplicate.earlier.value}")
       AlreadyResolved(_) => panic("calls are always deferred")
     }
   }
@@ -79,15 +83,23 @@ fn Checker.open_function(edit self) {
 }
 
 fn Checker.name(edit self) -> Text {
-  name = @source.eat_word(name_bytes)
-  if name.is_empty() { fail @source.error("expected a name") }
+  name = @word()
+  if name.is_empty() or name[0].is_digit() { fail @source.error("expected a name") }
   name
+}
+
+// Reads a keyword, a name or a number.
+fn Checker.word(edit self) -> Text {
+  _ = @source.skip_to_token()
+  @source.eat_chars_while(
+    c => c == '_' or not (c.is_space() or unicode.is_punctuation_or_symbol(c))
+  )
 }
 
 fn Checker.line(self) -> Int { @lines.line_at(@source.offset()) }
 
-fn Checker.remark(edit self, take message: Text) {
-  @remarks.push(Remark { line: @line(), message })
+fn Checker.remark(edit self, line: Int, take message: Text) {
+  @remarks.push(Remark { line, message })
 }
 
 // `line` is where the scope ends.

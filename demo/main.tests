@@ -48,3 +48,7 @@ test "neither the spelling of names and numbers nor the spacing changes a remark
   expect remarks_for(source.replace("~", each("", " ", "\t ")))
     == ["1: {b} is never used", "2: this calls the function on line 1", "3: {b} isn't declared"]
 }
+
+test "a number can't be declared" {
+  expect check(each("let 1x", "fn 2() \{}", "fn f(3) \{}")) fails scan.ParseError { .. }
+}
