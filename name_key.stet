@@ -24,7 +24,7 @@ const tiny_masks: [u64; 16] = [0, 0xff, 0xffff, 0xff_ffff, 0, 0, 0, 0, 0, 0, 0, 
 // `size > 8`.
 pub inline fn short_key(namespace: u32, name: [u8]) -> NameKey {
   require is_short(name)
-  claim result.holds(name) by { cases name.size }
+  claim result.holds(name) by { cases name.size }  // Each size takes its own loads.
   claim result.namespace == namespace
   claim never panics
 
@@ -46,7 +46,7 @@ pub inline fn short_key(namespace: u32, name: [u8]) -> NameKey {
   prove every k in 8..15 {
     (high >> ((k - 8) * 8)) & 255 == if k < size { name[k] } else { 0 }
   } by {
-    cases size
+    cases size  // This makes the shift a constant.
   }
 
   // The shift is 8 * (16 - size) if there's a tail, and otherwise it doesn't matter.

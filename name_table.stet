@@ -288,7 +288,11 @@ fn NameTable.make_room(edit self) {
   var old_texts = @long_texts.take()
   for number in 1..@names.size {
     invariant @names.size == old @names.size and @ids.size == @names.size
+
+    // No binding changes.
     invariant every n in 0..@names.size { identical(@names[n].binding, (old @names)[n].binding) }
+
+    // The names still to come are untouched, and only those that aren't visible are forgotten.
     invariant every n in number..@names.size { identical(@names[n], (old @names)[n]) }
     invariant every n in 0..@names.size {
       @ids[n] == (old @ids)[n]
