@@ -6,6 +6,7 @@ pub module
 part proofs/scopes
 
 import ./deferred { Chain, DeferredUses, FunctionStart, is_since, outermost_start, uses_in_cache }
+import ./modules { Modules }
 import ./name_key { Hasher, is_short, short_key }
 import ./name_table { Binding, NameId, NameTable, Place, Time, nothing }
 import ./push_if { push_if }
@@ -17,6 +18,9 @@ pub type Namespace = distinct u32
 // `value` is what the caller declared the name to mean. `depth` counts the scopes around the one
 // that declares it, so it's 0 in the outermost.
 pub data Declaration<T: Copy + Owned> { namespace: Namespace, name: Text, value: T, depth: Size }
+
+// A handle to a module. It's good in the table that gave it, until that table is finished.
+pub type Module = modules.Module
 
 // What a use of a name refers to. It's captured if the use is in a function and the declaration is
 // outside that function.
@@ -111,6 +115,7 @@ pub type SymbolTable<T: Copy + Owned> {
   },
   outer_functions: List<Function> = [],
   captures: List<Capture> = [],
+  modules: Modules<T>,
 
   // For proofs, what the open scopes have declared, oldest first, and which of `scopes` are
   // functions.
@@ -131,7 +136,7 @@ pub type SymbolTable<T: Copy + Owned> {
   }
 
   // Nothing but opening or closing a scope changes which are open.
-  claim every pub method except [open_block, open_function, close] {
+  claim every pub method except [open_block, open_function, open_module, close] {
     @depth() == (old self).depth() and @is_function == old @is_function
   }
 
@@ -150,7 +155,11 @@ pub fn SymbolTable.new(seed: u64 = 0) -> SymbolTable<T> {
   claim result.is_valid() and result.declarations.is_empty()
   claim result.names.hasher == Hasher.new(seed)
 
-  SymbolTable { names: NameTable.new(seed), deferred: DeferredUses.new() }
+  SymbolTable {
+    names: NameTable.new(seed),
+    deferred: DeferredUses.new(),
+    modules: Modules.new(seed),
+  }
 }
 
 // Returns how many scopes are open inside the outermost one.
@@ -192,6 +201,13 @@ pub fn SymbolTable.open_function(edit self) {
   }
 }
 
+// Opens a block whose own declarations are its members. The handle reaches them from anywhere, both
+// while it's open and after it has closed.
+pub fn SymbolTable.open_module(edit self) -> Module {
+  @open_block()
+  @modules.enter(@depth())
+}
+
 fn SymbolTable.innermost(self) -> Scope { @scopes.last() else outermost }
 
 // Closes the innermost scope, which can't be the outermost one.
@@ -203,6 +219,7 @@ pub fn SymbolTable.close(edit self) -> ignorable Report<T> {
   claim if (old self).is_valid() { are_outer_part(@declarations, old @declarations, @depth()) }
   claim if (old self).is_valid() { @is_function == (old @is_function)[..@depth()] }
 
+  @modules.leave(@depth())
   scope = @scopes.pop() else never
   var report = @leave(scope)
   if scope.opened_at == @function.opened_at { @leave_function(edit report) }
@@ -369,6 +386,7 @@ pub fn SymbolTable.declare(edit self, namespace: Namespace, name: Str, take valu
   claim terminates
 
   place = @place_to_declare(namespace, name)
+  @offer_member(namespace, name, value)
   @bind(place, name, value, @deferred.count())
 }
 
@@ -403,8 +421,16 @@ pub fn SymbolTable.hoist(edit self, namespace: Namespace, name: Str, take value:
     fail AlreadyResolved { outer: @declaration_of(place.number) }
   }
 
+  @offer_member(namespace, name, value)
   @bind(place, name, value, scope.first_deferred)
   @link_uses()
+}
+
+// If the innermost scope is a module, makes a member of the declaration that's about to be bound.
+inline fn SymbolTable.offer_member(edit self, namespace: Namespace, name: Str, value: T) {
+  if @modules.open_at(@depth()) is some(module) {
+    @modules.add(module, Declaration { namespace, name, value, depth: @depth() })
+  }
 }
 
 inline fn SymbolTable.find(self, namespace: Namespace, name: Str) -> Place {
@@ -523,6 +549,21 @@ pub fn SymbolTable.peek(self, namespace: Namespace, name: Str) -> Meaning<T>? {
   binding = @names.binding_of(@find(namespace, name).number)
   if binding.value is none { return none }
   meaning_in(binding, @function.depth)
+}
+
+// Returns a module's member, or none if it has no such member yet. This isn't a use.
+pub fn SymbolTable.peek_member(
+  self,
+  module: Module,
+  namespace: Namespace,
+  name: Str,
+) -> Declaration<T>? {
+  @modules.declaration(try @modules.find(module, namespace, name))
+}
+
+// Returns a module's members so far, in order of declaration. This uses none of them.
+pub fn SymbolTable.members(self, module: Module) -> List<Declaration<T>> {
+  @modules.numbers_of(module).map(number => @modules.declaration(number))
 }
 
 // Returns what the binding means to a use whose innermost function is at this depth.

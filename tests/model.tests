@@ -1,11 +1,12 @@
 // Makes the same calls on the real table and the plain one, and compares every answer.
 
 import random
-import scopes { AlreadyResolved, Duplicate, Namespace, SymbolTable }
+import scopes { AlreadyResolved, Duplicate, Module, Namespace, SymbolTable }
 import ../bench/project { Kind, Project }
 import ./plain { PlainTable }
 
-// A name is a number here. Neighbors have the same spelling in two namespaces.
+// A name is a number here. Neighbors have the same spelling in two namespaces. A module is counted
+// back from the newest.
 type Step =
   | open_block
   | open_function
@@ -15,6 +16,10 @@ type Step =
   | defer(u8)
   | resolve(u8)
   | peek(u8)
+  | open_module
+  | with_module(u8, ModuleStep)
+
+type ModuleStep = list | peek(u8)
 
 fn namespace_of(name: Int) -> Namespace { Namespace(u32(name % 2)) }
 
@@ -31,7 +36,12 @@ fn spelling_of(name: Int) -> Text {
 fn site_of(step: Int) -> Int { Int.wrap(u64(step) *% 0x9e37_79b9_7f4a_7c15) }
 
 // Each declaration's value is the number of its step, so no two are alike.
-type Pair { real: SymbolTable<Int>, plain: PlainTable, step_count: Int = 0 }
+type Pair {
+  real: SymbolTable<Int>,
+  plain: PlainTable,
+  step_count: Int = 0,
+  modules: List<Module> = [],
+}
 
 fn Pair.new(seed: u64) -> Pair {
   Pair { real: SymbolTable.new(seed), plain: PlainTable.new() }
@@ -61,6 +71,26 @@ fn Pair.take_step(edit self, step: Step) {
     :peek(name) => {
       (namespace, text) = (namespace_of(name), spelling_of(name))
       expect @real.peek(namespace, text) == @plain.peek(namespace, text)
+    }
+    :open_module => {
+      module = @real.open_module()
+      expect not @modules.has(module)
+      @modules.push(module)
+      @plain.open_module(module)
+    }
+    :with_module(back, inner) => if not @modules.is_empty() {
+      @take_module_step(@modules[@modules.size - 1 - back % @modules.size], inner)
+    }
+  }
+}
+
+fn Pair.take_module_step(edit self, module: Module, step: ModuleStep) {
+  match step {
+    :list => expect @real.members(module) == @plain.members_of(module)
+    :peek(name) => {
+      (namespace, text) = (namespace_of(name), spelling_of(name))
+      expect @real.peek_member(module, namespace, text)
+        == @plain.peek_member(module, namespace, text)
     }
   }
 }
@@ -106,6 +136,7 @@ fn refusal_of(declare: fn() fails Duplicate<Int> | AlreadyResolved<Int>) -> Refu
 
 fn Pair.finish(edit self) {
   while @plain.depth() > 0 { @take_step(:close) }
+  for module in @modules { expect @real.members(module) == @plain.members_of(module) }
   expect @real.finish() == @plain.close()
 }
 
@@ -121,6 +152,19 @@ fn random_step(edit rng: random.Rng, name_count: Int) -> Step {
     9..=11 => :defer(name)
     12 => :peek(name)
     else => :resolve(name)
+  }
+}
+
+// The newest modules are the likeliest to be open, so half of the choices are among those.
+fn random_step_with_modules(edit rng: random.Rng, name_count: Int) -> Step {
+  back = u8(rng.below(if rng.chance(0.5) { 3 } else { 256 }))
+  name = u8(rng.below(name_count))
+  match rng.below(24) {
+    0 | 1 => :open_module
+    2 | 3 => :close
+    4 => :with_module(back, :list)
+    5 => :with_module(back, :peek(name))
+    else => random_step(edit rng, name_count)
   }
 }
 
@@ -147,6 +191,18 @@ test "long runs agree with the plain table once the real one is large" (seed: u6
   }
 
   pair.finish()
+}
+
+test "long runs with modules agree with the plain table" (seed: u64, is_large: Bool) {
+  var rng = random.new(seed)
+  for name_count in [1, 4, 20, 256] {
+    var pair = if is_large and name_count == 4 { Pair.large() } else { Pair.new(seed) }
+    for _ in 0..300 {
+      pair.take_step(random_step_with_modules(edit rng, name_count))
+    }
+
+    pair.finish()
+  }
 }
 
 test "a large table agrees with the plain one on a function that defers many uses in a row" {

@@ -3,7 +3,7 @@
 // its own site.
 
 import scopes {
-  AlreadyResolved, Declaration, DeferredUse, Duplicate, Meaning, Namespace, Report, Settled,
+  AlreadyResolved, Declaration, DeferredUse, Duplicate, Meaning, Module, Namespace, Report, Settled,
 }
 
 // A deferred use that's in a scope, or was in one inside it. `visible` is what this scope had
@@ -14,6 +14,7 @@ data Waiting { use: DeferredUse, visible: Declaration<Int>?, is_in_inner_functio
 // `captured` has what was resolved from across a function boundary.
 data PlainScope {
   is_function: Bool = false,
+  module: Module? = none,
   declarations: List<Declaration<Int>> = [],
   hoisted: List<Declaration<Int>> = [],
   used: List<Declaration<Int>> = [],
@@ -21,14 +22,19 @@ data PlainScope {
   waiting: List<Waiting> = [],
 }
 
+data PlainMember { module: Module, declaration: Declaration<Int> }
+
 // The outermost scope comes first.
-pub type PlainTable { scopes: List<PlainScope> }
+pub type PlainTable { scopes: List<PlainScope>, members: List<PlainMember> = [] }
 
 pub fn PlainTable.new() -> PlainTable { PlainTable { scopes: [PlainScope {}] } }
 
 pub fn PlainTable.depth(self) -> Size { @scopes.size - 1 }
 
 pub fn PlainTable.open(edit self, is_function: Bool) { @scopes.push(PlainScope { is_function }) }
+
+// Only the real table can make a handle.
+pub fn PlainTable.open_module(edit self, module: Module) { @scopes.push(PlainScope { module }) }
 
 pub fn PlainTable.close(edit self) -> Report<Int> {
   depth = @depth()
@@ -71,7 +77,9 @@ pub fn PlainTable.declare(edit self, namespace: Namespace, name: Str, value: Int
   depth = @depth()
   edit scope = @scopes[depth]
   if find(scope.declarations, namespace, name) is some(earlier) { fail Duplicate { earlier } }
-  scope.declarations.push(Declaration { namespace, name, value, depth })
+  declaration = Declaration { namespace, name, value, depth }
+  scope.declarations.push(declaration)
+  if scope.module is some(module) { @members.push(PlainMember { module, declaration }) }
 }
 
 pub fn PlainTable.hoist(edit self, namespace: Namespace, name: Str, value: Int) {
@@ -85,6 +93,7 @@ pub fn PlainTable.hoist(edit self, namespace: Namespace, name: Str, value: Int) 
   declaration = Declaration { namespace, name, value, depth }
   scope.declarations.push(declaration)
   scope.hoisted.push(declaration)
+  if scope.module is some(module) { @members.push(PlainMember { module, declaration }) }
 }
 
 pub fn PlainTable.defer(edit self, namespace: Namespace, name: Str, site: Int) {
@@ -107,6 +116,19 @@ pub fn PlainTable.resolve(edit self, namespace: Namespace, name: Str) -> Meaning
 pub fn PlainTable.peek(self, namespace: Namespace, name: Str) -> Meaning<Int>? {
   found = try @innermost(namespace, name)
   Meaning { value: found.value, depth: found.depth, is_captured: @has_function_inside(found.depth) }
+}
+
+pub fn PlainTable.members_of(self, module: Module) -> List<Declaration<Int>> {
+  @members.filter(each => each.module == module).map(each => each.declaration)
+}
+
+pub fn PlainTable.peek_member(
+  self,
+  module: Module,
+  namespace: Namespace,
+  name: Str,
+) -> Declaration<Int>? {
+  find(@members_of(module), namespace, name)
 }
 
 fn PlainTable.has_function_inside(self, depth: Size) -> Bool {

@@ -1,0 +1,80 @@
+// What a table knows about its modules, which it keeps until it's finished.
+//
+// While a module is open, its members are also ordinary declarations, which come and go as a
+// block's do. This has a lasting copy of each, so a plain lookup never has to know about modules.
+
+import ./name_key { Hasher, is_short, short_key }
+import ./scopes { Declaration, Namespace }
+
+// Modules are numbered in the order that they open.
+pub type Module { number: Size }
+
+pub Module is Equal
+
+// `hash` is only here to bring the table's seed into the Map's own hash.
+type MemberKey { module: Module, namespace: Namespace, name: Text, hash: u32 }
+
+type Member<T: Copy + Owned> { value: T, depth: Size }
+
+type OpenModule { module: Module, depth: Size }
+
+// A member's number is its position in `members`, and `numbers` has those of each module in order.
+pub type Modules<T: Copy + Owned> {
+  hasher: Hasher,
+  members: Map<MemberKey, Member<T>> = Map(),
+  numbers: List<List<Size>> = [],
+  open: List<OpenModule> = [],
+}
+
+pub fn Modules.new(seed: u64) -> Modules<T> { Modules { hasher: Hasher.new(seed) } }
+
+// Adds a module, which is the scope that has just opened at this depth.
+pub fn Modules.enter(edit self, depth: Size) -> Module {
+  module = Module { number: @numbers.size }
+  @numbers.push([])
+  @open.push(OpenModule { module, depth })
+  module
+}
+
+// Returns the innermost scope, which is at this depth, if it's a module.
+pub inline fn Modules.open_at(self, depth: Size) -> Module? {
+  innermost = try @open.last()
+  if innermost.depth == depth { innermost.module } else { none }
+}
+
+// Forgets the scope that's closing at this depth.
+pub fn Modules.leave(edit self, depth: Size) {
+  if @open_at(depth) is not none { _ = @open.pop() }
+}
+
+fn Modules.key(self, module: Module, namespace: Namespace, name: Str) -> MemberKey {
+  key = if is_short(name) {
+    short_key(u32(namespace), name)
+  } else {
+    @hasher.long_key(u32(namespace), name)
+  }
+
+  MemberKey { module, namespace, name, hash: @hasher.hash(key) }
+}
+
+// Adds a member whose name the module doesn't have yet.
+pub fn Modules.add(edit self, module: Module, declaration: Declaration<T>) {
+  @numbers[module.number].push(@members.size)
+  @members.put(@key(module, declaration.namespace, declaration.name), Member {
+    value: declaration.value,
+    depth: declaration.depth,
+  })
+}
+
+// Returns the number of the module's member that has this name.
+pub fn Modules.find(self, module: Module, namespace: Namespace, name: Str) -> Int? {
+  @members.position(@key(module, namespace, name))
+}
+
+pub fn Modules.numbers_of(self, module: Module) -> [Size] { @numbers[module.number] }
+
+pub fn Modules.declaration(self, number: Int) -> Declaration<T> {
+  key = @members.key_at(number)
+  member = @members.value_at(number)
+  Declaration { namespace: key.namespace, name: key.name, value: member.value, depth: member.depth }
+}
