@@ -4,7 +4,7 @@
 // block's do. This has a lasting copy of each, so a plain lookup never has to know about modules.
 
 import ./name_key { Hasher, is_short, short_key }
-import ./scopes { Declaration, Namespace }
+import ./scopes { Declaration, Namespace, UnusedMember }
 
 // Modules are numbered in the order that they open.
 pub type Module { number: Size }
@@ -18,15 +18,23 @@ type Member<T: Copy + Owned> { value: T, depth: Size }
 
 type OpenModule { module: Module, depth: Size }
 
-// A member's number is its position in `members`, and `numbers` has those of each module in order.
+// Ties the open declaration at `position` in the table's stack to the member that it stands for.
+type Link { position: Size, member: Size }
+
+// A member's number is its position in `members` and `is_used`, and `numbers` has those of each
+// module in order. A use by name only reaches `is_used` when the scope that has the name closes.
 pub type Modules<T: Copy + Owned> {
   hasher: Hasher,
   members: Map<MemberKey, Member<T>> = Map(),
+  is_used: List<Bool> = [],
   numbers: List<List<Size>> = [],
   open: List<OpenModule> = [],
+  links: List<Link> = [],
 }
 
 pub fn Modules.new(seed: u64) -> Modules<T> { Modules { hasher: Hasher.new(seed) } }
+
+pub inline fn Modules.is_empty(self) -> Bool { @numbers.is_empty() }
 
 // Adds a module, which is the scope that has just opened at this depth.
 pub fn Modules.enter(edit self, depth: Size) -> Module {
@@ -42,8 +50,15 @@ pub inline fn Modules.open_at(self, depth: Size) -> Module? {
   if innermost.depth == depth { innermost.module } else { none }
 }
 
-// Forgets the scope that's closing at this depth.
-pub fn Modules.leave(edit self, depth: Size) {
+// Forgets the scope that's closing at this depth, whose declarations are those from `first` on.
+// `release` is given the position of each that stands for a member, and returns whether it was
+// used.
+pub inline fn Modules.leave(edit self, depth: Size, first: Size, release: fn(Size) -> Bool) {
+  while @links.last() is some(link) and link.position >= first {
+    if release(link.position) { @is_used[link.member] = true }
+    _ = @links.pop()
+  }
+
   if @open_at(depth) is not none { _ = @open.pop() }
 }
 
@@ -57,8 +72,11 @@ fn Modules.key(self, module: Module, namespace: Namespace, name: Str) -> MemberK
   MemberKey { module, namespace, name, hash: @hasher.hash(key) }
 }
 
-// Adds a member whose name the module doesn't have yet.
-pub fn Modules.add(edit self, module: Module, declaration: Declaration<T>) {
+// Adds a member whose name the module doesn't have yet. `position` is its place in the table's
+// stack.
+pub fn Modules.add(edit self, module: Module, declaration: Declaration<T>, position: Size) {
+  @links.push(Link { position, member: @members.size })
+  @is_used.push(false)
   @numbers[module.number].push(@members.size)
   @members.put(@key(module, declaration.namespace, declaration.name), Member {
     value: declaration.value,
@@ -71,10 +89,26 @@ pub fn Modules.find(self, module: Module, namespace: Namespace, name: Str) -> In
   @members.position(@key(module, namespace, name))
 }
 
+pub fn Modules.mark_used(edit self, number: Int) { @is_used[number] = true }
+
 pub fn Modules.numbers_of(self, module: Module) -> [Size] { @numbers[module.number] }
 
 pub fn Modules.declaration(self, number: Int) -> Declaration<T> {
   key = @members.key_at(number)
   member = @members.value_at(number)
   Declaration { namespace: key.namespace, name: key.name, value: member.value, depth: member.depth }
+}
+
+// Returns the members that nothing used. Every scope has to have been left.
+pub fn Modules.unused(self) -> List<UnusedMember<T>> {
+  var unused = List<UnusedMember<T>>()
+  for at, numbers in @numbers {
+    for number in numbers {
+      if not @is_used[number] {
+        unused.push(UnusedMember { module: Module { number: at }, member: @declaration(number) })
+      }
+    }
+  }
+
+  unused
 }

@@ -32,9 +32,13 @@ pub data DeferredUse { namespace: Namespace, name: Text, site: Int }
 // The answer to the deferred use at `site`.
 pub data Settled<T: Copy + Owned> { site: Int, meaning: Meaning<T> }
 
+// A member of `module` that nothing used, by any route.
+pub data UnusedMember<T: Copy + Owned> { module: Module, member: Declaration<T> }
+
 // What a scope reports as it closes.
 pub data Report<T: Copy + Owned> {
-  // The scope's declarations that nothing used, in the order that they were made.
+  // The scope's declarations that nothing used, in the order that they were made. It never has a
+  // module's members, since a use of one may still come.
   unused: List<Declaration<T>> = [],
 
   // The scope's declarations that a function inside it captured, in the same order.
@@ -55,6 +59,10 @@ pub data Report<T: Copy + Owned> {
 
   // For the outermost scope, the deferred uses that refer to nothing, in order.
   undeclared: List<DeferredUse> = [],
+
+  // For the outermost scope, the members that nothing used, in the order that their modules opened
+  // and then in order of declaration.
+  unused_members: List<UnusedMember<T>> = [],
 }
 
 // The scope has already declared this name.
@@ -219,7 +227,7 @@ pub fn SymbolTable.close(edit self) -> ignorable Report<T> {
   claim if (old self).is_valid() { are_outer_part(@declarations, old @declarations, @depth()) }
   claim if (old self).is_valid() { @is_function == (old @is_function)[..@depth()] }
 
-  @modules.leave(@depth())
+  if not @modules.is_empty() { @leave_modules() }
   scope = @scopes.pop() else never
   var report = @leave(scope)
   if scope.opened_at == @function.opened_at { @leave_function(edit report) }
@@ -236,7 +244,20 @@ pub fn SymbolTable.finish(take self) -> Report<T> {
   var report = @leave(outermost)
   report.undeclared =
     @deferred.all_waiting(@names, (name, site) => deferred_use(@names, name, site))
+  report.unused_members = @modules.unused()
   report
+}
+
+// Tells the modules which of the innermost scope's declarations were used. This comes just before
+// `leave`, so that a table without modules doesn't have to ask about each declaration.
+fn SymbolTable.leave_modules(edit self) {
+  @modules.leave(@depth(), @innermost().first_undo, position => {
+    undo = @stack[position]
+    is_awaited = is_since(@names.newest_use_of(undo.name), undo.first_deferred)
+
+    // Marking the binding as used keeps it out of the scope's list of unused names.
+    replace(edit @names.binding_of(undo.name).is_used, true) or is_awaited
+  })
 }
 
 inline fn SymbolTable.leave(edit self, scope: Scope) -> Report<T> {
@@ -429,7 +450,7 @@ pub fn SymbolTable.hoist(edit self, namespace: Namespace, name: Str, take value:
 // If the innermost scope is a module, makes a member of the declaration that's about to be bound.
 inline fn SymbolTable.offer_member(edit self, namespace: Namespace, name: Str, value: T) {
   if @modules.open_at(@depth()) is some(module) {
-    @modules.add(module, Declaration { namespace, name, value, depth: @depth() })
+    @modules.add(module, Declaration { namespace, name, value, depth: @depth() }, @stack.size)
   }
 }
 
@@ -551,7 +572,20 @@ pub fn SymbolTable.peek(self, namespace: Namespace, name: Str) -> Meaning<T>? {
   meaning_in(binding, @function.depth)
 }
 
-// Returns a module's member, or none if it has no such member yet. This isn't a use.
+// Uses a module's member, and returns it, or none if the module has no such member yet. Wherever
+// this use is, it's no capture, and doesn't stop a later `hoist`.
+pub fn SymbolTable.resolve_member(
+  edit self,
+  module: Module,
+  namespace: Namespace,
+  name: Str,
+) -> Declaration<T>? {
+  number = try @modules.find(module, namespace, name)
+  @modules.mark_used(number)
+  @modules.declaration(number)
+}
+
+// Returns what `resolve_member` would, without counting as a use.
 pub fn SymbolTable.peek_member(
   self,
   module: Module,

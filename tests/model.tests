@@ -19,7 +19,7 @@ type Step =
   | open_module
   | with_module(u8, ModuleStep)
 
-type ModuleStep = list | peek(u8)
+type ModuleStep = list | peek(u8) | resolve(u8)
 
 fn namespace_of(name: Int) -> Namespace { Namespace(u32(name % 2)) }
 
@@ -91,6 +91,11 @@ fn Pair.take_module_step(edit self, module: Module, step: ModuleStep) {
       (namespace, text) = (namespace_of(name), spelling_of(name))
       expect @real.peek_member(module, namespace, text)
         == @plain.peek_member(module, namespace, text)
+    }
+    :resolve(name) => {
+      (namespace, text) = (namespace_of(name), spelling_of(name))
+      expect @real.resolve_member(module, namespace, text)
+        == @plain.resolve_member(module, namespace, text)
     }
   }
 }
@@ -164,6 +169,7 @@ fn random_step_with_modules(edit rng: random.Rng, name_count: Int) -> Step {
     2 | 3 => :close
     4 => :with_module(back, :list)
     5 => :with_module(back, :peek(name))
+    6 => :with_module(back, :resolve(name))
     else => random_step(edit rng, name_count)
   }
 }

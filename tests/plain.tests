@@ -4,6 +4,7 @@
 
 import scopes {
   AlreadyResolved, Declaration, DeferredUse, Duplicate, Meaning, Module, Namespace, Report, Settled,
+  UnusedMember,
 }
 
 // A deferred use that's in a scope, or was in one inside it. `visible` is what this scope had
@@ -24,8 +25,13 @@ data PlainScope {
 
 data PlainMember { module: Module, declaration: Declaration<Int> }
 
-// The outermost scope comes first.
-pub type PlainTable { scopes: List<PlainScope>, members: List<PlainMember> = [] }
+// The outermost scope comes first. `answers` has the value that each use was found to have.
+pub type PlainTable {
+  scopes: List<PlainScope>,
+  modules: List<Module> = [],
+  members: List<PlainMember> = [],
+  answers: Set<Int> = Set(),
+}
 
 pub fn PlainTable.new() -> PlainTable { PlainTable { scopes: [PlainScope {}] } }
 
@@ -34,7 +40,10 @@ pub fn PlainTable.depth(self) -> Size { @scopes.size - 1 }
 pub fn PlainTable.open(edit self, is_function: Bool) { @scopes.push(PlainScope { is_function }) }
 
 // Only the real table can make a handle.
-pub fn PlainTable.open_module(edit self, module: Module) { @scopes.push(PlainScope { module }) }
+pub fn PlainTable.open_module(edit self, module: Module) {
+  @modules.push(module)
+  @scopes.push(PlainScope { module })
+}
 
 pub fn PlainTable.close(edit self) -> Report<Int> {
   depth = @depth()
@@ -42,7 +51,9 @@ pub fn PlainTable.close(edit self) -> Report<Int> {
   var report = Report<Int> {}
   for declaration in scope.declarations {
     uses = scope.waiting.filter(each => scope.answer(each) == declaration)
-    if uses.is_empty() and not scope.used.has(declaration) { report.unused.push(declaration) }
+    is_used = not uses.is_empty() or scope.used.has(declaration)
+    if is_used { @answers.add(declaration.value) }
+    if not is_used and scope.module is none { report.unused.push(declaration) }
     if scope.captured.has(declaration) or uses.any(each => each.is_in_inner_function) {
       report.escaping.push(declaration)
     }
@@ -55,7 +66,17 @@ pub fn PlainTable.close(edit self) -> Report<Int> {
   }
 
   unanswered = scope.waiting.filter(each => scope.answer(each) is none).map(each => each.use)
-  if depth == 0 { report.undeclared = unanswered }
+  if depth == 0 {
+    report.undeclared = unanswered
+    for module in @modules {
+      for member in @members_of(module) {
+        if not @answers.has(member.value) {
+          report.unused_members.push(UnusedMember { module, member })
+        }
+      }
+    }
+  }
+
   if scope.is_function {
     report.captures = scope.used.filter(each => each.depth < depth)
     for use in unanswered {
@@ -120,6 +141,17 @@ pub fn PlainTable.peek(self, namespace: Namespace, name: Str) -> Meaning<Int>? {
 
 pub fn PlainTable.members_of(self, module: Module) -> List<Declaration<Int>> {
   @members.filter(each => each.module == module).map(each => each.declaration)
+}
+
+pub fn PlainTable.resolve_member(
+  edit self,
+  module: Module,
+  namespace: Namespace,
+  name: Str,
+) -> Declaration<Int>? {
+  found = try @peek_member(module, namespace, name)
+  @answers.add(found.value)
+  found
 }
 
 pub fn PlainTable.peek_member(
