@@ -19,7 +19,9 @@ type Member<T: Copy + Owned> { value: T, depth: Size }
 type OpenModule { module: Module, depth: Size }
 
 // Ties the open declaration at `position` in the table's stack to the member that it stands for.
-type Link { position: Size, member: Size }
+pub data Link { position: Size, member: Size, origin: Origin }
+
+pub type Origin = declared | imported
 
 // A member's number is its position in `members` and `is_used`, and `numbers` has those of each
 // module in order. A use by name only reaches `is_used` when the scope that has the name closes.
@@ -51,11 +53,10 @@ pub inline fn Modules.open_at(self, depth: Size) -> Module? {
 }
 
 // Forgets the scope that's closing at this depth, whose declarations are those from `first` on.
-// `release` is given the position of each that stands for a member, and returns whether it was
-// used.
-pub inline fn Modules.leave(edit self, depth: Size, first: Size, release: fn(Size) -> Bool) {
+// `release` is given the link of each that stands for a member, and returns whether it was used.
+pub inline fn Modules.leave(edit self, depth: Size, first: Size, release: fn(Link) -> Bool) {
   while @links.last() is some(link) and link.position >= first {
-    if release(link.position) { @is_used[link.member] = true }
+    if release(link) { @is_used[link.member] = true }
     _ = @links.pop()
   }
 
@@ -75,7 +76,7 @@ fn Modules.key(self, module: Module, namespace: Namespace, name: Str) -> MemberK
 // Adds a member whose name the module doesn't have yet. `position` is its place in the table's
 // stack.
 pub fn Modules.add(edit self, module: Module, declaration: Declaration<T>, position: Size) {
-  @links.push(Link { position, member: @members.size })
+  @links.push(Link { position, member: @members.size, origin: :declared })
   @is_used.push(false)
   @numbers[module.number].push(@members.size)
   @members.put(@key(module, declaration.namespace, declaration.name), Member {
@@ -83,6 +84,8 @@ pub fn Modules.add(edit self, module: Module, declaration: Declaration<T>, posit
     depth: declaration.depth,
   })
 }
+
+pub fn Modules.add_link(edit self, link: Link) { @links.push(link) }
 
 // Returns the number of the module's member that has this name.
 pub fn Modules.find(self, module: Module, namespace: Namespace, name: Str) -> Int? {
@@ -92,6 +95,8 @@ pub fn Modules.find(self, module: Module, namespace: Namespace, name: Str) -> In
 pub fn Modules.mark_used(edit self, number: Int) { @is_used[number] = true }
 
 pub fn Modules.numbers_of(self, module: Module) -> [Size] { @numbers[module.number] }
+
+pub fn Modules.value_of(self, number: Int) -> T { @members.value_at(number).value }
 
 pub fn Modules.declaration(self, number: Int) -> Declaration<T> {
   key = @members.key_at(number)

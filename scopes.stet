@@ -6,7 +6,7 @@ pub module
 part proofs/scopes
 
 import ./deferred { Chain, DeferredUses, FunctionStart, is_since, outermost_start, uses_in_cache }
-import ./modules { Modules }
+import ./modules { Link, Modules, Origin }
 import ./name_key { Hasher, is_short, short_key }
 import ./name_table { Binding, NameId, NameTable, Place, Time, nothing }
 import ./push_if { push_if }
@@ -81,6 +81,13 @@ AlreadyResolved<T> is Shown {
   }
 }
 
+// The module has no such member, or none so far if it's still open.
+pub data NoSuchMember { module: Module, namespace: Namespace, name: Text }
+
+NoSuchMember is Shown {
+  fn text(self) -> Text { "the module has no member named {@name}" }
+}
+
 // The stack has one of these for each declaration. `name` is a number in the table of names, and
 // `hidden` is the position of the binding that it had before. The declaration covers the deferred
 // uses from `first_deferred` on, unless an inner one settles them first.
@@ -138,8 +145,8 @@ pub type SymbolTable<T: Copy + Owned> {
     if (old self).is_valid() { @is_valid() }
   }
 
-  // Nothing but declaring a name or closing a scope changes what's declared.
-  claim every pub method except [declare, hoist, close] {
+  // Nothing but declaring or importing a name or closing a scope changes what's declared.
+  claim every pub method except [declare, hoist, import_member, close] {
     identical(@declarations, old @declarations)
   }
 
@@ -241,6 +248,7 @@ pub fn SymbolTable.finish(take self) -> Report<T> {
 
   // This report is the largest, and memory is at its peak while it's made.
   @names.end_lookups()
+  if not @modules.is_empty() { @leave_modules() }
   var report = @leave(outermost)
   report.undeclared =
     @deferred.all_waiting(@names, (name, site) => deferred_use(@names, name, site))
@@ -251,12 +259,14 @@ pub fn SymbolTable.finish(take self) -> Report<T> {
 // Tells the modules which of the innermost scope's declarations were used. This comes just before
 // `leave`, so that a table without modules doesn't have to ask about each declaration.
 fn SymbolTable.leave_modules(edit self) {
-  @modules.leave(@depth(), @innermost().first_undo, position => {
-    undo = @stack[position]
-    is_awaited = is_since(@names.newest_use_of(undo.name), undo.first_deferred)
+  @modules.leave(@depth(), @innermost().first_undo, link => {
+    undo = @stack[link.position]
+    is_used = @names.binding_of(undo.name).is_used
+      or is_since(@names.newest_use_of(undo.name), undo.first_deferred)
 
-    // Marking the binding as used keeps it out of the scope's list of unused names.
-    replace(edit @names.binding_of(undo.name).is_used, true) or is_awaited
+    // This keeps it out of the scope's list of unused names, where only a single import belongs.
+    if link.origin is not :imported { @names.binding_of(undo.name).is_used = true }
+    is_used
   })
 }
 
@@ -452,6 +462,26 @@ inline fn SymbolTable.offer_member(edit self, namespace: Namespace, name: Str, v
   if @modules.open_at(@depth()) is some(module) {
     @modules.add(module, Declaration { namespace, name, value, depth: @depth() }, @stack.size)
   }
+}
+
+// Declares a module's member in the innermost scope, under `new_name` if there's one. This isn't a
+// use of the member, but a use of the import is.
+pub fn SymbolTable.import_member(
+  edit self,
+  module: Module,
+  namespace: Namespace,
+  name: Str,
+  new_name: Str? = none,
+) fails NoSuchMember | Duplicate<T> {
+  number = @modules.find(module, namespace, name) else fail NoSuchMember { module, namespace, name }
+  @bind_import(number, namespace, new_name else name, :imported)
+}
+
+fn SymbolTable.bind_import(edit self, member: Size, namespace: Namespace, name: Str, origin: Origin)
+    fails Duplicate<T> {
+  place = @place_to_declare(namespace, name)
+  @modules.add_link(Link { position: @stack.size, member, origin })
+  @bind(place, name, @modules.value_of(member), @deferred.count())
 }
 
 inline fn SymbolTable.find(self, namespace: Namespace, name: Str) -> Place {

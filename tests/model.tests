@@ -1,7 +1,7 @@
 // Makes the same calls on the real table and the plain one, and compares every answer.
 
 import random
-import scopes { AlreadyResolved, Duplicate, Module, Namespace, SymbolTable }
+import scopes { AlreadyResolved, Duplicate, Module, Namespace, NoSuchMember, SymbolTable }
 import ../bench/project { Kind, Project }
 import ./plain { PlainTable }
 
@@ -19,7 +19,7 @@ type Step =
   | open_module
   | with_module(u8, ModuleStep)
 
-type ModuleStep = list | peek(u8) | resolve(u8)
+type ModuleStep = list | peek(u8) | resolve(u8) | import_one(u8, u8?)
 
 fn namespace_of(name: Int) -> Namespace { Namespace(u32(name % 2)) }
 
@@ -97,6 +97,12 @@ fn Pair.take_module_step(edit self, module: Module, step: ModuleStep) {
       expect @real.resolve_member(module, namespace, text)
         == @plain.resolve_member(module, namespace, text)
     }
+    :import_one(name, new_name) => {
+      (namespace, text) = (namespace_of(name), spelling_of(name))
+      new_text = new_name.map(each => spelling_of(each))
+      expect refusal_of(() => @real.import_member(module, namespace, text, new_text))
+        == refusal_of(() => @plain.import_member(module, namespace, text, new_text))
+    }
   }
 }
 
@@ -126,13 +132,19 @@ fn Pair.call(edit self, kind: Kind, namespace: Namespace = Namespace(0), name: S
   expect @real.depth() == @plain.depth()
 }
 
-type Refusal = duplicate(Duplicate<Int>) | already_resolved(AlreadyResolved<Int>)
+type Refusal =
+  | duplicate(Duplicate<Int>)
+  | already_resolved(AlreadyResolved<Int>)
+  | no_such_member(NoSuchMember)
 
-fn refusal_of(declare: fn() fails Duplicate<Int> | AlreadyResolved<Int>) -> Refusal? {
+fn refusal_of(
+  declare: fn() fails Duplicate<Int> | AlreadyResolved<Int> | NoSuchMember,
+) -> Refusal? {
   declare() catch e {
     return match e {
       Duplicate(duplicate) => :duplicate(duplicate)
       AlreadyResolved(resolved) => :already_resolved(resolved)
+      NoSuchMember(missing) => :no_such_member(missing)
     }
   }
 
@@ -170,6 +182,8 @@ fn random_step_with_modules(edit rng: random.Rng, name_count: Int) -> Step {
     4 => :with_module(back, :list)
     5 => :with_module(back, :peek(name))
     6 => :with_module(back, :resolve(name))
+    7 | 8 => :with_module(back, :import_one(name, none))
+    9 => :with_module(back, :import_one(name, u8(rng.below(name_count))))
     else => random_step(edit rng, name_count)
   }
 }

@@ -1,12 +1,23 @@
 // Modules and imports, as a caller sees them. model.tests tries them in random orders.
 
-import scopes { Declaration, Module, Namespace, Report, SymbolTable, UnusedMember }
+import scopes {
+  Declaration, DeferredUse, Duplicate, Meaning, Module, Namespace, NoSuchMember, Report, Settled,
+  SymbolTable, UnusedMember,
+}
 
 const values = Namespace(0)
 const types = Namespace(1)
 
 fn declared(name: Str, value: Int, depth: Size, namespace: Namespace = values) -> Declaration<Int> {
   Declaration { namespace, name, value, depth }
+}
+
+// Opens a module, declares these names in it, and closes it.
+fn closed_module(edit table: SymbolTable<Int>, members: [(Str, Int)]) -> Module {
+  module = table.open_module()
+  for (name, value) in members { table.declare(values, name, value) }
+  table.close()
+  module
 }
 
 // Returns each unused member's module and name.
@@ -106,4 +117,69 @@ test "unused members are in order of opening, even if an inner module declared i
   table.declare(values, "a", 3)
   table.close()
   expect unused_members(table.finish()) == [(outer, "z"), (outer, "a"), (inner, "m")]
+}
+
+test "an import is an ordinary declaration of its scope, and a use of it uses the member" {
+  var table = SymbolTable<Int>.new()
+  m = closed_module(edit table, [("a", 1), ("b", 2)])
+  table.declare(values, "c", 3)
+  table.open_block()
+  table.import_member(m, values, "a", new_name: "c")
+  table.import_member(m, values, "b")
+  expect table.import_member(m, values, "z", new_name: "c") fails NoSuchMember { name: "z", .. }
+  table.import_member(m, values, "z") catch e { expect "{e}" == "the module has no member named z" }
+  expect table.import_member(m, values, "b", new_name: "c") fails Duplicate {
+    earlier: Declaration { name: "c", value: 1, depth: 1, .. },
+  }
+
+  table.open_function()
+  expect table.resolve(values, "c") == Meaning { value: 1, depth: 1, is_captured: true }
+  expect table.close() == Report { captures: [declared("c", 1, 1)] }
+  expect table.close() == Report { unused: [declared("b", 2, 1)], escaping: [declared("c", 1, 1)] }
+  expect table.peek(values, "c")?.value == 3
+
+  report = table.finish()
+  expect report.unused == [declared("c", 3, 0)] and unused_members(report) == [(m, "b")]
+}
+
+fn settled(site: Int, value: Int, depth: Size) -> Settled<Int> {
+  Settled { site, meaning: Meaning { value, depth, is_captured: false } }
+}
+
+test "an import answers only the uses that are deferred after it" {
+  var table = SymbolTable<Int>.new()
+  m = closed_module(edit table, [("f", 1)])
+  table.open_block()
+  table.defer(values, "f", site: 10)
+  table.import_member(m, values, "f")
+  table.defer(values, "f", site: 20)
+  expect table.close() == Report { settled: [settled(20, 1, 1)] }
+  expect table.finish()
+    == Report { undeclared: [DeferredUse { namespace: values, name: "f", site: 10 }] }
+}
+
+test "a module's imports aren't its members, and nor are those of a module inside it" {
+  var table = SymbolTable<Int>.new()
+  p = closed_module(edit table, [("a", 1)])
+  q = table.open_module()
+  table.import_member(p, values, "a")
+  table.defer(values, "g", site: 10)
+  table.hoist(values, "g", 2)
+  r = closed_module(edit table, [("deep", 3)])
+  expect table.close() == Report { unused: [declared("a", 1, 1)], settled: [settled(10, 2, 1)] }
+
+  expect table.members(q) == [declared("g", 2, 1)]
+  for name in ["a", "deep"] { expect table.resolve_member(q, values, name) is none }
+  expect table.peek_member(r, values, "deep") == declared("deep", 3, 2)
+  expect unused_members(table.finish()) == [(p, "a"), (r, "deep")]
+}
+
+test "a use of an import in the outermost scope uses the member" {
+  var table = SymbolTable<Int>.new()
+  m = closed_module(edit table, [("resolved", 1), ("deferred", 2), ("idle", 3)])
+  for member in table.members(m) { table.import_member(m, values, member.name) }
+  _ = table.resolve(values, "resolved")
+  table.defer(values, "deferred", site: 10)
+  report = table.finish()
+  expect report.unused == [declared("idle", 3, 0)] and unused_members(report) == [(m, "idle")]
 }

@@ -1,10 +1,10 @@
 // A slow, obvious symbol table, written from the spec's words. It shares only the types of its
-// answers with the real one. It needs each declaration to have its own value, and each deferred use
-// its own site.
+// answers with the real one. It needs each declaration to have its own value, which only its
+// imports share, and each deferred use its own site.
 
 import scopes {
-  AlreadyResolved, Declaration, DeferredUse, Duplicate, Meaning, Module, Namespace, Report, Settled,
-  UnusedMember,
+  AlreadyResolved, Declaration, DeferredUse, Duplicate, Meaning, Module, Namespace, NoSuchMember,
+  Report, Settled, UnusedMember,
 }
 
 // A deferred use that's in a scope, or was in one inside it. `visible` is what this scope had
@@ -18,6 +18,7 @@ data PlainScope {
   module: Module? = none,
   declarations: List<Declaration<Int>> = [],
   hoisted: List<Declaration<Int>> = [],
+  imported: List<Declaration<Int>> = [],
   used: List<Declaration<Int>> = [],
   captured: List<Declaration<Int>> = [],
   waiting: List<Waiting> = [],
@@ -53,7 +54,8 @@ pub fn PlainTable.close(edit self) -> Report<Int> {
     uses = scope.waiting.filter(each => scope.answer(each) == declaration)
     is_used = not uses.is_empty() or scope.used.has(declaration)
     if is_used { @answers.add(declaration.value) }
-    if not is_used and scope.module is none { report.unused.push(declaration) }
+    is_member = scope.module is not none and not scope.imported.has(declaration)
+    if not is_used and not is_member { report.unused.push(declaration) }
     if scope.captured.has(declaration) or uses.any(each => each.is_in_inner_function) {
       report.escaping.push(declaration)
     }
@@ -115,6 +117,24 @@ pub fn PlainTable.hoist(edit self, namespace: Namespace, name: Str, value: Int) 
   scope.declarations.push(declaration)
   scope.hoisted.push(declaration)
   if scope.module is some(module) { @members.push(PlainMember { module, declaration }) }
+}
+
+pub fn PlainTable.import_member(
+  edit self,
+  module: Module,
+  namespace: Namespace,
+  name: Str,
+  new_name: Str?,
+) {
+  member = @peek_member(module, namespace, name) else fail NoSuchMember { module, namespace, name }
+  declaration = Declaration { ..member, name: new_name else name, depth: @depth() }
+  edit scope = @scopes[declaration.depth]
+  if find(scope.declarations, namespace, declaration.name) is some(earlier) {
+    fail Duplicate { earlier }
+  }
+
+  scope.declarations.push(declaration)
+  scope.imported.push(declaration)
 }
 
 pub fn PlainTable.defer(edit self, namespace: Namespace, name: Str, site: Int) {
