@@ -21,7 +21,11 @@ type OpenModule { module: Module, depth: Size }
 // Ties the open declaration at `position` in the table's stack to the member that it stands for.
 pub data Link { position: Size, member: Size, origin: Origin }
 
-pub type Origin = declared | imported
+// A name that came from importing all has the position of that call in `bulk_imports`.
+pub type Origin = declared | imported | bulk_imported(Size)
+
+// A call that imported all of a module into the open scope at `depth`.
+type BulkImport { module: Module, depth: Size, is_used: Bool = false }
 
 // A member's number is its position in `members` and `is_used`, and `numbers` has those of each
 // module in order. A use by name only reaches `is_used` when the scope that has the name closes.
@@ -32,6 +36,7 @@ pub type Modules<T: Copy + Owned> {
   numbers: List<List<Size>> = [],
   open: List<OpenModule> = [],
   links: List<Link> = [],
+  bulk_imports: List<BulkImport> = [],
 }
 
 pub fn Modules.new(seed: u64) -> Modules<T> { Modules { hasher: Hasher.new(seed) } }
@@ -54,13 +59,32 @@ pub inline fn Modules.open_at(self, depth: Size) -> Module? {
 
 // Forgets the scope that's closing at this depth, whose declarations are those from `first` on.
 // `release` is given the link of each that stands for a member, and returns whether it was used.
-pub inline fn Modules.leave(edit self, depth: Size, first: Size, release: fn(Link) -> Bool) {
+// Returns the module of each of the scope's bulk imports that came to nothing.
+pub inline fn Modules.leave(
+  edit self,
+  depth: Size,
+  first: Size,
+  release: fn(Link) -> Bool,
+) -> List<Module> {
   while @links.last() is some(link) and link.position >= first {
-    if release(link) { @is_used[link.member] = true }
+    if release(link) {
+      @is_used[link.member] = true
+      if link.origin is :bulk_imported(at) { @bulk_imports[at].is_used = true }
+    }
+
     _ = @links.pop()
   }
 
   if @open_at(depth) is not none { _ = @open.pop() }
+
+  var unused = List<Module>()
+  while @bulk_imports.last() is some(call) and call.depth == depth {
+    if not call.is_used { unused.push(call.module) }
+    _ = @bulk_imports.pop()
+  }
+
+  unused.reverse()
+  unused
 }
 
 fn Modules.key(self, module: Module, namespace: Namespace, name: Str) -> MemberKey {
@@ -86,6 +110,12 @@ pub fn Modules.add(edit self, module: Module, declaration: Declaration<T>, posit
 }
 
 pub fn Modules.add_link(edit self, link: Link) { @links.push(link) }
+
+// Notes that all of a module is being imported at this depth, and returns its names' origin.
+pub fn Modules.add_bulk_import(edit self, module: Module, depth: Size) -> Origin {
+  @bulk_imports.push(BulkImport { module, depth })
+  :bulk_imported(@bulk_imports.size - 1)
+}
 
 // Returns the number of the module's member that has this name.
 pub fn Modules.find(self, module: Module, namespace: Namespace, name: Str) -> Int? {

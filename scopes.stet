@@ -38,8 +38,12 @@ pub data UnusedMember<T: Copy + Owned> { module: Module, member: Declaration<T> 
 // What a scope reports as it closes.
 pub data Report<T: Copy + Owned> {
   // The scope's declarations that nothing used, in the order that they were made. It never has a
-  // module's members, since a use of one may still come.
+  // module's members, since a use of one may still come, or the names from `import_all`.
   unused: List<Declaration<T>> = [],
+
+  // The module of each `import_all` in the scope that brought in no name that was then used, in
+  // order.
+  unused_imports: List<Module> = [],
 
   // The scope's declarations that a function inside it captured, in the same order.
   escaping: List<Declaration<T>> = [],
@@ -146,7 +150,7 @@ pub type SymbolTable<T: Copy + Owned> {
   }
 
   // Nothing but declaring or importing a name or closing a scope changes what's declared.
-  claim every pub method except [declare, hoist, import_member, close] {
+  claim every pub method except [declare, hoist, import_member, import_all, close] {
     identical(@declarations, old @declarations)
   }
 
@@ -234,9 +238,10 @@ pub fn SymbolTable.close(edit self) -> ignorable Report<T> {
   claim if (old self).is_valid() { are_outer_part(@declarations, old @declarations, @depth()) }
   claim if (old self).is_valid() { @is_function == (old @is_function)[..@depth()] }
 
-  if not @modules.is_empty() { @leave_modules() }
+  unused_imports = if @modules.is_empty() { [] } else { @leave_modules() }
   scope = @scopes.pop() else never
   var report = @leave(scope)
+  report.unused_imports = unused_imports
   if scope.opened_at == @function.opened_at { @leave_function(edit report) }
   @is_function = proof_only(cut_to(@is_function, @scopes.size))
   report
@@ -248,17 +253,19 @@ pub fn SymbolTable.finish(take self) -> Report<T> {
 
   // This report is the largest, and memory is at its peak while it's made.
   @names.end_lookups()
-  if not @modules.is_empty() { @leave_modules() }
+  unused_imports = @leave_modules()
   var report = @leave(outermost)
+  report.unused_imports = unused_imports
   report.undeclared =
     @deferred.all_waiting(@names, (name, site) => deferred_use(@names, name, site))
   report.unused_members = @modules.unused()
   report
 }
 
-// Tells the modules which of the innermost scope's declarations were used. This comes just before
-// `leave`, so that a table without modules doesn't have to ask about each declaration.
-fn SymbolTable.leave_modules(edit self) {
+// Tells the modules which of the innermost scope's declarations were used, and returns its
+// `unused_imports`. This comes just before `leave`, so that a table without modules doesn't have to
+// ask about each declaration.
+fn SymbolTable.leave_modules(edit self) -> List<Module> {
   @modules.leave(@depth(), @innermost().first_undo, link => {
     undo = @stack[link.position]
     is_used = @names.binding_of(undo.name).is_used
@@ -475,6 +482,19 @@ pub fn SymbolTable.import_member(
 ) fails NoSuchMember | Duplicate<T> {
   number = @modules.find(module, namespace, name) else fail NoSuchMember { module, namespace, name }
   @bind_import(number, namespace, new_name else name, :imported)
+}
+
+// Imports each member that the module has now, in order. It skips any name that the innermost scope
+// already has, and returns the earlier declaration of each.
+pub fn SymbolTable.import_all(edit self, module: Module) -> List<Declaration<T>> {
+  origin = @modules.add_bulk_import(module, @depth())
+  var skipped = List<Declaration<T>>()
+  for number in copy @modules.numbers_of(module) {
+    member = @modules.declaration(number)
+    @bind_import(number, member.namespace, member.name, origin) catch e { skipped.push(e.earlier) }
+  }
+
+  skipped
 }
 
 fn SymbolTable.bind_import(edit self, member: Size, namespace: Namespace, name: Str, origin: Origin)

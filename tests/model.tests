@@ -19,7 +19,7 @@ type Step =
   | open_module
   | with_module(u8, ModuleStep)
 
-type ModuleStep = list | peek(u8) | resolve(u8) | import_one(u8, u8?)
+type ModuleStep = list | peek(u8) | resolve(u8) | import_one(u8, u8?) | import_all
 
 fn namespace_of(name: Int) -> Namespace { Namespace(u32(name % 2)) }
 
@@ -97,6 +97,7 @@ fn Pair.take_module_step(edit self, module: Module, step: ModuleStep) {
       expect @real.resolve_member(module, namespace, text)
         == @plain.resolve_member(module, namespace, text)
     }
+    :import_all => expect @real.import_all(module) == @plain.import_all(module)
     :import_one(name, new_name) => {
       (namespace, text) = (namespace_of(name), spelling_of(name))
       new_text = new_name.map(each => spelling_of(each))
@@ -176,7 +177,7 @@ fn random_step(edit rng: random.Rng, name_count: Int) -> Step {
 fn random_step_with_modules(edit rng: random.Rng, name_count: Int) -> Step {
   back = u8(rng.below(if rng.chance(0.5) { 3 } else { 256 }))
   name = u8(rng.below(name_count))
-  match rng.below(24) {
+  match rng.below(32) {
     0 | 1 => :open_module
     2 | 3 => :close
     4 => :with_module(back, :list)
@@ -184,6 +185,7 @@ fn random_step_with_modules(edit rng: random.Rng, name_count: Int) -> Step {
     6 => :with_module(back, :resolve(name))
     7 | 8 => :with_module(back, :import_one(name, none))
     9 => :with_module(back, :import_one(name, u8(rng.below(name_count))))
+    10 | 11 => :with_module(back, :import_all)
     else => random_step(edit rng, name_count)
   }
 }

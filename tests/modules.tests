@@ -183,3 +183,52 @@ test "a use of an import in the outermost scope uses the member" {
   report = table.finish()
   expect report.unused == [declared("idle", 3, 0)] and unused_members(report) == [(m, "idle")]
 }
+
+test "importing all skips the names that the scope has, and is reported if it came to nothing" {
+  var table = SymbolTable<Int>.new()
+  p = closed_module(edit table, [("a", 1), ("b", 2)])
+  q = closed_module(edit table, [("b", 3), ("c", 4)])
+  table.open_block()
+  expect table.import_all(p) == []
+  expect table.import_all(q) == [declared("b", 2, 1)]
+  expect table.declare(values, "a", 5) fails Duplicate {
+    earlier: Declaration { name: "a", value: 1, .. },
+  }
+
+  expect table.resolve(values, "b")?.value == 2
+  expect table.close() == Report { unused_imports: [q] }
+  expect unused_members(table.finish()) == [(p, "a"), (q, "b"), (q, "c")]
+}
+
+test "importing all of an open module brings in its members so far" {
+  var table = SymbolTable<Int>.new()
+  m = table.open_module()
+  table.declare(values, "a", 1)
+  table.open_block()
+  expect table.import_all(m) == []
+  expect table.close() == Report { unused_imports: [m] }
+
+  table.declare(values, "b", 2)
+  table.open_block()
+  expect table.import_all(m) == []
+  expect table.resolve(values, "b") == Meaning { value: 2, depth: 2, is_captured: false }
+  expect table.close() == Report {} and table.close() == Report {}
+  expect unused_members(table.finish()) == [(m, "a")]
+}
+
+test "each call that imports all is judged alone, even if it brings in nothing" {
+  var table = SymbolTable<Int>.new()
+  empty = closed_module(edit table, [])
+  m = table.open_module()
+  table.declare(types, "a", 1)
+  expect table.import_all(m) == [declared("a", 1, 1, types)]
+  expect table.close() == Report { unused_imports: [m] }
+
+  for module in [empty, m, m, empty] { _ = table.import_all(module) }
+  table.open_function()
+  table.defer(types, "a", site: 10)
+  expect table.close().unused_imports == []
+  report = table.finish()
+  expect report.unused_imports == [empty, m, empty] and report.unused_members == []
+  expect report.escaping == [declared("a", 1, 0, types)]
+}

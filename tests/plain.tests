@@ -11,6 +11,9 @@ import scopes {
 // declared its name to be when it was made.
 data Waiting { use: DeferredUse, visible: Declaration<Int>?, is_in_inner_function: Bool }
 
+// A call that imported all of a module, and the declarations that it made.
+data PlainImport { module: Module, brought: List<Declaration<Int>> }
+
 // `used` has what each use inside the scope resolved to, even a use in a scope that has closed.
 // `captured` has what was resolved from across a function boundary.
 data PlainScope {
@@ -19,6 +22,7 @@ data PlainScope {
   declarations: List<Declaration<Int>> = [],
   hoisted: List<Declaration<Int>> = [],
   imported: List<Declaration<Int>> = [],
+  imports_of_all: List<PlainImport> = [],
   used: List<Declaration<Int>> = [],
   captured: List<Declaration<Int>> = [],
   waiting: List<Waiting> = [],
@@ -52,10 +56,11 @@ pub fn PlainTable.close(edit self) -> Report<Int> {
   var report = Report<Int> {}
   for declaration in scope.declarations {
     uses = scope.waiting.filter(each => scope.answer(each) == declaration)
-    is_used = not uses.is_empty() or scope.used.has(declaration)
+    is_used = scope.has_used(declaration)
     if is_used { @answers.add(declaration.value) }
     is_member = scope.module is not none and not scope.imported.has(declaration)
-    if not is_used and not is_member { report.unused.push(declaration) }
+    is_from_all = scope.imports_of_all.any(call => call.brought.has(declaration))
+    if not is_used and not is_member and not is_from_all { report.unused.push(declaration) }
     if scope.captured.has(declaration) or uses.any(each => each.is_in_inner_function) {
       report.escaping.push(declaration)
     }
@@ -64,6 +69,12 @@ pub fn PlainTable.close(edit self) -> Report<Int> {
       meaning = Meaning { value: declaration.value, depth, is_captured: each.is_in_inner_function }
       report.settled.push(Settled { site: each.use.site, meaning })
       for edit outer in @scopes { outer.waiting.retain(other => other.use != each.use) }
+    }
+  }
+
+  for call in scope.imports_of_all {
+    if not call.brought.any(each => scope.has_used(each)) {
+      report.unused_imports.push(call.module)
     }
   }
 
@@ -90,6 +101,10 @@ pub fn PlainTable.close(edit self) -> Report<Int> {
   }
 
   report
+}
+
+fn PlainScope.has_used(self, declaration: Declaration<Int>) -> Bool {
+  @used.has(declaration) or @waiting.any(each => @answer(each) == declaration)
 }
 
 fn PlainScope.answer(self, waiting: Waiting) -> Declaration<Int>? {
@@ -135,6 +150,24 @@ pub fn PlainTable.import_member(
 
   scope.declarations.push(declaration)
   scope.imported.push(declaration)
+}
+
+pub fn PlainTable.import_all(edit self, module: Module) -> List<Declaration<Int>> {
+  depth = @depth()
+  var skipped = List<Declaration<Int>>(), brought = List<Declaration<Int>>()
+  for member in @members_of(module) {
+    if find(@scopes[depth].declarations, member.namespace, member.name) is some(earlier) {
+      skipped.push(earlier)
+    } else {
+      brought.push(Declaration { ..member, depth })
+    }
+  }
+
+  edit scope = @scopes[depth]
+  scope.declarations.extend(brought)
+  scope.imported.extend(brought)
+  scope.imports_of_all.push(PlainImport { module, brought })
+  skipped
 }
 
 pub fn PlainTable.defer(edit self, namespace: Namespace, name: Str, site: Int) {
