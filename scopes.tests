@@ -237,6 +237,26 @@ test "closing a scope gives back all the room that it took" {
   expect table.names.size() <= 16 * name_count
 }
 
+test "the imports of a closed scope take no room" {
+  var table = SymbolTable<Int>.new()
+  module = table.open_module()
+  for n in 0..10 { table.declare(values, "member{n}", n) }
+  if each(false, true) { table.close() }
+  _ = table.resolve_member(module, values, "member0")
+
+  before = (table.list_sizes(), table.modules)
+  for round in 0..200 {
+    if round % 2 == 0 { table.open_function() } else { table.open_block() }
+    table.import_member(module, values, "member1", new_name: "alias{round}")
+    for _ in 0..2 { _ = table.import_all(module) }
+    _ = table.resolve(values, "member0")
+    table.close()
+    expect (table.list_sizes(), table.modules) == before
+  }
+
+  expect table.names.size() <= 128
+}
+
 test "using a name again, or being refused, takes no more room" {
   var table = SymbolTable<Int>.new()
   table.declare(values, "outer", 1)

@@ -2,7 +2,7 @@
 // several depths and sizes. Each line ends with a checksum, so that no work can be left out.
 
 import random
-import scopes { Namespace, SymbolTable }
+import scopes { Module, Namespace, SymbolTable }
 
 const values = Namespace(0)
 
@@ -179,6 +179,45 @@ fn time_fresh_names(prefix: Str) {
   })
 }
 
+// Every module has the same nine names.
+fn time_modules(module_count: Size) {
+  var table = SymbolTable<Int>.new(), rng = random.new(1)
+  var modules = List<Module>()
+  for n in 0..module_count {
+    modules.push(table.open_module())
+    for name in local_names { table.declare(values, name, n) }
+    table.close()
+  }
+
+  rng.shuffle(edit modules)
+  rounds = 100_000 / module_count
+  count = rounds * module_count * local_names.size
+  time("a member of one of {module_count.with_commas()} modules", count, () => {
+    var sum = 0
+    for _ in 0..rounds {
+      for name in local_names {
+        for module in modules {
+          sum += table.resolve_member(module, values, name)?.value else panic("it's a member")
+        }
+      }
+    }
+
+    sum
+  })
+
+  time("a name from importing all of one of them", count, () => {
+    var sum = 0
+    for _ in 0..rounds {
+      for module in modules {
+        table.open_block()
+        sum += table.import_all(module).size + table.close().unused_imports.size
+      }
+    }
+
+    sum
+  })
+}
+
 fn main() {
   for function_count in [1000, 100_000] { time_program(function_count) }
   for depth in [0, 10, 1000, 1_000_000] { time_lookups(1000, depth) }
@@ -186,4 +225,5 @@ fn main() {
   for function_count in [1000, 100_000] { time_deferred(function_count) }
   time_tiny_tables()
   for prefix in ["t", "größe", "a_long_temporary_"] { time_fresh_names(prefix) }
+  for module_count in [100, 100_000] { time_modules(module_count) }
 }

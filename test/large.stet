@@ -1,7 +1,7 @@
 // Runs the table on a million names, and a million scopes deep. If a lookup paid for its depth,
 // or a closing scope for the names or uses around it, this would take hours instead of seconds.
 
-import scopes { Namespace, SymbolTable }
+import scopes { Module, Namespace, SymbolTable }
 
 const values = Namespace(0)
 const million = 1_000_000
@@ -102,11 +102,70 @@ fn passing_names() {
   check(table.finish().unused.all(each => each.name == "kept{each.value}"), "the others are kept")
 }
 
+// Every module has the same names, and all are open at once. So the members of each are far apart.
+fn nested_modules() {
+  var table = SymbolTable<Int>.new(), modules = List<Module>()
+  for n in 0..million {
+    modules.push(table.open_module())
+    table.declare(values, "first", n)
+  }
+
+  for n in reverse 0..million {
+    check(table.resolve_member(modules[0], values, "first")?.value == 0, "a hidden member is found")
+    table.declare(values, "last", -n)
+    check(table.close().unused.is_empty(), "a module reports no member")
+  }
+
+  for n, module in modules {
+    check(table.members(module).map(each => each.value) == [n, -n], "a module's members")
+    check(table.peek_member(module, values, "last")?.value == -n, "one member among its namesakes")
+    table.open_block()
+    table.import_member(module, values, "first")
+    check(table.import_all(module).map(each => each.value) == [n], "the imported name is skipped")
+    check(table.resolve(values, "last")?.value == -n, "the other name is imported")
+    check(table.close().unused.map(each => each.value) == [n], "the first import is unused")
+  }
+
+  unused = table.finish().unused_members
+  check(unused.size == million - 1, "the first member of every module but one is unused")
+  for n, each in unused {
+    check(each.module == modules[n + 1] and each.member.value == n + 1, "they're in order")
+  }
+}
+
+// Neither one member nor a small scope pays for a large module, or for the imports around it.
+fn large_module() {
+  var table = SymbolTable<Int>.new()
+  empty = table.open_module()
+  table.close()
+  module = table.open_module()
+  for n in 0..million { table.declare(values, "name{n}", n) }
+  table.close()
+  check(table.import_all(module).is_empty(), "a million names are imported")
+  for n in 0..million {
+    _ = table.import_all(empty)
+    table.open_block()
+    table.import_member(module, values, "name{n}", new_name: "alias")
+    if n % 2 == 0 {
+      check(table.resolve(values, "alias")?.value == n, "an import has its value")
+    }
+
+    check(table.close().unused.size == n % 2, "a small scope's report")
+  }
+
+  report = table.finish()
+  check(report.unused.is_empty() and report.unused_imports.size == million + 1, "unused imports")
+  check(report.unused_members.size == million / 2, "half of the members are unused")
+  check(report.unused_members.all(each => each.member.value % 2 == 1), "which half")
+}
+
 fn main() {
   start = Clock.monotonic()
   deep_functions()
   many_names()
   large_scopes()
   passing_names()
+  nested_modules()
+  large_module()
   Console.print("passed in {Clock.monotonic() - start}")
 }
