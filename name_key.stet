@@ -123,7 +123,8 @@ pub inline fn Hasher.hash(self, key: NameKey) -> u32 {
 }
 
 // Three pieces of sixteen bytes cover any name of up to 48, so only a longer one needs the loop.
-fn Hasher.digest(self, name: [u8]) -> u64 {
+// Unless it's inlined, the loop of a pass over the source loses its version for newer processors.
+inline fn Hasher.digest(self, name: [u8]) -> u64 {
   require not is_short(name)
   claim never panics
   claim terminates

@@ -238,10 +238,10 @@ pub fn SymbolTable.close(edit self) -> ignorable Report<T> {
   claim if (old self).is_valid() { are_outer_part(@declarations, old @declarations, @depth()) }
   claim if (old self).is_valid() { @is_function == (old @is_function)[..@depth()] }
 
-  unused_imports = if @modules.is_empty() { [] } else { @leave_modules() }
+  var report = Report<T> {}
+  if not @modules.is_empty() { report.unused_imports = @leave_modules() }
   scope = @scopes.pop() else never
-  var report = @leave(scope)
-  report.unused_imports = unused_imports
+  @leave(scope, edit report)
   if scope.opened_at == @function.opened_at { @leave_function(edit report) }
   @is_function = proof_only(cut_to(@is_function, @scopes.size))
   report
@@ -253,12 +253,15 @@ pub fn SymbolTable.finish(take self) -> Report<T> {
 
   // This report is the largest, and memory is at its peak while it's made.
   @names.end_lookups()
-  unused_imports = @leave_modules()
-  var report = @leave(outermost)
-  report.unused_imports = unused_imports
+  var report = Report<T> {}
+  if not @modules.is_empty() {
+    report.unused_imports = @leave_modules()
+    report.unused_members = @modules.unused()
+  }
+
+  @leave(outermost, edit report)
   report.undeclared =
     @deferred.all_waiting(@names, (name, site) => deferred_use(@names, name, site))
-  report.unused_members = @modules.unused()
   report
 }
 
@@ -277,7 +280,7 @@ fn SymbolTable.leave_modules(edit self) -> List<Module> {
   })
 }
 
-inline fn SymbolTable.leave(edit self, scope: Scope) -> Report<T> {
+inline fn SymbolTable.leave(edit self, scope: Scope, edit report: Report<T>) {
   claim @names.hasher == old @names.hasher
   claim identical(self, SymbolTable {
     ..old self,
@@ -297,7 +300,6 @@ inline fn SymbolTable.leave(edit self, scope: Scope) -> Report<T> {
       and @hidden.size == scope.first_hidden
   }
 
-  var report = Report<T> {}
   if @stack.size - scope.first_undo < batch_size {
     @undo(scope, scope.first_undo, @stack.size, edit report)
   } else {
@@ -308,7 +310,6 @@ inline fn SymbolTable.leave(edit self, scope: Scope) -> Report<T> {
   @hidden.truncate(scope.first_hidden)
   @declarations = proof_only(cut_to(@declarations, scope.first_undo))
   @touched_at = proof_only(cut_to(@touched_at, scope.first_undo))
-  report
 }
 
 const batch_size = 128
