@@ -30,7 +30,7 @@ type BulkImport { module: Module, depth: Size, is_used: Bool = false }
 // A member's number is its position in `members` and `is_used`, and `numbers` has those of each
 // module in order. A use by name only reaches `is_used` when the scope that has the name closes.
 pub type Modules<T: Copy + Owned> {
-  hasher: Hasher,
+  pub readonly hasher: Hasher,
   members: Map<MemberKey, Member<T>> = Map(),
   is_used: List<Bool> = [],
   numbers: List<List<Size>> = [],
@@ -39,9 +39,7 @@ pub type Modules<T: Copy + Owned> {
   bulk_imports: List<BulkImport> = [],
 }
 
-pub fn Modules.new(seed: u64) -> Modules<T> { Modules { hasher: Hasher.new(seed) } }
-
-pub inline fn Modules.is_empty(self) -> Bool { @numbers.is_empty() }
+pub fn Modules.new(hasher: Hasher) -> Modules<T> { Modules { hasher } }
 
 // Adds a module, which is the scope that has just opened at this depth.
 pub fn Modules.enter(edit self, depth: Size) -> Module {

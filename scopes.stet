@@ -134,7 +134,9 @@ pub type SymbolTable<T: Copy + Owned> {
   },
   outer_functions: List<Function> = [],
   captures: List<Capture> = [],
-  modules: Modules<T>,
+
+  // This is made when the first module opens, since even an empty one would slow a small table.
+  modules: Box<Modules<T>>? = none,
 
   // For proofs, what the open scopes have declared, oldest first, and which of `scopes` are
   // functions.
@@ -174,11 +176,7 @@ pub fn SymbolTable.new(seed: u64 = 0) -> SymbolTable<T> {
   claim result.is_valid() and result.declarations.is_empty()
   claim result.names.hasher == Hasher.new(seed)
 
-  SymbolTable {
-    names: NameTable.new(seed),
-    deferred: DeferredUses.new(),
-    modules: Modules.new(seed),
-  }
+  SymbolTable { names: NameTable.new(seed), deferred: DeferredUses.new() }
 }
 
 // Returns how many scopes are open inside the outermost one.
@@ -224,7 +222,12 @@ pub fn SymbolTable.open_function(edit self) {
 // while it's open and after it has closed.
 pub fn SymbolTable.open_module(edit self) -> Module {
   @open_block()
-  @modules.enter(@depth())
+  if @modules is none { @modules = Box.of(Modules.new(@names.hasher)) }
+  @known_modules().enter(@depth())
+}
+
+inline fn SymbolTable.known_modules(self) -> edit Modules<T> {
+  (@modules else panic("this table has opened no module")).value
 }
 
 fn SymbolTable.innermost(self) -> Scope { @scopes.last() else outermost }
@@ -239,7 +242,7 @@ pub fn SymbolTable.close(edit self) -> ignorable Report<T> {
   claim if (old self).is_valid() { @is_function == (old @is_function)[..@depth()] }
 
   var report = Report<T> {}
-  if not @modules.is_empty() { report.unused_imports = @leave_modules() }
+  if @modules is not none { report.unused_imports = @leave_modules() }
   scope = @scopes.pop() else never
   @leave(scope, edit report)
   if scope.opened_at == @function.opened_at { @leave_function(edit report) }
@@ -254,9 +257,9 @@ pub fn SymbolTable.finish(take self) -> Report<T> {
   // This report is the largest, and memory is at its peak while it's made.
   @names.end_lookups()
   var report = Report<T> {}
-  if not @modules.is_empty() {
+  if @modules is not none {
     report.unused_imports = @leave_modules()
-    report.unused_members = @modules.unused()
+    report.unused_members = @known_modules().unused()
   }
 
   @leave(outermost, edit report)
@@ -269,7 +272,9 @@ pub fn SymbolTable.finish(take self) -> Report<T> {
 // `unused_imports`. This comes just before `leave`, so that a table without modules doesn't have to
 // ask about each declaration.
 fn SymbolTable.leave_modules(edit self) -> List<Module> {
-  @modules.leave(@depth(), @innermost().first_undo, link => {
+  (depth, first) = (@depth(), @innermost().first_undo)
+  edit known = @modules else return []
+  known.leave(depth, first, link => {
     undo = @stack[link.position]
     is_used = @names.binding_of(undo.name).is_used
       or is_since(@names.newest_use_of(undo.name), undo.first_deferred)
@@ -467,8 +472,9 @@ pub fn SymbolTable.hoist(edit self, namespace: Namespace, name: Str, take value:
 
 // If the innermost scope is a module, makes a member of the declaration that's about to be bound.
 inline fn SymbolTable.offer_member(edit self, namespace: Namespace, name: Str, value: T) {
-  if @modules.open_at(@depth()) is some(module) {
-    @modules.add(module, Declaration { namespace, name, value, depth: @depth() }, @stack.size)
+  if @modules?.open_at(@depth()) is some(module) {
+    @known_modules()
+      .add(module, Declaration { namespace, name, value, depth: @depth() }, @stack.size)
   }
 }
 
@@ -481,17 +487,18 @@ pub fn SymbolTable.import_member(
   name: Str,
   new_name: Str? = none,
 ) fails NoSuchMember | Duplicate<T> {
-  number = @modules.find(module, namespace, name) else fail NoSuchMember { module, namespace, name }
+  number = @known_modules().find(module, namespace, name)
+    else fail NoSuchMember { module, namespace, name }
   @bind_import(number, namespace, new_name else name, :imported)
 }
 
 // Imports each member that the module has now, in order. It skips any name that the innermost scope
 // already has, and returns the earlier declaration of each.
 pub fn SymbolTable.import_all(edit self, module: Module) -> List<Declaration<T>> {
-  origin = @modules.add_bulk_import(module, @depth())
+  origin = @known_modules().add_bulk_import(module, @depth())
   var skipped = List<Declaration<T>>()
-  for number in copy @modules.numbers_of(module) {
-    member = @modules.declaration(number)
+  for number in copy @known_modules().numbers_of(module) {
+    member = @known_modules().declaration(number)
     @bind_import(number, member.namespace, member.name, origin) catch e { skipped.push(e.earlier) }
   }
 
@@ -501,8 +508,8 @@ pub fn SymbolTable.import_all(edit self, module: Module) -> List<Declaration<T>>
 fn SymbolTable.bind_import(edit self, member: Size, namespace: Namespace, name: Str, origin: Origin)
     fails Duplicate<T> {
   place = @place_to_declare(namespace, name)
-  @modules.add_link(Link { position: @stack.size, member, origin })
-  @bind(place, name, @modules.value_of(member), @deferred.count())
+  @known_modules().add_link(Link { position: @stack.size, member, origin })
+  @bind(place, name, @known_modules().value_of(member), @deferred.count())
 }
 
 inline fn SymbolTable.find(self, namespace: Namespace, name: Str) -> Place {
@@ -631,9 +638,9 @@ pub fn SymbolTable.resolve_member(
   namespace: Namespace,
   name: Str,
 ) -> Declaration<T>? {
-  number = try @modules.find(module, namespace, name)
-  @modules.mark_used(number)
-  @modules.declaration(number)
+  number = try @known_modules().find(module, namespace, name)
+  @known_modules().mark_used(number)
+  @known_modules().declaration(number)
 }
 
 // Returns what `resolve_member` would, without counting as a use.
@@ -643,12 +650,12 @@ pub fn SymbolTable.peek_member(
   namespace: Namespace,
   name: Str,
 ) -> Declaration<T>? {
-  @modules.declaration(try @modules.find(module, namespace, name))
+  @known_modules().declaration(try @known_modules().find(module, namespace, name))
 }
 
 // Returns a module's members so far, in order of declaration. This uses none of them.
 pub fn SymbolTable.members(self, module: Module) -> List<Declaration<T>> {
-  @modules.numbers_of(module).map(number => @modules.declaration(number))
+  @known_modules().numbers_of(module).map(number => @known_modules().declaration(number))
 }
 
 // Returns what the binding means to a use whose innermost function is at this depth.

@@ -275,6 +275,8 @@ test "a table hashes with the whole of its seed, even after it has grown" (seed:
   var table = SymbolTable<Int>.new(seed)
   for n in 0..20 { table.declare(values, "name{n}", n) }
   expect table.names.hasher == Hasher.new(seed)
+  _ = table.open_module()
+  expect table.known_modules().hasher == Hasher.new(seed)
 }
 
 test "closing the outermost scope, or finishing inside another, panics" {
