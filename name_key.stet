@@ -114,6 +114,9 @@ pub fn Hasher.new(seed: u64) -> Hasher {
 }
 
 pub inline fn Hasher.long_key(self, namespace: u32, name: [u8]) -> NameKey {
+  require not is_short(name)
+  claim never panics
+
   NameKey { low: @digest(name), high: long_mark, namespace }
 }
 

@@ -1,7 +1,9 @@
 // Laws about several calls. Each is a function that makes them, and is only here to be proved.
 // `meaning_of` is what `peek` and `resolve` are proved to return, in any table that is valid.
 
-import ./scopes { AlreadyResolved, Duplicate, Meaning, Namespace, SymbolTable, are_outer_part }
+import ./scopes {
+  AlreadyResolved, Duplicate, Meaning, Module, Namespace, SymbolTable, are_outer_part,
+}
 
 // test/laws.sh proves this file again in a program that imports the package, with a record here.
 pub type Value = Int
@@ -15,6 +17,22 @@ pub type Call =
   | defer(Namespace, Text, Int)
   | resolve(Namespace, Text)
   | peek(Namespace, Text)
+  | open_module
+  | resolve_member(Module, Namespace, Text)
+  | peek_member(Module, Namespace, Text)
+  | members(Module)
+  | import_member(Module, Namespace, Text, Text)
+  | import_all(Module)
+
+pub type ScopeKind = block | function | module
+
+inline fn open(edit table: SymbolTable<Value>, kind: ScopeKind) {
+  match kind {
+    :block => table.open_block()
+    :function => table.open_function()
+    :module => _ = table.open_module()
+  }
+}
 
 // Makes a call, unless it would close the scope whose depth is `floor`.
 inline fn make(edit table: SymbolTable<Value>, call: Call, floor: Size) {
@@ -27,6 +45,14 @@ inline fn make(edit table: SymbolTable<Value>, call: Call, floor: Size) {
     :defer(namespace, name, site) => table.defer(namespace, name, site)
     :resolve(namespace, name) => _ = table.resolve(namespace, name)
     :peek(namespace, name) => _ = table.peek(namespace, name)
+    :open_module => _ = table.open_module()
+    :resolve_member(module, namespace, name) => _ = table.resolve_member(module, namespace, name)
+    :peek_member(module, namespace, name) => _ = table.peek_member(module, namespace, name)
+    :members(module) => _ = table.members(module)
+    :import_member(module, namespace, name, new_name) => table.import_member(
+      module, namespace, name, new_name,
+    ) catch _ {}
+    :import_all(module) => _ = table.import_all(module)
   }
 }
 
@@ -38,7 +64,7 @@ spec fn is_inside(table: SymbolTable<Value>, outer: SymbolTable<Value>) -> Bool 
 }
 
 // Whatever happens in a scope, closing it restores exactly the meanings from before it opened.
-pub fn visit_scope(edit table: SymbolTable<Value>, is_function: Bool, calls: [Call]) {
+pub fn visit_scope(edit table: SymbolTable<Value>, kind: ScopeKind, calls: [Call]) {
   proved require table.is_valid()
   claim table.is_valid()
   claim every namespace: Namespace {
@@ -47,7 +73,7 @@ pub fn visit_scope(edit table: SymbolTable<Value>, is_function: Bool, calls: [Ca
     }
   }
 
-  if is_function { table.open_function() } else { table.open_block() }
+  open(edit table, kind)
   depth = table.depth()
   for call in calls {
     invariant table.depth() >= depth and is_inside(table, old table)
@@ -94,7 +120,7 @@ pub fn add_name(
 // `resolve` hasn't answered for it, there or further in, with a declaration from outside.
 pub fn hoist_after(
   take table: SymbolTable<Value>,
-  is_function: Bool,
+  kind: ScopeKind,
   calls: [Call],
   namespace: Namespace,
   name: Str,
@@ -105,7 +131,7 @@ pub fn hoist_after(
 
   spec outer = table
   spec position = table.position_of(namespace, name) else -1
-  if is_function { table.open_function() } else { table.open_block() }
+  open(edit table, kind)
   depth = table.depth()
   var was_answered = false
   for call in calls {

@@ -221,6 +221,10 @@ pub fn SymbolTable.open_function(edit self) {
 // Opens a block whose own declarations are its members. The handle reaches them from anywhere, both
 // while it's open and after it has closed.
 pub fn SymbolTable.open_module(edit self) -> Module {
+  claim @depth() == (old self).depth() + 1
+  claim @is_function == old @is_function + [false]
+  claim terminates
+
   @open_block()
   if @modules is none { @modules = Box.of(Modules.new(@names.hasher)) }
   @known_modules().enter(@depth())
@@ -272,9 +276,15 @@ pub fn SymbolTable.finish(take self) -> Report<T> {
 // `unused_imports`. This comes just before `leave`, so that a table without modules doesn't have to
 // ask about each declaration.
 fn SymbolTable.leave_modules(edit self) -> List<Module> {
+  claim identical(self, SymbolTable { ..old self, names: @names, modules: @modules })
+  claim @names.hasher == old @names.hasher
+  claim if (old self).has_right_bindings() { @has_right_bindings() }
+
   (depth, first) = (@depth(), @innermost().first_undo)
   edit known = @modules else return []
   known.leave(depth, first, link => {
+    invariant if (old self).has_right_bindings() { @has_right_bindings() }
+
     undo = @stack[link.position]
     is_used = @names.binding_of(undo.name).is_used
       or is_since(@names.newest_use_of(undo.name), undo.first_deferred)
@@ -487,6 +497,10 @@ pub fn SymbolTable.import_member(
   name: Str,
   new_name: Str? = none,
 ) fails NoSuchMember | Duplicate<T> {
+  claim @has_only_added(old self)
+  claim if fails { identical(self, old self) }
+  claim terminates
+
   number = @known_modules().find(module, namespace, name)
     else fail NoSuchMember { module, namespace, name }
   @bind_import(number, namespace, new_name else name, :imported)
@@ -495,9 +509,18 @@ pub fn SymbolTable.import_member(
 // Imports each member that the module has now, in order. It skips any name that the innermost scope
 // already has, and returns the earlier declaration of each.
 pub fn SymbolTable.import_all(edit self, module: Module) -> List<Declaration<T>> {
+  claim @has_only_added(old self)
+  claim terminates
+
   origin = @known_modules().add_bulk_import(module, @depth())
   var skipped = List<Declaration<T>>()
   for number in copy @known_modules().numbers_of(module) {
+    invariant @has_only_added(old self) and @names.hasher == old @names.hasher
+    invariant @scopes == old @scopes and @is_function == old @is_function
+    invariant if (old self).is_valid() {
+      @is_valid() and (old @touched_at).is_prefix_of(@touched_at)
+    }
+
     member = @known_modules().declaration(number)
     @bind_import(number, member.namespace, member.name, origin) catch e { skipped.push(e.earlier) }
   }
@@ -507,6 +530,17 @@ pub fn SymbolTable.import_all(edit self, module: Module) -> List<Declaration<T>>
 
 fn SymbolTable.bind_import(edit self, member: Size, namespace: Namespace, name: Str, origin: Origin)
     fails Duplicate<T> {
+  claim if (old self).is_valid() { @is_valid() }
+  claim if fails { identical(self, old self) }
+  claim if succeeds {
+    @has_added(old self, namespace, name, (old self).known_modules().value_of(member))
+  }
+
+  claim if succeeds { @touched_at == old @touched_at + [@now] }
+  claim @names.hasher == old @names.hasher
+    and @scopes == old @scopes
+    and @is_function == old @is_function
+
   place = @place_to_declare(namespace, name)
   @known_modules().add_link(Link { position: @stack.size, member, origin })
   @bind(place, name, @known_modules().value_of(member), @deferred.count())
@@ -748,6 +782,15 @@ spec fn SymbolTable.has_added(
       @declarations,
       before.declarations + [Declaration { namespace, name, value, depth: @depth() }],
     )
+}
+
+// The table has what it had before, and anything new is in its innermost scope.
+spec fn SymbolTable.has_only_added(self, before: SymbolTable<T>) -> Bool {
+  before.declarations.size <= @declarations.size
+    and identical(@declarations[..before.declarations.size], before.declarations)
+    and every at in before.declarations.size..@declarations.size {
+      @declarations[at].depth == @depth()
+    }
 }
 
 // `outer` is the start of `all`, and has just those of them that are no deeper than `depth`.

@@ -18,8 +18,8 @@ pub data Value { line: Int = 1, type_name: Text? = none }
 fn main() {
   var table = SymbolTable<Value>.new()
   add_name(edit table, Namespace(0), "x", Value {}, is_hoisted: false)
-  visit_scope(edit table, true, [:resolve(Namespace(0), "x")])
-  Console.print("{hoist_after(table, true, [], Namespace(0), "x", Value {})}")
+  visit_scope(edit table, :function, [:resolve(Namespace(0), "x")])
+  Console.print("{hoist_after(table, :function, [], Namespace(0), "x", Value {})}")
 }
 END
 stet release
