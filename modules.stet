@@ -86,6 +86,9 @@ pub inline fn Modules.leave(
 }
 
 fn Modules.key(self, module: Module, namespace: Namespace, name: Str) -> MemberKey {
+  claim result.module == module and result.namespace == namespace and result.name == name
+  claim never panics
+
   key = if is_short(name) {
     short_key(u32(namespace), name)
   } else {
@@ -144,4 +147,39 @@ pub fn Modules.unused(self) -> List<UnusedMember<T>> {
   }
 
   unused
+}
+
+// SymbolTable's claims are written in these terms.
+
+pub spec fn Modules.member_of(
+  self,
+  module: Module,
+  namespace: Namespace,
+  name: Str,
+) -> Declaration<T>? {
+  member = try @members.get(@key(module, namespace, name))
+  Declaration { namespace, name, value: member.value, depth: member.depth }
+}
+
+pub spec fn Modules.has(self, module: Module) -> Bool { module.number < @numbers.size }
+
+pub spec fn Modules.is_open_at(self, module: Module, depth: Int) -> Bool {
+  any each in @open { each.module == module and each.depth == depth }
+}
+
+// `depth` is that of the innermost scope.
+pub spec fn Modules.is_valid(self, depth: Int) -> Bool {
+  (every key, _ in @members { @has(key.module) }) and every inner in 0..@open.size {
+    @has(@open[inner].module)
+      and @open[inner].depth <= depth
+      and every outer in 0..inner { @open[outer].depth < @open[inner].depth }
+  }
+}
+
+// It has the same modules and members as before, and the same modules are open.
+pub spec fn Modules.keeps_members_of(self, before: Modules<T>) -> Bool {
+  @hasher == before.hasher
+    and identical(@members, before.members)
+    and @numbers == before.numbers
+    and @open == before.open
 }

@@ -2,7 +2,7 @@
 // `meaning_of` is what `peek` and `resolve` are proved to return, in any table that is valid.
 
 import ./scopes {
-  AlreadyResolved, Duplicate, Meaning, Module, Namespace, SymbolTable, are_outer_part,
+  AlreadyResolved, Declaration, Duplicate, Meaning, Module, Namespace, SymbolTable, are_outer_part,
 }
 
 // test/laws.sh proves this file again in a program that imports the package, with a record here.
@@ -164,6 +164,47 @@ pub fn hoist_after(
   }
 
   not is_duplicate and not was_answered
+}
+
+// Looking inside a module finds exactly what was declared or hoisted directly in it, whatever has
+// opened, closed or been imported since it opened. The calls may close it, and the scopes around
+// it.
+pub fn look_inside(
+  take table: SymbolTable<Value>,
+  calls: [Call],
+  namespace: Namespace,
+  name: Str,
+) -> Bool {
+  proved require table.is_valid()
+  claim result
+
+  module = table.open_module()
+  depth = table.depth()
+  var is_open = true, declared: Declaration<Value>? = none
+  for call in calls {
+    invariant table.is_valid() and table.has_opened(module)
+    invariant if is_open { table.depth() >= depth }
+    invariant every at: Int { table.is_open_at(module, at) == (is_open and at == depth) }
+    invariant table.member_of(module, namespace, name) == declared
+
+    if call is :declare(space, text, value) | :hoist(space, text, value) {
+      if call is :hoist(_, _, _) {
+        table.hoist(space, text, value) catch _ { continue }
+      } else {
+        table.declare(space, text, value) catch _ { continue }
+      }
+
+      if is_open and table.depth() == depth and space == namespace and text == name {
+        declared = Declaration { namespace, name, value, depth }
+      }
+    } else {
+      make(edit table, call, 0)
+      if table.depth() < depth { is_open = false }
+    }
+  }
+
+  table.peek_member(module, namespace, name) == declared
+    and table.resolve_member(module, namespace, name) == declared
 }
 
 // A name that no inner scope has declared still has the declaration that it had outside them.

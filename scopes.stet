@@ -166,6 +166,36 @@ pub type SymbolTable<T: Copy + Owned> {
     if (old self).is_valid() { @has_only_resolved(old self, none) }
   }
 
+  // Nothing but declaring or hoisting a name changes any module's members.
+  claim every pub method except [declare, hoist] {
+    every module: Module {
+      every namespace: Namespace {
+        every name: Text {
+          identical(
+            @member_of(module, namespace, name),
+            (old self).member_of(module, namespace, name),
+          )
+        }
+      }
+    }
+  }
+
+  // Nothing but opening a module or closing a scope changes which modules are open.
+  claim every pub method except [open_module, close] {
+    every module: Module {
+      every depth: Int {
+        @is_open_at(module, depth) == (old self).is_open_at(module, depth)
+      }
+    }
+  }
+
+  // A handle stays good.
+  claim every pub method {
+    every module: Module {
+      if (old self).has_opened(module) { @has_opened(module) }
+    }
+  }
+
   // A table keeps its seed.
   claim every pub method { @names.hasher == old @names.hasher }
 
@@ -225,6 +255,21 @@ pub fn SymbolTable.open_module(edit self) -> Module {
   claim @is_function == old @is_function + [false]
   claim terminates
 
+  // The module is a new one, and has no members yet.
+  claim @has_opened(result) and not (old self).has_opened(result)
+  claim if (old self).is_valid() {
+    every namespace: Namespace {
+      every name: Text { @member_of(result, namespace, name) is none }
+    }
+  }
+
+  claim every module: Module {
+    every depth: Int {
+      @is_open_at(module, depth)
+        == ((old self).is_open_at(module, depth) or (module == result and depth == @depth()))
+    }
+  }
+
   @open_block()
   if @modules is none { @modules = Box.of(Modules.new(@names.hasher)) }
   @known_modules().enter(@depth())
@@ -244,6 +289,13 @@ pub fn SymbolTable.close(edit self) -> ignorable Report<T> {
   // It removes the innermost scope's declarations, and no others.
   claim if (old self).is_valid() { are_outer_part(@declarations, old @declarations, @depth()) }
   claim if (old self).is_valid() { @is_function == (old @is_function)[..@depth()] }
+  claim if (old self).is_valid() {
+    every module: Module {
+      every depth: Int {
+        @is_open_at(module, depth) == ((old self).is_open_at(module, depth) and depth <= @depth())
+      }
+    }
+  }
 
   var report = Report<T> {}
   if @modules is not none { report.unused_imports = @leave_modules() }
@@ -437,6 +489,7 @@ pub fn SymbolTable.declare(edit self, namespace: Namespace, name: Str, take valu
   }
 
   claim if succeeds { @has_added(old self, namespace, name, value) }
+  claim if (old self).is_valid() and succeeds { @has_offered(old self, namespace, name, value) }
   claim terminates
 
   place = @place_to_declare(namespace, name)
@@ -458,6 +511,7 @@ pub fn SymbolTable.hoist(edit self, namespace: Namespace, name: Str, take value:
   }
 
   claim if succeeds { @has_added(old self, namespace, name, value) }
+  claim if (old self).is_valid() and succeeds { @has_offered(old self, namespace, name, value) }
   claim terminates
 
   // It refuses any other name only if `resolve` has answered for it since this scope opened.
@@ -497,7 +551,21 @@ pub fn SymbolTable.import_member(
   name: Str,
   new_name: Str? = none,
 ) fails NoSuchMember | Duplicate<T> {
-  claim @has_only_added(old self)
+  spec member = (old self).member_of(module, namespace, name)
+
+  claim (fails NoSuchMember(_)) == (member is none)
+  claim if (old self).is_valid() and member is not none {
+    fails == (old self).is_declared_here(namespace, new_name else name)
+  }
+
+  claim if (old self).is_valid() and fails Duplicate(refusal) {
+    identical(some(refusal.earlier), (old self).visible(namespace, new_name else name))
+  }
+
+  claim if succeeds {
+    member is some(found) and @has_added(old self, namespace, new_name else name, found.value)
+  }
+
   claim if fails { identical(self, old self) }
   claim terminates
 
@@ -516,6 +584,7 @@ pub fn SymbolTable.import_all(edit self, module: Module) -> List<Declaration<T>>
   var skipped = List<Declaration<T>>()
   for number in copy @known_modules().numbers_of(module) {
     invariant @has_only_added(old self) and @names.hasher == old @names.hasher
+    invariant @keeps_members_of(old self)
     invariant @scopes == old @scopes and @is_function == old @is_function
     invariant if (old self).is_valid() {
       @is_valid() and (old @touched_at).is_prefix_of(@touched_at)
@@ -530,12 +599,20 @@ pub fn SymbolTable.import_all(edit self, module: Module) -> List<Declaration<T>>
 
 fn SymbolTable.bind_import(edit self, member: Size, namespace: Namespace, name: Str, origin: Origin)
     fails Duplicate<T> {
-  claim if (old self).is_valid() { @is_valid() }
+  claim if (old self).is_valid() {
+    @is_valid() and fails == (old self).is_declared_here(namespace, name)
+  }
+
+  claim if (old self).is_valid() and fails Duplicate(refusal) {
+    identical(some(refusal.earlier), (old self).visible(namespace, name))
+  }
+
   claim if fails { identical(self, old self) }
   claim if succeeds {
     @has_added(old self, namespace, name, (old self).known_modules().value_of(member))
   }
 
+  claim @keeps_members_of(old self)
   claim if succeeds { @touched_at == old @touched_at + [@now] }
   claim @names.hasher == old @names.hasher
     and @scopes == old @scopes
@@ -672,6 +749,9 @@ pub fn SymbolTable.resolve_member(
   namespace: Namespace,
   name: Str,
 ) -> Declaration<T>? {
+  claim identical(result, (old self).member_of(module, namespace, name))
+  claim terminates
+
   number = try @known_modules().find(module, namespace, name)
   @known_modules().mark_used(number)
   @known_modules().declaration(number)
@@ -684,11 +764,16 @@ pub fn SymbolTable.peek_member(
   namespace: Namespace,
   name: Str,
 ) -> Declaration<T>? {
+  claim identical(result, @member_of(module, namespace, name))
+  claim terminates
+
   @known_modules().declaration(try @known_modules().find(module, namespace, name))
 }
 
 // Returns a module's members so far, in order of declaration. This uses none of them.
 pub fn SymbolTable.members(self, module: Module) -> List<Declaration<T>> {
+  claim terminates
+
   @known_modules().numbers_of(module).map(number => @known_modules().declaration(number))
 }
 
@@ -744,6 +829,52 @@ pub spec fn SymbolTable.meaning_of(self, namespace: Namespace, name: Str) -> Mea
     value: found.value,
     depth: found.depth,
     is_captured: any inner in found.depth..@is_function.size { @is_function[inner] },
+  }
+}
+
+// What `peek_member` and `resolve_member` return.
+pub spec fn SymbolTable.member_of(
+  self,
+  module: Module,
+  namespace: Namespace,
+  name: Str,
+) -> Declaration<T>? {
+  (try @modules).member_of(module, namespace, name)
+}
+
+pub spec fn SymbolTable.has_opened(self, module: Module) -> Bool {
+  @modules is some(known) and known.has(module)
+}
+
+// Whether the module is the open scope at this depth.
+pub spec fn SymbolTable.is_open_at(self, module: Module, depth: Int) -> Bool {
+  @modules is some(known) and known.is_open_at(module, depth)
+}
+
+// If the innermost scope is a module, it has this new member. No other member has changed.
+spec fn SymbolTable.has_offered(
+  self,
+  before: SymbolTable<T>,
+  namespace: Namespace,
+  name: Str,
+  value: T,
+) -> Bool {
+  every module: Module {
+    every other_space: Namespace {
+      every other: Text {
+        if @is_open_at(module, @depth()) and other_space == namespace and other == name {
+          identical(
+            @member_of(module, other_space, other),
+            some(Declaration { namespace, name, value, depth: @depth() }),
+          )
+        } else {
+          identical(
+            @member_of(module, other_space, other),
+            before.member_of(module, other_space, other),
+          )
+        }
+      }
+    }
   }
 }
 

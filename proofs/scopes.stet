@@ -8,6 +8,15 @@ pub spec fn SymbolTable.is_valid(self) -> Bool {
     and @has_right_times()
     and @has_right_functions()
     and @hidden.size <= @stack.size + 1
+    and if @modules is some(known) { known.is_valid(@scopes.size) }
+}
+
+spec fn SymbolTable.keeps_members_of(self, before: SymbolTable<T>) -> Bool {
+  if before.modules is some(earlier) {
+    @modules is some(known) and known.keeps_members_of(earlier)
+  } else {
+    @modules is none
+  }
 }
 
 // Whether this is the binding of a name's newest declaration before `end`, or blank if it has none.

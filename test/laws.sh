@@ -20,7 +20,9 @@ fn main() {
   add_name(edit table, Namespace(0), "x", Value {}, is_hoisted: false)
   visit_scope(edit table, :function, [:resolve(Namespace(0), "x")])
   Console.print("{hoist_after(table, :function, [], Namespace(0), "x", Value {})}")
+  Console.print("{look_inside(table, [:declare(Namespace(0), "x", Value {})], Namespace(0), "x")}")
 }
 END
 stet release
-test "$(out/main)" = true
+test "$(out/main)" = "true
+true"
