@@ -20,11 +20,15 @@ fn main() {
   table.hoist(Namespace(0), "x", "inner")
   inner = table.close().settled[0].meaning.value
   outer = table.resolve(Namespace(0), "x")?.value else "missing"
-  Console.print("{inner} {outer} {table.finish().unused.size}")
+  module = table.open_module()
+  table.declare(Namespace(0), "y", "member")
+  table.close()
+  report = table.finish()
+  Console.print("{inner} {outer} {report.unused.size} {report.unused_members[0].module == module}")
 }
 END
 stet release
-test "$(out/main)" = "inner outer 0"
+test "$(out/main)" = "inner outer 0 true"
 
 # A claim on a function that calls the table has the release prove the package's claims again.
 cat > src/main.stet <<'END'
