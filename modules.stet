@@ -16,8 +16,6 @@ type MemberKey { module: Module, namespace: Namespace, name: Text, hash: u32 }
 
 type Member<T: Copy + Owned> { value: T, depth: Size }
 
-type OpenModule { module: Module, depth: Size }
-
 // Ties the open declaration at `position` in the table's stack to the member that it stands for.
 pub data Link { position: Size, member: Size, origin: Origin }
 
@@ -29,12 +27,14 @@ type BulkImport { module: Module, depth: Size, is_used: Bool = false }
 
 // A member's number is its position in `members` and `is_used`, and `numbers` has those of each
 // module in order. A use by name only reaches `is_used` when the scope that has the name closes.
+// `open` has the open module at each depth, if any. It isn't cut back as scopes close, or each
+// module that opens would pay for its depth.
 pub type Modules<T: Copy + Owned> {
   pub readonly hasher: Hasher,
   members: Map<MemberKey, Member<T>> = Map(),
   is_used: List<Bool> = [],
   numbers: List<List<Size>> = [],
-  open: List<OpenModule> = [],
+  open: List<Module?> = [],
   links: List<Link> = [],
   bulk_imports: List<BulkImport> = [],
 }
@@ -45,15 +45,13 @@ pub fn Modules.new(hasher: Hasher) -> Modules<T> { Modules { hasher } }
 pub fn Modules.enter(edit self, depth: Size) -> Module {
   module = Module { number: @numbers.size }
   @numbers.push([])
-  @open.push(OpenModule { module, depth })
+  @open.grow_to(depth + 1, none)
+  @open[depth] = module
   module
 }
 
-// Returns the innermost scope, which is at this depth, if it's a module.
-pub inline fn Modules.open_at(self, depth: Size) -> Module? {
-  innermost = try @open.last()
-  if innermost.depth == depth { innermost.module } else { none }
-}
+// Returns the open scope at this depth, if it's a module.
+pub inline fn Modules.open_at(self, depth: Size) -> Module? { try @open.get(depth) }
 
 // Forgets the scope that's closing at this depth, whose declarations are those from `first` on.
 // `release` is given the link of each that stands for a member, and returns whether it was used.
@@ -73,7 +71,7 @@ pub inline fn Modules.leave(
     _ = @links.pop()
   }
 
-  if @open_at(depth) is not none { _ = @open.pop() }
+  if @open_at(depth) is not none { @open[depth] = none }
 
   var unused = List<Module>()
   while @bulk_imports.last() is some(call) and call.depth == depth {
@@ -164,15 +162,13 @@ pub spec fn Modules.member_of(
 pub spec fn Modules.has(self, module: Module) -> Bool { module.number < @numbers.size }
 
 pub spec fn Modules.is_open_at(self, module: Module, depth: Int) -> Bool {
-  any each in @open { each.module == module and each.depth == depth }
+  0 <= depth < @open.size and @open[depth] == module
 }
 
 // `depth` is that of the innermost scope.
 pub spec fn Modules.is_valid(self, depth: Int) -> Bool {
-  (every key, _ in @members { @has(key.module) }) and every inner in 0..@open.size {
-    @has(@open[inner].module)
-      and @open[inner].depth <= depth
-      and every outer in 0..inner { @open[outer].depth < @open[inner].depth }
+  (every key, _ in @members { @has(key.module) }) and every at in 0..@open.size {
+    if @open[at] is some(module) { @has(module) and at <= depth }
   }
 }
 
