@@ -1,41 +1,45 @@
 // A slow, obvious symbol table, written from the spec's words. It shares only the types of its
-// answers with the real one. It needs each declaration to have its own value, which only its
-// imports share, and each deferred use its own site.
+// answers with the real one. It needs each deferred use to have its own site.
 
 import scopes {
   AlreadyResolved, Declaration, DeferredUse, Duplicate, Meaning, Module, Namespace, NoSuchMember,
   Report, Settled, UnusedMember,
 }
 
+// A declaration's position in the list of all that were ever made.
+type Id = Int
+
 // A deferred use that's in a scope, or was in one inside it. `visible` is what this scope had
 // declared its name to be when it was made.
-data Waiting { use: DeferredUse, visible: Declaration<Int>?, is_in_inner_function: Bool }
+data Waiting { use: DeferredUse, visible: Id?, is_in_inner_function: Bool }
 
 // A call that imported all of a module, and the declarations that it made.
-data PlainImport { module: Module, brought: List<Declaration<Int>> }
+data PlainImport { module: Module, brought: List<Id> }
 
 // `used` has what each use inside the scope resolved to, even a use in a scope that has closed.
 // `captured` has what was resolved from across a function boundary.
 data PlainScope {
   is_function: Bool = false,
   module: Module? = none,
-  declarations: List<Declaration<Int>> = [],
-  hoisted: List<Declaration<Int>> = [],
-  imported: List<Declaration<Int>> = [],
+  declarations: List<Id> = [],
+  hoisted: List<Id> = [],
   imports_of_all: List<PlainImport> = [],
-  used: List<Declaration<Int>> = [],
-  captured: List<Declaration<Int>> = [],
+  used: List<Id> = [],
+  captured: List<Id> = [],
   waiting: List<Waiting> = [],
 }
 
-data PlainMember { module: Module, declaration: Declaration<Int> }
+data PlainMember { module: Module, id: Id }
 
-// The outermost scope comes first. `answers` has the value that each use was found to have.
+// The outermost scope comes first. `sources` has the member that each import came from, and
+// `answers` has each declaration that a use came to.
 pub type PlainTable {
+  all: List<Declaration<Int>> = [],
   scopes: List<PlainScope>,
   modules: List<Module> = [],
   members: List<PlainMember> = [],
-  answers: Set<Int> = Set(),
+  sources: Map<Id, Id> = Map(),
+  answers: Set<Id> = Set(),
 }
 
 pub fn PlainTable.new() -> PlainTable { PlainTable { scopes: [PlainScope {}] } }
@@ -54,14 +58,15 @@ pub fn PlainTable.close(edit self) -> Report<Int> {
   depth = @depth()
   scope = @scopes.remove(depth)
   var report = Report<Int> {}
-  for declaration in scope.declarations {
-    uses = scope.waiting.filter(each => scope.answer(each) == declaration)
-    is_used = scope.has_used(declaration)
-    if is_used { @answers.add(declaration.value) }
-    is_member = scope.module is not none and not scope.imported.has(declaration)
-    is_from_all = scope.imports_of_all.any(call => call.brought.has(declaration))
+  for id in scope.declarations {
+    declaration = @all[id]
+    uses = scope.waiting.filter(each => @answer(scope, each) == id)
+    is_used = @has_used(scope, id)
+    if is_used { @answers.add(@sources.get(id) else id) }
+    is_member = scope.module is not none and not @sources.has(id)
+    is_from_all = scope.imports_of_all.any(call => call.brought.has(id))
     if not is_used and not is_member and not is_from_all { report.unused.push(declaration) }
-    if scope.captured.has(declaration) or uses.any(each => each.is_in_inner_function) {
+    if scope.captured.has(id) or uses.any(each => each.is_in_inner_function) {
       report.escaping.push(declaration)
     }
 
@@ -73,25 +78,23 @@ pub fn PlainTable.close(edit self) -> Report<Int> {
   }
 
   for call in scope.imports_of_all {
-    if not call.brought.any(each => scope.has_used(each)) {
-      report.unused_imports.push(call.module)
-    }
+    if not call.brought.any(id => @has_used(scope, id)) { report.unused_imports.push(call.module) }
   }
 
-  unanswered = scope.waiting.filter(each => scope.answer(each) is none).map(each => each.use)
+  unanswered = scope.waiting.filter(each => @answer(scope, each) is none).map(each => each.use)
   if depth == 0 {
     report.undeclared = unanswered
     for module in @modules {
-      for member in @members_of(module) {
-        if not @answers.has(member.value) {
-          report.unused_members.push(UnusedMember { module, member })
+      for id in @member_ids(module) {
+        if not @answers.has(id) {
+          report.unused_members.push(UnusedMember { module, member: @all[id] })
         }
       }
     }
   }
 
   if scope.is_function {
-    report.captures = scope.used.filter(each => each.depth < depth)
+    report.captures = @declarations(scope.used).filter(each => each.depth < depth)
     for use in unanswered {
       is_listed = report.deferred_captures.any(
         each => each.namespace == use.namespace and each.name == use.name
@@ -103,35 +106,42 @@ pub fn PlainTable.close(edit self) -> Report<Int> {
   report
 }
 
-fn PlainScope.has_used(self, declaration: Declaration<Int>) -> Bool {
-  @used.has(declaration) or @waiting.any(each => @answer(each) == declaration)
+fn PlainTable.has_used(self, scope: PlainScope, id: Id) -> Bool {
+  scope.used.has(id) or scope.waiting.any(each => @answer(scope, each) == id)
 }
 
-fn PlainScope.answer(self, waiting: Waiting) -> Declaration<Int>? {
-  waiting.visible else find(@hoisted, waiting.use.namespace, waiting.use.name)
+fn PlainTable.answer(self, scope: PlainScope, waiting: Waiting) -> Id? {
+  waiting.visible else @find(scope.hoisted, waiting.use.namespace, waiting.use.name)
 }
 
 pub fn PlainTable.declare(edit self, namespace: Namespace, name: Str, value: Int) {
-  depth = @depth()
-  edit scope = @scopes[depth]
-  if find(scope.declarations, namespace, name) is some(earlier) { fail Duplicate { earlier } }
-  declaration = Declaration { namespace, name, value, depth }
-  scope.declarations.push(declaration)
-  if scope.module is some(module) { @members.push(PlainMember { module, declaration }) }
+  @refuse_duplicate(namespace, name)
+  id = @add(namespace, name, value)
+  if @scopes[@depth()].module is some(module) { @members.push(PlainMember { module, id }) }
 }
 
 pub fn PlainTable.hoist(edit self, namespace: Namespace, name: Str, value: Int) {
   depth = @depth()
-  edit scope = @scopes[depth]
-  if find(scope.declarations, namespace, name) is some(earlier) { fail Duplicate { earlier } }
-  if find(scope.used.filter(each => each.depth < depth), namespace, name) is some(outer) {
-    fail AlreadyResolved { outer }
-  }
+  @refuse_duplicate(namespace, name)
+  outer_uses = @scopes[depth].used.filter(id => @all[id].depth < depth)
+  if @find(outer_uses, namespace, name) is some(id) { fail AlreadyResolved { outer: @all[id] } }
 
-  declaration = Declaration { namespace, name, value, depth }
-  scope.declarations.push(declaration)
-  scope.hoisted.push(declaration)
-  if scope.module is some(module) { @members.push(PlainMember { module, declaration }) }
+  id = @add(namespace, name, value)
+  @scopes[depth].hoisted.push(id)
+  if @scopes[depth].module is some(module) { @members.push(PlainMember { module, id }) }
+}
+
+fn PlainTable.refuse_duplicate(self, namespace: Namespace, name: Str) {
+  if @find(@scopes[@depth()].declarations, namespace, name) is some(id) {
+    fail Duplicate { earlier: @all[id] }
+  }
+}
+
+fn PlainTable.add(edit self, namespace: Namespace, name: Str, value: Int) -> Id {
+  (id, depth) = (@all.size, @depth())
+  @all.push(Declaration { namespace, name, value, depth })
+  @scopes[depth].declarations.push(id)
+  id
 }
 
 pub fn PlainTable.import_member(
@@ -141,59 +151,57 @@ pub fn PlainTable.import_member(
   name: Str,
   new_name: Str?,
 ) {
-  member = @peek_member(module, namespace, name) else fail NoSuchMember { module, namespace, name }
-  declaration = Declaration { ..member, name: new_name else name, depth: @depth() }
-  edit scope = @scopes[declaration.depth]
-  if find(scope.declarations, namespace, declaration.name) is some(earlier) {
-    fail Duplicate { earlier }
-  }
-
-  scope.declarations.push(declaration)
-  scope.imported.push(declaration)
+  member = @find(@member_ids(module), namespace, name)
+    else fail NoSuchMember { module, namespace, name }
+  _ = @add_import(member, new_name else name)
 }
 
 pub fn PlainTable.import_all(edit self, module: Module) -> List<Declaration<Int>> {
-  depth = @depth()
-  var skipped = List<Declaration<Int>>(), brought = List<Declaration<Int>>()
-  for member in @members_of(module) {
-    if find(@scopes[depth].declarations, member.namespace, member.name) is some(earlier) {
-      skipped.push(earlier)
-    } else {
-      brought.push(Declaration { ..member, depth })
-    }
+  var skipped = List<Declaration<Int>>(), brought = List<Id>()
+  for member in @member_ids(module) {
+    brought.push(@add_import(member, @all[member].name)) catch e { skipped.push(e.earlier) }
   }
 
-  edit scope = @scopes[depth]
-  scope.declarations.extend(brought)
-  scope.imported.extend(brought)
-  scope.imports_of_all.push(PlainImport { module, brought })
+  @scopes[@depth()].imports_of_all.push(PlainImport { module, brought })
   skipped
+}
+
+fn PlainTable.add_import(edit self, member: Id, name: Str) -> Id {
+  @refuse_duplicate(@all[member].namespace, name)
+  id = @add(@all[member].namespace, name, @all[member].value)
+  @sources[id] = member
+  id
 }
 
 pub fn PlainTable.defer(edit self, namespace: Namespace, name: Str, site: Int) {
   for depth in 0..@scopes.size {
     @scopes[depth].waiting.push(Waiting {
       use: DeferredUse { namespace, name, site },
-      visible: find(@scopes[depth].declarations, namespace, name),
+      visible: @find(@scopes[depth].declarations, namespace, name),
       is_in_inner_function: @has_function_inside(depth),
     })
   }
 }
 
 pub fn PlainTable.resolve(edit self, namespace: Namespace, name: Str) -> Meaning<Int>? {
-  found = try @innermost(namespace, name)
-  for edit scope in @scopes { scope.used.push_unique(found) }
-  if @has_function_inside(found.depth) { @scopes[found.depth].captured.push(found) }
+  id = try @innermost(namespace, name)
+  depth = @all[id].depth
+  for edit scope in @scopes { scope.used.push_unique(id) }
+  if @has_function_inside(depth) { @scopes[depth].captured.push(id) }
   @peek(namespace, name)
 }
 
 pub fn PlainTable.peek(self, namespace: Namespace, name: Str) -> Meaning<Int>? {
-  found = try @innermost(namespace, name)
+  found = @all[try @innermost(namespace, name)]
   Meaning { value: found.value, depth: found.depth, is_captured: @has_function_inside(found.depth) }
 }
 
 pub fn PlainTable.members_of(self, module: Module) -> List<Declaration<Int>> {
-  @members.filter(each => each.module == module).map(each => each.declaration)
+  @declarations(@member_ids(module))
+}
+
+fn PlainTable.member_ids(self, module: Module) -> List<Id> {
+  @members.filter(each => each.module == module).map(each => each.id)
 }
 
 pub fn PlainTable.resolve_member(
@@ -202,9 +210,9 @@ pub fn PlainTable.resolve_member(
   namespace: Namespace,
   name: Str,
 ) -> Declaration<Int>? {
-  found = try @peek_member(module, namespace, name)
-  @answers.add(found.value)
-  found
+  id = try @find(@member_ids(module), namespace, name)
+  @answers.add(id)
+  @all[id]
 }
 
 pub fn PlainTable.peek_member(
@@ -213,21 +221,23 @@ pub fn PlainTable.peek_member(
   namespace: Namespace,
   name: Str,
 ) -> Declaration<Int>? {
-  find(@members_of(module), namespace, name)
+  @all[try @find(@member_ids(module), namespace, name)]
 }
 
 fn PlainTable.has_function_inside(self, depth: Size) -> Bool {
   @scopes[depth + 1..].any(scope => scope.is_function)
 }
 
-fn PlainTable.innermost(self, namespace: Namespace, name: Str) -> Declaration<Int>? {
+fn PlainTable.innermost(self, namespace: Namespace, name: Str) -> Id? {
   for scope in reverse @scopes {
-    if find(scope.declarations, namespace, name) is some(found) { return found }
+    if @find(scope.declarations, namespace, name) is some(id) { return id }
   }
 
   none
 }
 
-fn find(declarations: [Declaration<Int>], namespace: Namespace, name: Str) -> Declaration<Int>? {
-  declarations.first_where(each => each.namespace == namespace and each.name == name)
+fn PlainTable.find(self, ids: [Id], namespace: Namespace, name: Str) -> Id? {
+  ids.first_where(id => @all[id].namespace == namespace and @all[id].name == name)
 }
+
+fn PlainTable.declarations(self, ids: [Id]) -> List<Declaration<Int>> { ids.map(id => @all[id]) }
