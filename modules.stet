@@ -121,6 +121,13 @@ pub fn Modules.find(self, module: Module, namespace: Namespace, name: Str) -> In
   @members.position(@key(module, namespace, name))
 }
 
+// Gives a new value to the lasting copy of an open declaration at this depth, if it's a member. A
+// scope has each name only once, so an import never has the name of one of its module's members.
+pub fn Modules.change(edit self, depth: Size, namespace: Namespace, name: Str, value: T) {
+  module = @open_at(depth) else return
+  if edit @members.get(@key(module, namespace, name)) is some(member) { member.value = value }
+}
+
 pub fn Modules.mark_used(edit self, number: Int) { @is_used[number] = true }
 
 pub fn Modules.numbers_of(self, module: Module) -> [Size] { @numbers[module.number] }

@@ -15,8 +15,8 @@ import ./push_if { push_if }
 // `const types = Namespace(1)`.
 pub type Namespace = distinct u32
 
-// `value` is what the caller declared the name to mean. `depth` counts the scopes around the one
-// that declares it, so it's 0 in the outermost.
+// `value` is what the caller declared the name to mean, or last changed it to. `depth` counts the
+// scopes around the one that declares it, so it's 0 in the outermost.
 pub data Declaration<T: Copy + Owned> { namespace: Namespace, name: Text, value: T, depth: Size }
 
 // A handle to a module. It's good in the table that gave it, until that table is finished.
@@ -739,6 +739,23 @@ pub fn SymbolTable.peek(self, namespace: Namespace, name: Str) -> Meaning<T>? {
   binding = @names.binding_of(@find(namespace, name).number)
   if binding.value is none { return none }
   meaning_in(binding, @function.depth)
+}
+
+// Gives a new value to the declaration that `peek` finds, and returns what `peek` would have. If
+// that's none, it changes nothing. This isn't a use, and closing an inner scope doesn't undo it.
+pub fn SymbolTable.change(
+  edit self,
+  namespace: Namespace,
+  name: Str,
+  take value: T,
+) -> Meaning<T>? {
+  edit binding = @names.binding_of(@find(namespace, name).number)
+  if binding.value is none { return none }
+
+  before = meaning_in(binding, @function.depth)
+  if edit @modules is some(known) { known.change(binding.depth, namespace, name, value) }
+  binding.value = some(value)
+  before
 }
 
 // Uses a module's member, and returns it, or none if the module has no such member yet. Wherever

@@ -206,6 +206,14 @@ test "a name can mean none, and still be declared" {
   expect table.declare(values, "x", 2) fails Duplicate { .. }
 }
 
+test "a name's value can be changed to none and back" {
+  var table = SymbolTable<Int?>.new()
+  table.declare(values, "x", 1)
+  expect table.change(values, "x", none) is some(first) and first.value == 1
+  expect table.change(values, "x", 2) is some(second) and second.value is none
+  expect table.peek(values, "x") is some(found) and found.value == 2
+}
+
 // The sizes of the lists that grow as scopes open and declare, and so have to shrink as they close.
 fn SymbolTable.list_sizes(self) -> List<Size> {
   [@stack.size, @hidden.size, @scopes.size, @outer_functions.size, @captures.size]
@@ -269,6 +277,23 @@ test "using a name again, or being refused, takes no more room" {
   expect table.declare(values, "inner", 3) fails Duplicate { .. }
   expect table.hoist(values, "outer", 3) fails AlreadyResolved { .. }
   expect (table.list_sizes(), table.names.size()) == sizes
+}
+
+test "a change takes no room, whether or not it finds a declaration" {
+  var table = SymbolTable<Int>.new()
+  _ = table.open_module()
+  table.declare(values, "x", 1)
+  table.open_block()
+  table.declare(values, "closed", 2)
+  table.close()
+  table.open_function()
+  table.defer(values, "waiting", site: 10)
+
+  before = (table.list_sizes(), table.names.size(), table.modules)
+  for name in ["missing", "closed", "waiting"] { expect table.change(values, name, 3) is none }
+  expect (table.list_sizes(), table.names.size(), table.modules) == before
+  for value in reverse 1..100 { _ = table.change(values, "x", value) }
+  expect (table.list_sizes(), table.names.size(), table.modules) == before
 }
 
 test "a table hashes with the whole of its seed, even after it has grown" (seed: u64) {

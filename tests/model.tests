@@ -16,6 +16,7 @@ type Step =
   | defer(u8)
   | resolve(u8)
   | peek(u8)
+  | change(u8)
   | open_module
   | with_module(u8, ModuleStep)
 
@@ -35,7 +36,7 @@ fn spelling_of(name: Int) -> Text {
 // A site is any number, so these are in no order, and half are negative. No two are alike.
 fn site_of(step: Int) -> Int { Int.wrap(u64(step) *% 0x9e37_79b9_7f4a_7c15) }
 
-// Each declaration's value is the number of its step, so no two are alike.
+// Each value that's declared or changed to is the number of its step, so no two are alike.
 type Pair {
   real: SymbolTable<Int>,
   plain: PlainTable,
@@ -71,6 +72,12 @@ fn Pair.take_step(edit self, step: Step) {
     :peek(name) => {
       (namespace, text) = (namespace_of(name), spelling_of(name))
       expect @real.peek(namespace, text) == @plain.peek(namespace, text)
+    }
+    :change(name) => {
+      @step_count += 1
+      (namespace, text) = (namespace_of(name), spelling_of(name))
+      expect @real.change(namespace, text, @step_count)
+        == @plain.change(namespace, text, @step_count)
     }
     :open_module => {
       module = @real.open_module()
@@ -221,6 +228,19 @@ test "long runs with modules agree with the plain table" (seed: u64, is_large: B
     var pair = if is_large and name_count == 4 { Pair.large() } else { Pair.new(seed) }
     for _ in 0..300 {
       pair.take_step(random_step_with_modules(edit rng, name_count))
+    }
+
+    pair.finish()
+  }
+}
+
+test "long runs with changes agree with the plain table" (seed: u64, is_large: Bool) {
+  var rng = random.new(seed)
+  for name_count in [1, 4, 20, 256] {
+    var pair = if is_large and name_count == 4 { Pair.large() } else { Pair.new(seed) }
+    for _ in 0..300 {
+      pair.take_step(random_step_with_modules(edit rng, name_count))
+      if rng.chance(0.25) { pair.take_step(:change(u8(rng.below(name_count)))) }
     }
 
     pair.finish()

@@ -196,6 +196,12 @@ pub fn PlainTable.peek(self, namespace: Namespace, name: Str) -> Meaning<Int>? {
   Meaning { value: found.value, depth: found.depth, is_captured: @has_function_inside(found.depth) }
 }
 
+pub fn PlainTable.change(edit self, namespace: Namespace, name: Str, value: Int) -> Meaning<Int>? {
+  before = @peek(namespace, name)
+  @all[try @innermost(namespace, name)].value = value
+  before
+}
+
 pub fn PlainTable.members_of(self, module: Module) -> List<Declaration<Int>> {
   @declarations(@member_ids(module))
 }

@@ -1,0 +1,126 @@
+// Changing a name's value, as a caller sees it. model.tests tries changes in random orders.
+
+import scopes {
+  AlreadyResolved, Declaration, Duplicate, Meaning, Namespace, Report, Settled, SymbolTable,
+  UnusedMember,
+}
+
+const values = Namespace(0)
+const types = Namespace(1)
+
+fn declared(name: Str, value: Int, depth: Size, namespace: Namespace = values) -> Declaration<Int> {
+  Declaration { namespace, name, value, depth }
+}
+
+fn meaning(value: Int, depth: Size, is_captured: Bool = false) -> Meaning<Int> {
+  Meaning { value, depth, is_captured }
+}
+
+test "a change returns the old meaning, and touches no other name or namespace" {
+  var table = SymbolTable<Int>.new()
+  table.declare(values, "x", 1)
+  table.declare(types, "x", 2)
+  expect table.change(values, "x", 3) == meaning(1, 0)
+  expect table.peek(values, "x")?.value == 3 and table.peek(types, "x")?.value == 2
+  expect table.change(values, "x", 4)?.value == 3
+  expect table.change(values, "y", 5) is none and table.peek(values, "y") is none
+  expect table.declare(values, "x", 6) fails Duplicate {
+    earlier: Declaration { name: "x", value: 4, depth: 0, .. },
+  }
+
+  expect table.finish() == Report { unused: [declared("x", 4, 0), declared("x", 2, 0, types)] }
+}
+
+test "a change leaves alone the name that's hidden" {
+  var table = SymbolTable<Int>.new()
+  table.declare(values, "x", 1)
+  table.open_block()
+  table.declare(values, "x", 2)
+  expect table.change(values, "x", 3) == meaning(2, 1)
+  table.open_function()
+  expect table.resolve(values, "x") == meaning(3, 1, is_captured: true)
+  expect table.close() == Report { captures: [declared("x", 3, 1)] }
+  expect table.close() == Report { escaping: [declared("x", 3, 1)] }
+  expect table.peek(values, "x")?.value == 1
+  expect table.finish() == Report { unused: [declared("x", 1, 0)] }
+}
+
+test "a deferred use gets the value that its declaration has when it's settled" {
+  var table = SymbolTable<Int>.new()
+  table.open_block()
+  table.defer(values, "f", site: 10)
+  table.hoist(values, "f", 1)
+  expect table.resolve(values, "f")?.value == 1
+  expect table.change(values, "f", 2) == meaning(1, 1)
+  table.defer(values, "f", site: 20)
+  expect table.close()
+    == Report { settled: [10, 20].map(site => Settled { site, meaning: meaning(2, 1) }) }
+}
+
+test "a member's change is seen inside its module and by later imports, but not by earlier ones" {
+  var table = SymbolTable<Int>.new()
+  m = table.open_module()
+  table.declare(values, "a", 1)
+  table.import_member(m, values, "a", new_name: "b")
+  expect table.change(values, "a", 2) == meaning(1, 1)
+  expect table.peek_member(m, values, "a")?.value == 2 and table.peek(values, "b")?.value == 1
+  expect table.close() == Report { unused: [declared("b", 1, 1)] }
+
+  expect table.change(values, "a", 3) is none
+  expect table.members(m) == [declared("a", 2, 1)]
+  table.import_member(m, values, "a")
+  expect table.peek(values, "a") == meaning(2, 0)
+  expect table.finish() == Report {
+    unused: [declared("a", 2, 0)],
+    unused_members: [UnusedMember { module: m, member: declared("a", 2, 1) }],
+  }
+}
+
+test "changing an import changes only that import, and doesn't use it" {
+  var table = SymbolTable<Int>.new()
+  m = table.open_module()
+  table.declare(values, "a", 1)
+  table.close()
+  table.open_block()
+  expect table.import_all(m) == []
+  expect table.change(values, "a", 2) == meaning(1, 1)
+  expect table.peek(values, "a")?.value == 2 and table.peek_member(m, values, "a")?.value == 1
+  expect table.close() == Report { unused_imports: [m] }
+  expect table.finish()
+    == Report { unused_members: [UnusedMember { module: m, member: declared("a", 1, 1) }] }
+}
+
+test "a change to an outer name outlasts the inner scope, and is no use of the name" {
+  var table = SymbolTable<Int>.new()
+  table.declare(values, "x", 1)
+  table.open_function()
+  expect table.change(values, "x", 2) == meaning(1, 0, is_captured: true)
+  expect table.hoist(values, "x", 3) succeeds
+  expect table.close() == Report { unused: [declared("x", 3, 1)] }
+  expect table.finish() == Report { unused: [declared("x", 2, 0)] }
+}
+
+test "a change doesn't undo a use, whose refusal and reports have the value of their moment" {
+  var table = SymbolTable<Int>.new()
+  table.declare(values, "x", 1)
+  table.open_function()
+  _ = table.resolve(values, "x")
+  _ = table.change(values, "x", 2)
+  expect table.hoist(values, "x", 3) fails AlreadyResolved { outer: Declaration { value: 2, .. } }
+  report = table.close()
+  _ = table.change(values, "x", 4)
+  expect report == Report { captures: [declared("x", 2, 0)] }
+  expect table.finish() == Report { escaping: [declared("x", 4, 0)] }
+}
+
+test "a member can be changed from a module inside its own, unless an import hides it" {
+  var table = SymbolTable<Int>.new()
+  outer = table.open_module()
+  table.declare(values, "a", 1)
+  table.open_function()
+  inner = table.open_module()
+  expect table.change(values, "a", 2) == meaning(1, 1, is_captured: true)
+  table.import_member(outer, values, "a")
+  expect table.change(values, "a", 3) == meaning(2, 3)
+  expect table.members(outer) == [declared("a", 2, 1)] and table.members(inner) == []
+}
