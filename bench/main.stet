@@ -218,6 +218,27 @@ fn time_modules(module_count: Size) {
   })
 }
 
+// Changes the outermost names, or a module's members, from inside `depth` functions.
+fn time_changes(depth: Size, is_in_module: Bool) {
+  var table = SymbolTable<Int>.new(), names = global_names(1000), rng = random.new(1)
+  if is_in_module { _ = table.open_module() }
+  for n, name in names { table.declare(values, name, n) }
+  for _ in 0..depth { table.open_function() }
+
+  rng.shuffle(edit names)
+  kind = if is_in_module { "members" } else { "names" }
+  time("a change among 1,000 {kind} at depth {depth.with_commas()}", 5000 * names.size, () => {
+    var sum = 0
+    for round in 0..5000 {
+      for name in names {
+        sum += table.change(values, name, round)?.value else panic("it's declared")
+      }
+    }
+
+    sum
+  })
+}
+
 fn main() {
   for function_count in [1000, 100_000] { time_program(function_count) }
   for depth in [0, 10, 1000, 1_000_000] { time_lookups(1000, depth) }
@@ -226,4 +247,7 @@ fn main() {
   time_tiny_tables()
   for prefix in ["t", "größe", "a_long_temporary_"] { time_fresh_names(prefix) }
   for module_count in [100, 100_000] { time_modules(module_count) }
+  for is_in_module in [false, true] {
+    for depth in [0, 1_000_000] { time_changes(depth, is_in_module) }
+  }
 }

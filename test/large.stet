@@ -159,6 +159,38 @@ fn large_module() {
   check(report.unused_members.all(each => each.member.value % 2 == 1), "which half")
 }
 
+// A change doesn't search for its name's module or member, among those inside it or around it.
+fn deep_changes() {
+  var table = SymbolTable<Int>.new(), modules = List<Module>()
+  for n in 0..million {
+    modules.push(table.open_module())
+    table.declare(values, "name{n}", n)
+  }
+
+  for n in 0..million {
+    check(table.change(values, "name{n}", -n)?.value == n, "a change returns the old value")
+  }
+
+  for _ in modules { table.close() }
+  for n, module in modules {
+    check(table.members(module).map(each => each.value) == [-n], "a member keeps its change")
+  }
+
+  check(table.finish().unused_members.size == million, "no change was a use")
+}
+
+// A module doesn't pay for the blocks around it, however often one opens there.
+fn modules_in_deep_blocks() {
+  var table = SymbolTable<Int>.new()
+  table.declare(values, "count", 0)
+  for _ in 0..million { table.open_block() }
+  for n in 0..million {
+    _ = table.open_module()
+    check(table.change(values, "count", n + 1)?.value == n, "a change outlasts its scope")
+    table.close()
+  }
+}
+
 fn main() {
   start = Clock.monotonic()
   deep_functions()
@@ -167,5 +199,7 @@ fn main() {
   passing_names()
   nested_modules()
   large_module()
+  deep_changes()
+  modules_in_deep_blocks()
   Console.print("passed in {Clock.monotonic() - start}")
 }
