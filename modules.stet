@@ -124,6 +124,9 @@ pub fn Modules.find(self, module: Module, namespace: Namespace, name: Str) -> In
 // Gives a new value to the lasting copy of an open declaration at this depth, if it's a member. A
 // scope has each name only once, so an import never has the name of one of its module's members.
 pub fn Modules.change(edit self, depth: Size, namespace: Namespace, name: Str, value: T) {
+  // It marks no member or import as used.
+  claim identical(self, Modules { ..old self, members: @members })
+
   module = @open_at(depth) else return
   if edit @members.get(@key(module, namespace, name)) is some(member) { member.value = value }
 }

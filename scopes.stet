@@ -151,8 +151,8 @@ pub type SymbolTable<T: Copy + Owned> {
     if (old self).is_valid() { @is_valid() }
   }
 
-  // Nothing but declaring or importing a name or closing a scope changes what's declared.
-  claim every pub method except [declare, hoist, import_member, import_all, close] {
+  // Nothing but declaring, importing or changing a name or closing a scope changes what's declared.
+  claim every pub method except [declare, hoist, import_member, import_all, change, close] {
     identical(@declarations, old @declarations)
   }
 
@@ -166,8 +166,8 @@ pub type SymbolTable<T: Copy + Owned> {
     if (old self).is_valid() { @has_only_resolved(old self, none) }
   }
 
-  // Nothing but declaring or hoisting a name changes any module's members.
-  claim every pub method except [declare, hoist] {
+  // Nothing but declaring, hoisting or changing a name changes any module's members.
+  claim every pub method except [declare, hoist, change] {
     every module: Module {
       every namespace: Namespace {
         every name: Text {
@@ -263,10 +263,12 @@ pub fn SymbolTable.open_module(edit self) -> Module {
     }
   }
 
-  claim every module: Module {
-    every depth: Int {
-      @is_open_at(module, depth)
-        == ((old self).is_open_at(module, depth) or (module == result and depth == @depth()))
+  claim if (old self).is_valid() {
+    every module: Module {
+      every depth: Int {
+        @is_open_at(module, depth)
+          == ((old self).is_open_at(module, depth) or (module == result and depth == @depth()))
+      }
     }
   }
 
@@ -749,11 +751,32 @@ pub fn SymbolTable.change(
   name: Str,
   take value: T,
 ) -> Meaning<T>? {
+  claim if (old self).is_valid() { identical(result, (old self).meaning_of(namespace, name)) }
+  claim if result is none { identical(self, old self) }
+  claim terminates
+
+  // One declaration has the new value, and so does its module's member if it's one.
+  claim if (old self).is_valid() and (old self).position_of(namespace, name) is some(at) {
+    identical(@declarations, with_value(old @declarations, at, value))
+  }
+
+  claim if result is some(found) {
+    @has_changed_member(old self, found.depth, namespace, name, value)
+  }
+
+  // It's no use: it adds no capture or deferred use, and marks no name as used or escaping.
+  claim @captures == old @captures and identical(@deferred, old @deferred)
+  claim every number: u32 {
+    binding = @names.binding(number)
+    identical(binding, Binding { ..(old @names).binding(number), value: binding.value })
+  }
+
   edit binding = @names.binding_of(@find(namespace, name).number)
   if binding.value is none { return none }
 
   before = meaning_in(binding, @function.depth)
   if edit @modules is some(known) { known.change(binding.depth, namespace, name, value) }
+  @declarations = proof_only(with_value(@declarations, binding.position, value))
   binding.value = some(value)
   before
 }
@@ -889,6 +912,34 @@ spec fn SymbolTable.has_offered(
             @member_of(module, other_space, other),
             before.member_of(module, other_space, other),
           )
+        }
+      }
+    }
+  }
+}
+
+// If the open scope at this depth is a module with this member, the member has the new value. No
+// other member has changed.
+spec fn SymbolTable.has_changed_member(
+  self,
+  before: SymbolTable<T>,
+  depth: Int,
+  namespace: Namespace,
+  name: Str,
+  value: T,
+) -> Bool {
+  every module: Module {
+    every other_space: Namespace {
+      every other: Text {
+        (now, was) =
+          (@member_of(module, other_space, other), before.member_of(module, other_space, other))
+        if @is_open_at(module, depth)
+            and other_space == namespace
+            and other == name
+            and was is some(member) {
+          identical(now, some(Declaration { ..member, value }))
+        } else {
+          identical(now, was)
         }
       }
     }

@@ -153,3 +153,7 @@ spec fn cut_to<Item: Exact>(items: [Item], size: Size) -> [Item] { items[..min(s
 spec fn with_time(times: [Time], at: Int, time: Time) -> [Time] {
   if 0 <= at < times.size { times.with_item_at(at, time) } else { times }
 }
+
+spec fn with_value<T: Copy + Owned>(all: [Declaration<T>], at: Int, value: T) -> [Declaration<T>] {
+  if 0 <= at < all.size { all.with_item_at(at, Declaration { ..all[at], value }) } else { all }
+}
