@@ -1,9 +1,7 @@
 // Laws about several calls. Each is a function that makes them, and is only here to be proved.
 // `meaning_of` is what `peek` and `resolve` are proved to return, in any table that is valid.
 
-import ./scopes {
-  AlreadyResolved, Declaration, Duplicate, Meaning, Module, Namespace, SymbolTable, are_outer_part,
-}
+import ./scopes { AlreadyResolved, Declaration, Duplicate, Meaning, Module, Namespace, SymbolTable }
 
 // test/laws.sh proves this file again in a program that imports the package, with a record here.
 pub type Value = Int
@@ -17,6 +15,7 @@ pub type Call =
   | defer(Namespace, Text, Int)
   | resolve(Namespace, Text)
   | peek(Namespace, Text)
+  | change(Namespace, Text, Value)
   | open_module
   | resolve_member(Module, Namespace, Text)
   | peek_member(Module, Namespace, Text)
@@ -45,6 +44,7 @@ inline fn make(edit table: SymbolTable<Value>, call: Call, floor: Size) {
     :defer(namespace, name, site) => table.defer(namespace, name, site)
     :resolve(namespace, name) => _ = table.resolve(namespace, name)
     :peek(namespace, name) => _ = table.peek(namespace, name)
+    :change(namespace, name, value) => _ = table.change(namespace, name, value)
     :open_module => _ = table.open_module()
     :resolve_member(module, namespace, name) => _ = table.resolve_member(module, namespace, name)
     :peek_member(module, namespace, name) => _ = table.peek_member(module, namespace, name)
@@ -59,17 +59,50 @@ inline fn make(edit table: SymbolTable<Value>, call: Call, floor: Size) {
 // The table has all that `outer` has, and anything else is in scopes that have opened since.
 spec fn is_inside(table: SymbolTable<Value>, outer: SymbolTable<Value>) -> Bool {
   table.is_valid()
-    and are_outer_part(outer.declarations, table.declarations, outer.depth())
+    and has_outer_part(table, outer)
     and outer.is_function.is_prefix_of(table.is_function)
 }
 
-// Whatever happens in a scope, closing it restores exactly the meanings from before it opened.
+// The table's declarations begin with those of `outer`, whose values may have been changed. The
+// rest are deeper.
+spec fn has_outer_part(table: SymbolTable<Value>, outer: SymbolTable<Value>) -> Bool {
+  outer.declarations.size <= table.declarations.size and every at in 0..table.declarations.size {
+    now = table.declarations[at]
+    if at < outer.declarations.size {
+      now == Declaration { ..outer.declarations[at], value: now.value }
+        and now.depth <= outer.depth()
+    } else {
+      now.depth > outer.depth()
+    }
+  }
+}
+
+spec fn has_change(calls: [Call], namespace: Namespace, name: Str) -> Bool {
+  any call in calls {
+    call is :change(space, text, _) and space == namespace and text == name
+  }
+}
+
+// Each of the declarations of `outer` still has its value, unless one of the calls changes its
+// name.
+spec fn keeps_values(table: SymbolTable<Value>, outer: SymbolTable<Value>, calls: [Call]) -> Bool {
+  every at in 0..min(outer.declarations.size, table.declarations.size) {
+    was = outer.declarations[at]
+    table.declarations[at].value == was.value or has_change(calls, was.namespace, was.name)
+  }
+}
+
+// Whatever happens in a scope, closing it restores exactly the meanings from before it opened. Each
+// name has the same declaration, and the same value unless it was changed. For that, see
+// `change_inside`.
 pub fn visit_scope(edit table: SymbolTable<Value>, kind: ScopeKind, calls: [Call]) {
   proved require table.is_valid()
   claim table.is_valid()
   claim every namespace: Namespace {
     every name: Text {
-      table.meaning_of(namespace, name) == (old table).meaning_of(namespace, name)
+      table.position_of(namespace, name) == (old table).position_of(namespace, name)
+        and (has_change(calls, namespace, name)
+          or table.meaning_of(namespace, name) == (old table).meaning_of(namespace, name))
     }
   }
 
@@ -77,15 +110,94 @@ pub fn visit_scope(edit table: SymbolTable<Value>, kind: ScopeKind, calls: [Call
   depth = table.depth()
   for call in calls {
     invariant table.depth() >= depth and is_inside(table, old table)
+    invariant keeps_values(table, old table, calls)
 
     make(edit table, call, depth)
   }
 
   while table.depth() >= depth {
     invariant table.depth() >= depth - 1 and is_inside(table, old table)
+    invariant keeps_values(table, old table, calls)
 
     table.close()
   }
+}
+
+// After a scope closes, a name has the meaning from before it opened, with the value of the last
+// change that found that declaration. A change to one that hid it, or to another name, has no
+// effect.
+pub fn change_inside(
+  take table: SymbolTable<Value>,
+  kind: ScopeKind,
+  calls: [Call],
+  namespace: Namespace,
+  name: Str,
+) -> Bool {
+  proved require table.is_valid()
+  claim result
+
+  spec outer = table
+  var expected = table.peek(namespace, name)
+  open(edit table, kind)
+  depth = table.depth()
+  for call in calls {
+    invariant table.depth() >= depth and is_inside(table, outer)
+    invariant is_expected(expected, table, outer, namespace, name)
+
+    proof outer_name_is_found(table, outer, namespace, name)
+    if call is :change(space, text, value) and space == namespace and text == name {
+      if table.change(namespace, name, value) is some(found) and found.depth < depth {
+        expected = expected.map(meaning => Meaning { ..meaning, value })
+      }
+    } else {
+      make(edit table, call, depth)
+    }
+  }
+
+  while table.depth() >= depth {
+    invariant table.depth() >= depth - 1 and is_inside(table, outer)
+    invariant is_expected(expected, table, outer, namespace, name)
+
+    table.close()
+  }
+
+  proof outer_name_is_found(table, outer, namespace, name)
+  table.peek(namespace, name) == expected
+}
+
+// `expected` is what the name meant in `outer`, with the value that its declaration has now.
+spec fn is_expected(
+  expected: Meaning<Value>?,
+  table: SymbolTable<Value>,
+  outer: SymbolTable<Value>,
+  namespace: Namespace,
+  name: Str,
+) -> Bool {
+  if outer.position_of(namespace, name) is some(at)
+      and outer.meaning_of(namespace, name) is some(was) {
+    at < table.declarations.size
+      and expected == Meaning { ..was, value: table.declarations[at].value }
+  } else {
+    expected is none
+  }
+}
+
+// A name that's changed has the new value and the same depth, and every other name keeps its
+// meaning.
+pub fn change_name(edit table: SymbolTable<Value>, namespace: Namespace, name: Str, value: Value) {
+  proved require table.is_valid()
+  claim table.is_valid()
+  claim table.meaning_of(namespace, name)
+    == (old table).meaning_of(namespace, name).map(was => Meaning { ..was, value })
+
+  claim every other_space: Namespace {
+    every other: Text {
+      (other_space == namespace and other == name)
+        or table.meaning_of(other_space, other) == (old table).meaning_of(other_space, other)
+    }
+  }
+
+  _ = table.change(namespace, name, value)
 }
 
 // A name that's accepted has its new meaning, and every other name keeps the one that it had.
@@ -168,7 +280,7 @@ pub fn hoist_after(
 
 // Looking inside a module finds exactly what was declared or hoisted directly in it, whatever has
 // opened, closed or been imported since it opened. The calls may close it, and the scopes around
-// it.
+// it. A member has the value of the last change that found its name in the module's own scope.
 pub fn look_inside(
   take table: SymbolTable<Value>,
   calls: [Call],
@@ -197,6 +309,10 @@ pub fn look_inside(
       if is_open and table.depth() == depth and space == namespace and text == name {
         declared = Declaration { namespace, name, value, depth }
       }
+    } else if call is :change(space, text, value) and space == namespace and text == name {
+      if table.change(namespace, name, value)?.depth == depth and is_open {
+        declared = declared.map(member => Declaration { ..member, value })
+      }
     } else {
       make(edit table, call, 0)
       if table.depth() < depth { is_open = false }
@@ -214,7 +330,7 @@ proof fn outer_name_is_found(
   namespace: Namespace,
   name: Str,
 ) {
-  require are_outer_part(outer.declarations, table.declarations, outer.depth())
+  require has_outer_part(table, outer)
   claim table.position_of(namespace, name) == outer.position_of(namespace, name)
     or (table.position_of(namespace, name) is some(at)
       and table.declarations[at].depth > outer.depth())
