@@ -161,7 +161,6 @@ pub fn change_inside(
     table.close()
   }
 
-  proof outer_name_is_found(table, outer, namespace, name)
   table.peek(namespace, name) == expected
 }
 
