@@ -38,3 +38,40 @@ The owner settled the last three when modules were added. They're still as NOTES
 README.md said that `change` is proved to mark nothing as used. In a scratch copy, I made it mark a
 module's member as used, and all 170 claims were still proved, though three tests failed. README.md
 now calls that part tested. It also now says that the proof about the seed leaves out members.
+
+## 2027-01-07, at 5ba71be
+**No bug found.** This one looked where the review above didn't.
+
+### What I tried
+- Known answers: the 237,716 scopes of 11,643 real Python files, with each scope's steps shuffled.
+  `escaping` had exactly the variables that CPython keeps in cells, and `deferred_captures` had all
+  that it calls free. I left out `__class__`, which Python treats specially.
+- Every order of 7 calls from 15 kinds, and of 9 calls from 7 kinds, on one or two names. All 70
+  million agreed with tests/plain.tests. So did a scratch copy with tiny thresholds, in which such
+  short runs reach the code for large tables.
+- Other builds: optimized, development, JavaScript and WebAssembly. Each agreed with a new model on
+  6.4 million random calls, with Text values, and with the table copied and later put back. Copies
+  in four tasks didn't affect each other.
+- Extremes: captures and a refused hoist after more than 2^32 scopes, and names of 512 MB.
+- Time: namespaces in 30 strides, new names beside a table that's just half full or full, and a
+  million deferred uses in four shapes of nesting. None was slow.
+- Memory: 2 million functions with values that own memory, refusals and copies of the table stay
+  within 13 MB. Names, uses, modules and members take about what README.md says.
+- The demo: 2 million random sources with no panic, odd text, and 300,000 nested functions.
+
+### For the owner to decide
+These follow from what README.md or NOTES.md says, and aren't in the list above. I saw each one.
+1. **A change meant for a closed module's member goes to an outer name.** a = 1, open module M,
+   a = 2, close M, and change a to 3. The outer a is now 3, and M's is still 2. No call can change
+   M's, so a type checker that learns a field's type after its record closes needs a second table.
+2. **An import doesn't cover the uses that were deferred before it.** x = 1, and M has x = 2. Open a
+   block, defer x, import M's x, and close. The use is settled with the outer x, and both the import
+   and M's x are reported as unused. For a language whose imports cover their whole scope, as Rust's
+   do, a one-pass compiler gets the wrong declaration without warning.
+3. **A table that's put back from a copy reuses handles.** Copy a table, open module A with x = 1,
+   go back to the copy, and open B with x = 2. A's handle equals B's, and gives 2. This is the first
+   gap above, but a parser that backtracks could meet it with what looks like one table.
+4. **`finish` doesn't end a table.** Finish a table whose member x is unused, resolve x through its
+   handle, and finish again. That compiles with no warning, since the first `finish` gets a copy.
+   So x is reported as unused, and is then used. README.md only says that a handle is good until
+   its table is finished.
