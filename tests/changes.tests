@@ -90,14 +90,14 @@ test "changing an import changes only that import, and doesn't use it" {
     == Report { unused_members: [UnusedMember { module: m, member: declared("a", 1, 1) }] }
 }
 
-test "a change to an outer name outlasts the inner scope, and is no use of the name" {
+test "a change to an outer name ends with the inner scope, and is no use of the name" {
   var table = SymbolTable<Int>.new()
   table.declare(values, "x", 1)
   table.open_function()
   expect table.change(values, "x", 2) == meaning(1, 0, is_captured: true)
   expect table.hoist(values, "x", 3) succeeds
   expect table.close() == Report { unused: [declared("x", 3, 1)] }
-  expect table.finish() == Report { unused: [declared("x", 2, 0)] }
+  expect table.finish() == Report { unused: [declared("x", 1, 0)] }
 }
 
 test "a change doesn't undo a use, whose refusal and reports have the value of their moment" {
@@ -123,4 +123,60 @@ test "a member can be changed from a module inside its own, unless an import hid
   table.import_member(outer, values, "a")
   expect table.change(values, "a", 3) == meaning(2, 3)
   expect table.members(outer) == [declared("a", 2, 1)] and table.members(inner) == []
+}
+
+test "each scope that closes brings back the value from when it opened, after its own report" {
+  var table = SymbolTable<Int>.new()
+  table.declare(values, "x", 1)
+  table.open_block()
+  _ = table.change(values, "x", 2)
+  table.open_function()
+  expect table.change(values, "x", 3)?.value == 2 and table.change(values, "x", 4)?.value == 3
+  expect table.resolve(values, "x") == meaning(4, 0, is_captured: true)
+  expect table.close() == Report { captures: [declared("x", 4, 0)] }
+  expect table.peek(values, "x")?.value == 2
+  table.close()
+  expect table.peek(values, "x")?.value == 1
+
+  _ = table.change(values, "x", 5)
+  _ = table.open_module()
+  _ = table.change(values, "x", 6)
+  table.close()
+  expect table.peek(values, "x")?.value == 5
+  expect table.finish() == Report { escaping: [declared("x", 5, 0)] }
+}
+
+test "a value comes back for a deferred use, and even if the scope went on to hide the name" {
+  var table = SymbolTable<Int>.new()
+  table.declare(values, "x", 1)
+  table.open_block()
+  _ = table.change(values, "x", 2)
+  table.defer(values, "x", site: 10)
+  table.close()
+
+  table.open_block()
+  _ = table.change(values, "x", 3)
+  expect table.hoist(values, "x", 4) succeeds
+  expect table.change(values, "x", 5) == meaning(4, 1)
+  expect table.close() == Report { unused: [declared("x", 5, 1)] }
+  expect table.peek(values, "x")?.value == 1
+  expect table.finish() == Report { settled: [Settled { site: 10, meaning: meaning(1, 0) }] }
+}
+
+test "an open module's member follows its name's value both ways" {
+  var table = SymbolTable<Int>.new()
+  m = table.open_module()
+  table.declare(values, "a", 1)
+  table.open_block()
+  _ = table.change(values, "a", 2)
+  expect table.peek_member(m, values, "a")?.value == 2
+  table.import_member(m, values, "a", new_name: "b")
+  expect table.close() == Report { unused: [declared("b", 2, 2)] }
+  expect table.peek_member(m, values, "a")?.value == 1 and table.members(m) == [declared("a", 1, 1)]
+
+  _ = table.change(values, "a", 3)
+  table.close()
+  expect table.peek_member(m, values, "a")?.value == 3
+  expect table.finish()
+    == Report { unused_members: [UnusedMember { module: m, member: declared("a", 3, 1) }] }
 }
