@@ -77,32 +77,13 @@ spec fn has_outer_part(table: SymbolTable<Value>, outer: SymbolTable<Value>) -> 
   }
 }
 
-spec fn has_change(calls: [Call], namespace: Namespace, name: Str) -> Bool {
-  any call in calls {
-    call is :change(space, text, _) and space == namespace and text == name
-  }
-}
-
-// Each of the declarations of `outer` still has its value, unless one of the calls changes its
-// name.
-spec fn keeps_values(table: SymbolTable<Value>, outer: SymbolTable<Value>, calls: [Call]) -> Bool {
-  every at in 0..min(outer.declarations.size, table.declarations.size) {
-    was = outer.declarations[at]
-    table.declarations[at].value == was.value or has_change(calls, was.namespace, was.name)
-  }
-}
-
-// Whatever happens in a scope, closing it restores exactly the meanings from before it opened. Each
-// name has the same declaration, and the same value unless it was changed. For that, see
-// `change_inside`.
+// Whatever happens in a scope, closing it restores exactly the meanings from before it opened.
 pub fn visit_scope(edit table: SymbolTable<Value>, kind: ScopeKind, calls: [Call]) {
   proved require table.is_valid()
   claim table.is_valid()
   claim every namespace: Namespace {
     every name: Text {
-      table.position_of(namespace, name) == (old table).position_of(namespace, name)
-        and (has_change(calls, namespace, name)
-          or table.meaning_of(namespace, name) == (old table).meaning_of(namespace, name))
+      table.meaning_of(namespace, name) == (old table).meaning_of(namespace, name)
     }
   }
 
@@ -110,74 +91,14 @@ pub fn visit_scope(edit table: SymbolTable<Value>, kind: ScopeKind, calls: [Call
   depth = table.depth()
   for call in calls {
     invariant table.depth() >= depth and is_inside(table, old table)
-    invariant keeps_values(table, old table, calls)
 
     make(edit table, call, depth)
   }
 
   while table.depth() >= depth {
     invariant table.depth() >= depth - 1 and is_inside(table, old table)
-    invariant keeps_values(table, old table, calls)
 
     table.close()
-  }
-}
-
-// After a scope closes, a name has the meaning from before it opened, with the value of the last
-// change that found that declaration. A change to one that hid it, or to another name, has no
-// effect.
-pub fn change_inside(
-  take table: SymbolTable<Value>,
-  kind: ScopeKind,
-  calls: [Call],
-  namespace: Namespace,
-  name: Str,
-) -> Bool {
-  proved require table.is_valid()
-  claim result
-
-  spec outer = table
-  var expected = table.peek(namespace, name)
-  open(edit table, kind)
-  depth = table.depth()
-  for call in calls {
-    invariant table.depth() >= depth and is_inside(table, outer)
-    invariant is_expected(expected, table, outer, namespace, name)
-
-    proof outer_name_is_found(table, outer, namespace, name)
-    if call is :change(space, text, value) and space == namespace and text == name {
-      if table.change(namespace, name, value) is some(found) and found.depth < depth {
-        expected = expected.map(meaning => Meaning { ..meaning, value })
-      }
-    } else {
-      make(edit table, call, depth)
-    }
-  }
-
-  while table.depth() >= depth {
-    invariant table.depth() >= depth - 1 and is_inside(table, outer)
-    invariant is_expected(expected, table, outer, namespace, name)
-
-    table.close()
-  }
-
-  table.peek(namespace, name) == expected
-}
-
-// `expected` is what the name meant in `outer`, with the value that its declaration has now.
-spec fn is_expected(
-  expected: Meaning<Value>?,
-  table: SymbolTable<Value>,
-  outer: SymbolTable<Value>,
-  namespace: Namespace,
-  name: Str,
-) -> Bool {
-  if outer.position_of(namespace, name) is some(at)
-      and outer.meaning_of(namespace, name) is some(was) {
-    at < table.declarations.size
-      and expected == Meaning { ..was, value: table.declarations[at].value }
-  } else {
-    expected is none
   }
 }
 

@@ -18,10 +18,10 @@ pub data Value { line: Int = 1, type_name: Text? = none }
 fn main() {
   var table = SymbolTable<Value>.new()
   add_name(edit table, Namespace(0), "x", Value {}, is_hoisted: false)
-  visit_scope(edit table, :function, [:resolve(Namespace(0), "x")])
+  change = Call.change(Namespace(0), "x", Value { line: 3 })
+  visit_scope(edit table, :function, [:resolve(Namespace(0), "x"), change])
+  Console.print("{table.peek(Namespace(0), "x")?.value == Value {}}")
   change_name(edit table, Namespace(0), "x", Value { line: 2 })
-  changes = [Call.change(Namespace(0), "x", Value { line: 3 })]
-  Console.print("{change_inside(table, :block, changes, Namespace(0), "x")}")
   Console.print("{hoist_after(table, :function, [], Namespace(0), "x", Value {})}")
   Console.print("{look_inside(table, [:declare(Namespace(0), "x", Value {})], Namespace(0), "x")}")
 }

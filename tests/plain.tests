@@ -17,8 +17,10 @@ data Waiting { use: DeferredUse, visible: Id?, is_in_inner_function: Bool }
 data PlainImport { module: Module, brought: List<Id> }
 
 // `used` has what each use inside the scope resolved to, even a use in a scope that has closed.
-// `captured` has what was resolved from across a function boundary.
+// `captured` has what was resolved from across a function boundary. `values_before` has the value
+// that every earlier declaration had when the scope opened.
 data PlainScope {
+  values_before: List<Int> = [],
   is_function: Bool = false,
   module: Module? = none,
   declarations: List<Id> = [],
@@ -46,12 +48,15 @@ pub fn PlainTable.new() -> PlainTable { PlainTable { scopes: [PlainScope {}] } }
 
 pub fn PlainTable.depth(self) -> Size { @scopes.size - 1 }
 
-pub fn PlainTable.open(edit self, is_function: Bool) { @scopes.push(PlainScope { is_function }) }
+pub fn PlainTable.open(edit self, is_function: Bool) {
+  @scopes.push(PlainScope { values_before: @all.map(each => each.value), is_function })
+}
 
 // Only the real table can make a handle.
 pub fn PlainTable.open_module(edit self, module: Module) {
   @modules.push(module)
-  @scopes.push(PlainScope { module })
+  @open(is_function: false)
+  @scopes[@depth()].module = module
 }
 
 pub fn PlainTable.close(edit self) -> Report<Int> {
@@ -103,6 +108,7 @@ pub fn PlainTable.close(edit self) -> Report<Int> {
     }
   }
 
+  for id, value in scope.values_before { @all[id].value = value }
   report
 }
 
