@@ -1,16 +1,13 @@
 # Notes
 
 ## Open questions about the spec
-- Does a change to an outer name's value outlast the scope that it's made in? SPEC.md says that
-  closing a scope restores the meanings from before it opened, and a change holds "from then on". A
-  meaning is taken to be the declaration that a name refers to, so the change stays (rules 2 and 14).
-  Otherwise a `let x` that's first assigned in an inner block would lose its type again.
+None.
 
 ## Rules that must always hold
 1. A name resolves to its innermost visible declaration, and never to one with another spelling or
    in another namespace.
 2. Closing a scope restores exactly the meanings that held before it opened, even if it's a module
-   or has imports. Each name refers to the same declaration again, with any change to its value.
+   or has imports. A meaning includes its value, whatever was changed inside the scope.
 3. Declaring a name twice in one scope is refused, and so is importing one name that the scope has.
    The refusal identifies the earlier declaration, and changes nothing.
 4. A name that was used is never reported as unused, and every other name is. Its scope reports it,
@@ -24,18 +21,21 @@
    or importing all of it pays only for its own members.
 8. A table's memory doesn't grow with the scopes that have closed or with their imports, apart from
    modules and their members, deferred uses, and the names that it hasn't yet forgotten, which its
-   capacity limits.
+   capacity limits. Many changes of one outer name in a scope take no more room than one.
 9. Every bit of the seed affects where names go in the table, and none affects an answer.
 10. A program that imports the package can be released, even if it has claims of its own.
 11. Looking inside a module finds exactly what was declared or hoisted directly in it, whatever has
-    opened, closed or been imported since. Each member has its latest value.
+    opened, closed or been imported since. While the module is open, a member has the value of its
+    declaration, both when that's changed and when it comes back. Then it keeps its last one.
 12. A member that nothing used is reported exactly once, by `finish`. One that was used never is,
     whether by its name, by an import of it or through the handle. Importing alone isn't a use.
 13. A scope reports each call that imported all of a module into it, exactly if none of the names
     that the call brought in was used.
 14. A change gives a new value to the declaration that a peek finds, and returns what that peek would
     have. If there's none, it changes nothing. The declaration keeps its depth and its place in every
-    list, and each answer, report or refusal has the value of the moment when it's made.
+    list, and each answer, report or refusal has the value of the moment when it's made. A change
+    that's made in the declaration's own scope lasts. One that's made in an inner scope holds until
+    that scope closes, and that scope's own report still has it.
 15. Changing one name's value changes no other name's, whether in another namespace, hidden by it or
     imported from it. Changing an import changes only that import.
 16. A change is never a use. It makes nothing used, captured or escaping, and doesn't stop a later

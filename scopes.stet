@@ -10,6 +10,7 @@ import ./modules { Link, Modules, Origin }
 import ./name_key { Hasher, is_short, short_key }
 import ./name_table { Binding, NameId, NameTable, Place, Time, nothing }
 import ./push_if { push_if }
+import ./saved_values { SavedValue, SavedValues }
 
 // Names in different namespaces never hide or clash with each other. Number them as you like, as in
 // `const types = Namespace(1)`.
@@ -134,6 +135,7 @@ pub type SymbolTable<T: Copy + Owned> {
   },
   outer_functions: List<Function> = [],
   captures: List<Capture> = [],
+  saved: SavedValues<T>,
 
   // This is made when the first module opens, since even an empty one would slow a small table.
   modules: Box<Modules<T>>? = none,
@@ -206,7 +208,7 @@ pub fn SymbolTable.new(seed: u64 = 0) -> SymbolTable<T> {
   claim result.is_valid() and result.declarations.is_empty()
   claim result.names.hasher == Hasher.new(seed)
 
-  SymbolTable { names: NameTable.new(seed), deferred: DeferredUses.new() }
+  SymbolTable { names: NameTable.new(seed), deferred: DeferredUses.new(), saved: SavedValues.new() }
 }
 
 // Returns how many scopes are open inside the outermost one.
@@ -283,7 +285,8 @@ inline fn SymbolTable.known_modules(self) -> edit Modules<T> {
 
 fn SymbolTable.innermost(self) -> Scope { @scopes.last() else outermost }
 
-// Closes the innermost scope, which can't be the outermost one.
+// Closes the innermost scope, which can't be the outermost one. The outer names that it changed get
+// back their values, though its report still has the changed ones.
 pub fn SymbolTable.close(edit self) -> ignorable Report<T> {
   require @depth() > 0
   claim @depth() == (old self).depth() - 1
@@ -305,7 +308,18 @@ pub fn SymbolTable.close(edit self) -> ignorable Report<T> {
   @leave(scope, edit report)
   if scope.opened_at == @function.opened_at { @leave_function(edit report) }
   @is_function = proof_only(cut_to(@is_function, @scopes.size))
+  if @saved.has_any_inside(@depth()) { @restore_values() }
   report
+}
+
+// Undoes the changes to outer names of the scope that has just closed. Its own declarations have
+// gone, so each of those names is visible again.
+fn SymbolTable.restore_values(edit self) {
+  while @saved.has_any_inside(@depth()) {
+    saved = @saved.pop()
+    namespace = Namespace(@names.namespace_of(saved.name))
+    @set_value(saved.name, namespace, @names.text_of(saved.name), saved.value)
+  }
 }
 
 // Closes the outermost scope, once all the others have been closed.
@@ -744,7 +758,8 @@ pub fn SymbolTable.peek(self, namespace: Namespace, name: Str) -> Meaning<T>? {
 }
 
 // Gives a new value to the declaration that `peek` finds, and returns what `peek` would have. If
-// that's none, it changes nothing. This isn't a use, and closing an inner scope doesn't undo it.
+// that's none, it changes nothing. This isn't a use. If the declaration is in an outer scope, the
+// change only holds until the innermost one closes.
 pub fn SymbolTable.change(
   edit self,
   namespace: Namespace,
@@ -771,14 +786,36 @@ pub fn SymbolTable.change(
     identical(binding, Binding { ..(old @names).binding(number), value: binding.value })
   }
 
-  edit binding = @names.binding_of(@find(namespace, name).number)
+  number = @find(namespace, name).number
+  binding = @names.binding_of(number)
   if binding.value is none { return none }
 
   before = meaning_in(binding, @function.depth)
+  if before.depth < @depth() and not @saved.has(number, @depth()) {
+    @saved.push(SavedValue {
+      name: number,
+      value: before.value,
+      depth: @depth(),
+      position: binding.position,
+    })
+  }
+
+  @set_value(number, namespace, name, value)
+  before
+}
+
+// Gives a value to a visible name's declaration, and to its lasting copy if it's a member.
+inline fn SymbolTable.set_value(
+  edit self,
+  number: u32,
+  namespace: Namespace,
+  name: Str,
+  take value: T,
+) {
+  edit binding = @names.binding_of(number)
   if edit @modules is some(known) { known.change(binding.depth, namespace, name, value) }
   @declarations = proof_only(with_value(@declarations, binding.position, value))
   binding.value = some(value)
-  before
 }
 
 // Uses a module's member, and returns it, or none if the module has no such member yet. Wherever

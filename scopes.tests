@@ -214,9 +214,18 @@ test "a name's value can be changed to none and back" {
   expect table.peek(values, "x") is some(found) and found.value == 2
 }
 
+test "a value of none comes back when a scope closes" {
+  var table = SymbolTable<Int?>.new()
+  table.declare(values, "x", none)
+  table.open_block()
+  _ = table.change(values, "x", 1)
+  table.close()
+  expect table.peek(values, "x") is some(found) and found.value is none
+}
+
 // The sizes of the lists that grow as scopes open and declare, and so have to shrink as they close.
 fn SymbolTable.list_sizes(self) -> List<Size> {
-  [@stack.size, @hidden.size, @scopes.size, @outer_functions.size, @captures.size]
+  [@stack.size, @hidden.size, @scopes.size, @outer_functions.size, @captures.size, @saved.all.size]
 }
 
 test "closing a scope gives back all the room that it took" {
@@ -232,6 +241,7 @@ test "closing a scope gives back all the room that it took" {
     if round % 2 == 0 { table.open_function() } else { table.open_block() }
     for n in 0..name_count {
       _ = table.resolve(values, "outer{n}")
+      _ = table.change(values, "outer{n}", round)
       table.declare(values, "outer{n}", n)
       table.defer(values, "inner{round}_{n}", site: n)
       table.hoist(values, "inner{round}_{n}", n)
@@ -279,7 +289,7 @@ test "using a name again, or being refused, takes no more room" {
   expect (table.list_sizes(), table.names.size()) == sizes
 }
 
-test "a change takes no room, whether or not it finds a declaration" {
+test "a change takes no room, unless it's a scope's first of an outer name" {
   var table = SymbolTable<Int>.new()
   _ = table.open_module()
   table.declare(values, "x", 1)
@@ -288,11 +298,22 @@ test "a change takes no room, whether or not it finds a declaration" {
   table.close()
   table.open_function()
   table.defer(values, "waiting", site: 10)
+  table.declare(values, "own", 2)
+  _ = table.change(values, "x", 1)
+  expect table.saved.all.size == 1
 
   before = (table.list_sizes(), table.names.size(), table.modules)
   for name in ["missing", "closed", "waiting"] { expect table.change(values, name, 3) is none }
   expect (table.list_sizes(), table.names.size(), table.modules) == before
-  for value in reverse 1..100 { _ = table.change(values, "x", value) }
+  for value in reverse 1..100 {
+    for name in ["x", "own"] { _ = table.change(values, name, value) }
+
+    // An inner scope saves the name too, which mustn't make this one save it again.
+    table.open_block()
+    _ = table.change(values, "x", 0)
+    table.close()
+  }
+
   expect (table.list_sizes(), table.names.size(), table.modules) == before
 }
 

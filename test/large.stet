@@ -171,9 +171,22 @@ fn deep_changes() {
     check(table.change(values, "name{n}", -n)?.value == n, "a change returns the old value")
   }
 
+  for n, module in modules {
+    check(table.members(module).map(each => each.value) == [-n], "a member follows its change")
+  }
+
+  // A scope doesn't pay for the changes of the scopes around it.
+  for n in 0..million {
+    table.open_block()
+    check(table.change(values, "name{n}", 0)?.value == -n, "an outer scope's change holds")
+    table.close()
+    check(table.peek(values, "name{n}")?.value == -n, "and comes back")
+  }
+
   for _ in modules { table.close() }
   for n, module in modules {
-    check(table.members(module).map(each => each.value) == [-n], "a member keeps its change")
+    expected = if n == million - 1 { -n } else { n }
+    check(table.members(module).map(each => each.value) == [expected], "only its own change lasts")
   }
 
   check(table.finish().unused_members.size == million, "no change was a use")
@@ -186,8 +199,23 @@ fn modules_in_deep_blocks() {
   for _ in 0..million { table.open_block() }
   for n in 0..million {
     _ = table.open_module()
-    check(table.change(values, "count", n + 1)?.value == n, "a change outlasts its scope")
+    check(table.change(values, "count", n + 1)?.value == 0, "a change ends with its scope")
     table.close()
+  }
+}
+
+// Every scope changes the same name, and doesn't search the values that the others have saved.
+fn nested_changes() {
+  var table = SymbolTable<Int>.new()
+  table.declare(values, "x", 0)
+  for depth in 1..=million {
+    table.open_block()
+    for value in [-depth, depth] { _ = table.change(values, "x", value) }
+  }
+
+  for depth in reverse 0..million {
+    table.close()
+    check(table.peek(values, "x")?.value == depth, "each scope has its own value back")
   }
 }
 
@@ -201,5 +229,6 @@ fn main() {
   large_module()
   deep_changes()
   modules_in_deep_blocks()
+  nested_changes()
   Console.print("passed in {Clock.monotonic() - start}")
 }

@@ -1,0 +1,55 @@
+// The values that outer names had before the open scopes changed them.
+//
+// These are kept apart from the bindings, so that a table that changes nothing doesn't pay for
+// them.
+
+// The name with this number had `value` when the scope at `depth` opened. For proofs, `position`
+// says which of the open declarations had it.
+pub data SavedValue<T: Owned> { name: u32, value: T, depth: Size, position: ProofOnly<Int> }
+
+// `all` is a stack. `newest` has the position in it of each name's newest value, by the name's
+// number, and `previous` has what that was before each value was pushed.
+pub type SavedValues<T: Owned> {
+  pub readonly all: List<SavedValue<T>> = [],
+  newest: List<Int> = [],
+  previous: List<Int> = [],
+}
+  claim every name in 0..@newest.size { is_newest(@all, @newest[name], name, @all.size) }
+  claim @previous.size == @all.size and every at in 0..@all.size {
+    @all[at].name < @newest.size and is_newest(@all, @previous[at], @all[at].name, at)
+  }
+
+const nowhere = -1
+
+pub fn SavedValues.new() -> SavedValues<T> { SavedValues {} }
+
+// Whether the innermost scope, which is at this depth, has saved a value of this name.
+pub inline fn SavedValues.has(self, name: u32, depth: Size) -> Bool {
+  at = @newest.get(name) else nowhere
+  at != nowhere and @all[at].depth == depth
+}
+
+pub fn SavedValues.push(edit self, take saved: SavedValue<T>) {
+  @newest.grow_to(Int(saved.name) + 1, nowhere)
+  @previous.push(replace(edit @newest[saved.name], @all.size))
+  @all.push(saved)
+}
+
+// Whether a scope that's deeper than this has saved a value.
+pub inline fn SavedValues.has_any_inside(self, depth: Size) -> Bool {
+  @all.last() is some(saved) and saved.depth > depth
+}
+
+pub fn SavedValues.pop(edit self) -> SavedValue<T> {
+  saved = @all.pop() else panic("a value was saved")
+  @newest[saved.name] = @previous.pop() else never
+  saved
+}
+
+// Whether `at` is the position of the name's last value before `end`, or `nowhere` if it has none.
+spec fn is_newest<T: Owned>(all: [SavedValue<T>], at: Int, name: Int, end: Int) -> Bool {
+  nowhere <= at < end
+    and end <= all.size
+    and (at == nowhere or all[at].name == name)
+    and every later in at + 1..end { all[later].name != name }
+}
