@@ -178,7 +178,9 @@ pub spec fn Modules.is_open_at(self, module: Module, depth: Int) -> Bool {
 // `depth` is that of the innermost scope.
 pub spec fn Modules.is_valid(self, depth: Int) -> Bool {
   (every key, _ in @members { @has(key.module) }) and every at in 0..@open.size {
-    if @open[at] is some(module) { @has(module) and at <= depth }
+    if @open[at] is some(module) {
+      @has(module) and at <= depth and every outer in 0..at { @open[outer] != module }
+    }
   }
 }
 
@@ -188,4 +190,10 @@ pub spec fn Modules.keeps_members_of(self, before: Modules<T>) -> Bool {
     and identical(@members, before.members)
     and @numbers == before.numbers
     and @open == before.open
+}
+
+// It's the same as before, apart from the values of members.
+pub spec fn Modules.has_only_new_values(self, before: Modules<T>) -> Bool {
+  identical(self, Modules { ..before, members: @members })
+    and every key, _ in @members { before.members.has(key) }
 }

@@ -59,22 +59,8 @@ inline fn make(edit table: SymbolTable<Value>, call: Call, floor: Size) {
 // The table has all that `outer` has, and anything else is in scopes that have opened since.
 spec fn is_inside(table: SymbolTable<Value>, outer: SymbolTable<Value>) -> Bool {
   table.is_valid()
-    and has_outer_part(table, outer)
+    and outer.is_outer_part_of(table, outer.depth())
     and outer.is_function.is_prefix_of(table.is_function)
-}
-
-// The table's declarations begin with those of `outer`, whose values may have been changed. The
-// rest are deeper.
-spec fn has_outer_part(table: SymbolTable<Value>, outer: SymbolTable<Value>) -> Bool {
-  outer.declarations.size <= table.declarations.size and every at in 0..table.declarations.size {
-    now = table.declarations[at]
-    if at < outer.declarations.size {
-      now == Declaration { ..outer.declarations[at], value: now.value }
-        and now.depth <= outer.depth()
-    } else {
-      now.depth > outer.depth()
-    }
-  }
 }
 
 // Whatever happens in a scope, closing it restores exactly the meanings from before it opened.
@@ -200,7 +186,8 @@ pub fn hoist_after(
 
 // Looking inside a module finds exactly what was declared or hoisted directly in it, whatever has
 // opened, closed or been imported since it opened. The calls may close it, and the scopes around
-// it. A member has the value of the last change that found its name in the module's own scope.
+// it. A change that finds a member gives it the new value, and when a scope inside the module
+// closes, the member is as it was when that scope opened.
 pub fn look_inside(
   take table: SymbolTable<Value>,
   calls: [Call],
@@ -213,11 +200,21 @@ pub fn look_inside(
   module = table.open_module()
   depth = table.depth()
   var is_open = true, declared: Declaration<Value>? = none
+  var before_inner_scopes = List<Declaration<Value>?>()
+  spec var position = 0
   for call in calls {
     invariant table.is_valid() and table.has_opened(module)
-    invariant if is_open { table.depth() >= depth }
+    invariant if is_open { table.depth() == depth + before_inner_scopes.size }
     invariant every at: Int { table.is_open_at(module, at) == (is_open and at == depth) }
     invariant table.member_of(module, namespace, name) == declared
+    invariant if is_open and declared is not none { table.declarations.get(position) == declared }
+    invariant if declared is some(member) { member.depth == depth }
+    invariant if is_open {
+      every inner, before in before_inner_scopes {
+        before
+          == if declared is none { none } else { table.declaration_at(position, depth + inner) }
+      }
+    }
 
     if call is :declare(space, text, value) | :hoist(space, text, value) {
       if call is :hoist(_, _, _) {
@@ -228,6 +225,7 @@ pub fn look_inside(
 
       if is_open and table.depth() == depth and space == namespace and text == name {
         declared = Declaration { namespace, name, value, depth }
+        spec position = table.declarations.size - 1
       }
     } else if call is :change(space, text, value) and space == namespace and text == name {
       if table.change(namespace, name, value)?.depth == depth and is_open {
@@ -236,6 +234,13 @@ pub fn look_inside(
     } else {
       make(edit table, call, 0)
       if table.depth() < depth { is_open = false }
+      if not is_open { continue }
+
+      if call is :open_block | :open_function | :open_module {
+        before_inner_scopes.push(declared)
+      } else if call is :close {
+        declared = before_inner_scopes.remove(before_inner_scopes.size - 1)
+      }
     }
   }
 
@@ -250,7 +255,7 @@ proof fn outer_name_is_found(
   namespace: Namespace,
   name: Str,
 ) {
-  require has_outer_part(table, outer)
+  require outer.is_outer_part_of(table, outer.depth())
   claim table.position_of(namespace, name) == outer.position_of(namespace, name)
     or (table.position_of(namespace, name) is some(at)
       and table.declarations[at].depth > outer.depth())

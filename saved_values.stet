@@ -53,3 +53,18 @@ spec fn is_newest<T: Owned>(all: [SavedValue<T>], at: Int, name: Int, end: Int) 
     and (at == nowhere or all[at].name == name)
     and every later in at + 1..end { all[later].name != name }
 }
+
+// The values are in the order of their scopes, and no scope has saved a name twice.
+pub spec fn SavedValues.is_in_order(self) -> Bool {
+  every j in 0..@all.size {
+    every i in 0..j {
+      @all[i].depth < @all[j].depth
+        or (@all[i].depth == @all[j].depth and @all[i].name != @all[j].name)
+    }
+  }
+}
+
+// The value that the declaration at this position gets back when the scopes inside `depth` close.
+pub spec fn SavedValues.value_for<T: Copy + Owned>(self, position: Int, depth: Int) -> T? {
+  @all[try @all.find_where(each => each.position == position and each.depth > depth)].value
+}

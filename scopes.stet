@@ -158,6 +158,13 @@ pub type SymbolTable<T: Copy + Owned> {
     identical(@declarations, old @declarations)
   }
 
+  // No call changes what any scope that's still open would bring back by closing.
+  claim every pub method {
+    if (old self).is_valid() {
+      @keeps_outer_values_of(old self, min(@depth(), (old self).depth()))
+    }
+  }
+
   // Nothing but opening or closing a scope changes which are open.
   claim every pub method except [open_block, open_function, open_module, close] {
     @depth() == (old self).depth() and @is_function == old @is_function
@@ -168,8 +175,9 @@ pub type SymbolTable<T: Copy + Owned> {
     if (old self).is_valid() { @has_only_resolved(old self, none) }
   }
 
-  // Nothing but declaring, hoisting or changing a name changes any module's members.
-  claim every pub method except [declare, hoist, change] {
+  // Nothing but declaring, hoisting or changing a name, or closing a scope, changes any module's
+  // members.
+  claim every pub method except [declare, hoist, change, close] {
     every module: Module {
       every namespace: Namespace {
         every name: Text {
@@ -291,8 +299,9 @@ pub fn SymbolTable.close(edit self) -> ignorable Report<T> {
   require @depth() > 0
   claim @depth() == (old self).depth() - 1
 
-  // It removes the innermost scope's declarations, and no others.
-  claim if (old self).is_valid() { are_outer_part(@declarations, old @declarations, @depth()) }
+  // It removes the innermost scope's declarations, and no others, and undoes that scope's changes.
+  claim if (old self).is_valid() { @is_outer_part_of(old self, @depth()) }
+  claim if (old self).is_valid() { @has_members_in_step(old self) }
   claim if (old self).is_valid() { @is_function == (old @is_function)[..@depth()] }
   claim if (old self).is_valid() {
     every module: Module {
@@ -315,10 +324,29 @@ pub fn SymbolTable.close(edit self) -> ignorable Report<T> {
 // Undoes the changes to outer names of the scope that has just closed. Its own declarations have
 // gone, so each of those names is visible again.
 fn SymbolTable.restore_values(edit self) {
+  spec was_ready = (old self).is_ready_to_restore()
+
+  claim @only_set_values(old self)
+  claim if was_ready {
+    @has_restored_some(old self) and @has_right_saved_values(@depth())
+  }
+
   while @saved.has_any_inside(@depth()) {
+    invariant @only_set_values(old self)
+    invariant if was_ready { @has_restored_some(old self) }
+
     saved = @saved.pop()
     namespace = Namespace(@names.namespace_of(saved.name))
-    @set_value(saved.name, namespace, @names.text_of(saved.name), saved.value)
+    name = @names.text_of(saved.name)
+    prove if was_ready {
+      @names.binding(saved.name).position == saved.position
+        and @declarations[saved.position].namespace == namespace
+        and @declarations[saved.position].name == name
+    }
+
+    spec before = self
+    @set_value(saved.name, namespace, name, saved.value)
+    prove if was_ready { @has_members_in_step(before) }
   }
 }
 
@@ -812,6 +840,8 @@ inline fn SymbolTable.set_value(
   name: Str,
   take value: T,
 ) {
+  claim @has_changed_member(old self, (old @names).binding(number).depth, namespace, name, value)
+
   edit binding = @names.binding_of(number)
   if edit @modules is some(known) { known.change(binding.depth, namespace, name, value) }
   @declarations = proof_only(with_value(@declarations, binding.position, value))
@@ -1029,15 +1059,55 @@ spec fn SymbolTable.has_only_added(self, before: SymbolTable<T>) -> Bool {
     }
 }
 
-// `outer` is the start of `all`, and has just those of them that are no deeper than `depth`.
-pub spec fn are_outer_part<T: Copy + Owned>(
-  outer: [Declaration<T>],
-  all: [Declaration<T>],
-  depth: Int,
-) -> Bool {
-  outer.size <= all.size
-    and identical(outer, all[..outer.size])
-    and every at in 0..all.size { (at < outer.size) == (all[at].depth <= depth) }
+// What the declaration at this position will be once the scopes inside `depth` have closed.
+pub spec fn SymbolTable.declaration_at(self, position: Int, depth: Int) -> Declaration<T>? {
+  now = try @declarations.get(position)
+  Declaration { ..now, value: @saved.value_for(position, depth) else now.value }
+}
+
+// The table's declarations are just those that `inner` will have once its scopes inside `depth`
+// have closed.
+pub spec fn SymbolTable.is_outer_part_of(self, inner: SymbolTable<T>, depth: Int) -> Bool {
+  @declarations.size <= inner.declarations.size and every at in 0..inner.declarations.size {
+    (at < @declarations.size) == (inner.declarations[at].depth <= depth)
+      and if at < @declarations.size {
+        identical(some(@declarations[at]), inner.declaration_at(at, depth))
+      }
+  }
+}
+
+// Closing the scope at any depth up to `deepest` would bring back what it would have before.
+spec fn SymbolTable.keeps_outer_values_of(self, before: SymbolTable<T>, deepest: Int) -> Bool {
+  every depth in 0..deepest {
+    every at in 0..before.declarations.size {
+      if before.declarations[at].depth <= depth {
+        identical(@declaration_at(at, depth), before.declaration_at(at, depth))
+      }
+    }
+  }
+}
+
+// No member is new, and those of closed modules are as they were. Each member that was the same as
+// its open declaration still is.
+spec fn SymbolTable.has_members_in_step(self, before: SymbolTable<T>) -> Bool {
+  every module: Module {
+    every namespace: Namespace {
+      every name: Text {
+        (now, was) =
+          (@member_of(module, namespace, name), before.member_of(module, namespace, name))
+        identical(now, was) or (was is not none and any depth: Int { @is_open_at(module, depth) })
+      }
+    }
+  }
+    and every module: Module {
+      every at in 0..min(@declarations.size, before.declarations.size) {
+        was = before.declarations[at]
+        if @is_open_at(module, was.depth)
+            and identical(before.member_of(module, was.namespace, was.name), some(was)) {
+          identical(@member_of(module, was.namespace, was.name), some(@declarations[at]))
+        }
+      }
+    }
 }
 
 spec fn SymbolTable.is_declared_here(self, namespace: Namespace, name: Str) -> Bool {

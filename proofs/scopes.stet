@@ -7,6 +7,7 @@ pub spec fn SymbolTable.is_valid(self) -> Bool {
     and @has_right_scopes()
     and @has_right_times()
     and @has_right_functions()
+    and @has_right_saved_values(@scopes.size)
     and @hidden.size <= @stack.size + 1
     and if @modules is some(known) { known.is_valid(@scopes.size) }
 }
@@ -127,6 +128,19 @@ spec fn SymbolTable.is_function_at(self, function: Function, depth: Int) -> Bool
     }
 }
 
+// Each saved value is of the declaration that its name had outside the scope that saved it, which
+// is no deeper than `depth`. They're in the scopes' order, and no scope has saved a name twice.
+spec fn SymbolTable.has_right_saved_values(self, depth: Int) -> Bool {
+  (every saved in @saved.all {
+    0 <= saved.position < min(@stack.size, @declarations.size)
+      and @stack[saved.position].name == saved.name
+      and @declarations[saved.position].depth < saved.depth <= depth
+      and every later in saved.position + 1..min(@stack.size, @declarations.size) {
+        @stack[later].name != saved.name or @declarations[later].depth >= saved.depth
+      }
+  }) and @saved.is_in_order()
+}
+
 // A scope is closing, and its declarations before `next` have given back what they hid.
 spec fn SymbolTable.is_undone_to(self, scope: Scope, next: Int) -> Bool {
   first = Int(scope.first_undo)
@@ -146,6 +160,46 @@ spec fn SymbolTable.is_undone_to(self, scope: Scope, next: Int) -> Bool {
 spec fn SymbolTable.only_undid(self, before: SymbolTable<T>) -> Bool {
   identical(self, SymbolTable { ..before, names: @names, hidden: @hidden, deferred: @deferred })
     and @names.hasher == before.names.hasher
+}
+
+// Giving back values only changes bindings, declarations, members and what's saved.
+spec fn SymbolTable.only_set_values(self, before: SymbolTable<T>) -> Bool {
+  identical(self, SymbolTable {
+    ..before,
+    names: @names,
+    declarations: @declarations,
+    modules: @modules,
+    saved: @saved,
+  })
+    and @names.hasher == before.names.hasher
+    and @declarations.size == before.declarations.size
+    and (every at in 0..@declarations.size {
+      identical(@declarations[at], Declaration {
+        ..before.declarations[at],
+        value: @declarations[at].value,
+      })
+    })
+    and if before.modules is some(earlier) {
+      @modules is some(known) and known.has_only_new_values(earlier)
+    } else {
+      @modules is none
+    }
+}
+
+// A scope has closed, and all that's left is to give back the values that it saved.
+spec fn SymbolTable.is_ready_to_restore(self) -> Bool {
+  @has_right_bindings()
+    and @has_right_saved_values(@depth() + 1)
+    and (every each in @declarations { each.depth <= @depth() })
+    and if @modules is some(known) { known.is_valid(@depth()) }
+}
+
+// A scope has closed, and some of the values that it saved have been given back.
+spec fn SymbolTable.has_restored_some(self, before: SymbolTable<T>) -> Bool {
+  @has_right_bindings()
+    and @has_right_saved_values(@depth() + 1)
+    and @keeps_outer_values_of(before, @depth() + 1)
+    and @has_members_in_step(before)
 }
 
 spec fn cut_to<Item: Exact>(items: [Item], size: Size) -> [Item] { items[..min(size, items.size)] }
