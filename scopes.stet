@@ -154,9 +154,16 @@ pub type SymbolTable<T: Copy + Owned> {
   }
 
   // Nothing but declaring, importing or changing a name or closing a scope changes what's declared.
-  claim every pub method except [declare, hoist, import_member, import_all, change, close] {
-    identical(@declarations, old @declarations)
-  }
+  claim every pub method except [
+    declare,
+    hoist,
+    import_member,
+    import_all,
+    hoist_import,
+    hoist_import_all,
+    change,
+    close,
+  ] { identical(@declarations, old @declarations) }
 
   // No call changes what any scope that's still open would bring back by closing.
   claim every pub method {
@@ -639,6 +646,24 @@ pub fn SymbolTable.import_all(edit self, module: Module) -> List<Declaration<T>>
   }
 
   skipped
+}
+
+// Imports as `import_member` does, but for the whole of the innermost scope, including the uses
+// that have been deferred since it opened.
+pub fn SymbolTable.hoist_import(
+  edit self,
+  module: Module,
+  namespace: Namespace,
+  name: Str,
+  new_name: Str? = none,
+) fails NoSuchMember | Duplicate<T> | AlreadyResolved<T> {
+  @import_member(module, namespace, name, new_name)
+}
+
+// Imports as `import_all` does, but for the whole of the innermost scope. It also skips any name
+// that `hoist` would refuse as already resolved, and returns its outer declaration.
+pub fn SymbolTable.hoist_import_all(edit self, module: Module) -> List<Declaration<T>> {
+  @import_all(module)
 }
 
 fn SymbolTable.bind_import(edit self, member: Size, namespace: Namespace, name: Str, origin: Origin)

@@ -1,8 +1,8 @@
 // Modules and imports, as a caller sees them. model.tests tries them in random orders.
 
 import scopes {
-  Declaration, DeferredUse, Duplicate, Meaning, Module, Namespace, NoSuchMember, Report, Settled,
-  SymbolTable, UnusedMember,
+  AlreadyResolved, Declaration, DeferredUse, Duplicate, Meaning, Module, Namespace, NoSuchMember,
+  Report, Settled, SymbolTable, UnusedMember,
 }
 
 const values = Namespace(0)
@@ -231,4 +231,79 @@ test "each call that imports all is judged alone, even if it brings in nothing" 
   report = table.finish()
   expect report.unused_imports == [empty, m, empty] and report.unused_members == []
   expect report.escaping == [declared("a", 1, 0, types)]
+}
+
+test "a hoisted import answers the uses that were deferred since its scope opened" {
+  var table = SymbolTable<Int>.new()
+  table.declare(values, "x", 1)
+  m = closed_module(edit table, [("x", 2)])
+  table.defer(values, "x", site: 10)
+  table.open_block()
+  table.open_function()
+  table.defer(values, "x", site: 20)
+  table.close()
+  if each(false, true) {
+    table.hoist_import(m, values, "x")
+  } else {
+    expect table.hoist_import_all(m) == []
+  }
+
+  expect table.close() == Report {
+    escaping: [declared("x", 2, 1)],
+    settled: [Settled { site: 20, meaning: Meaning { value: 2, depth: 1, is_captured: true } }],
+  }
+
+  expect table.finish() == Report { settled: [settled(10, 1, 0)] }
+}
+
+test "an ordinary import leaves an earlier use to the outer name" {
+  var table = SymbolTable<Int>.new()
+  table.declare(values, "x", 1)
+  m = closed_module(edit table, [("x", 2)])
+  table.open_block()
+  table.defer(values, "x", site: 10)
+  table.import_member(m, values, "x")
+  expect table.close() == Report { unused: [declared("x", 2, 1)] }
+  expect table.finish() == Report {
+    settled: [settled(10, 1, 0)],
+    unused_members: [UnusedMember { module: m, member: declared("x", 2, 1) }],
+  }
+}
+
+test "an import isn't hoisted over a use that has had its answer" {
+  var table = SymbolTable<Int>.new()
+  table.declare(values, "a", 1)
+  m = closed_module(edit table, [("a", 2), ("b", 3), ("c", 4)])
+  table.open_block()
+  _ = table.resolve(values, "a")
+  table.declare(values, "b", 5)
+  table.defer(values, "c", site: 10)
+  expect table.hoist_import(m, values, "a") fails AlreadyResolved {
+    outer: Declaration { name: "a", value: 1, depth: 0, .. },
+  }
+
+  expect table.hoist_import(m, values, "b") fails Duplicate {
+    earlier: Declaration { name: "b", value: 5, .. },
+  }
+
+  expect table.hoist_import(m, values, "z", new_name: "a") fails NoSuchMember { name: "z", .. }
+  expect table.hoist_import_all(m) == [declared("a", 1, 0), declared("b", 5, 1)]
+  expect table.peek(values, "a")?.value == 1
+  expect table.close() == Report { unused: [declared("b", 5, 1)], settled: [settled(10, 4, 1)] }
+
+  report = table.finish()
+  expect report.unused == [] and unused_members(report) == [(m, "a"), (m, "b")]
+}
+
+test "a hoisted import covers its new name, and only that name can stop it" {
+  var table = SymbolTable<Int>.new()
+  for name in ["a", "b"] { table.declare(values, name, 1) }
+  m = closed_module(edit table, [("a", 2), ("c", 3)])
+  table.open_block()
+  _ = table.resolve(values, "a")
+  table.defer(values, "b", site: 10)
+  expect table.hoist_import(m, values, "c", new_name: "a") fails AlreadyResolved { .. }
+  expect table.hoist_import(m, values, "a", new_name: "b") succeeds
+  expect table.close() == Report { settled: [settled(10, 2, 1)] }
+  expect unused_members(table.finish()) == [(m, "c")]
 }
