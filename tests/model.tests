@@ -20,7 +20,14 @@ type Step =
   | open_module
   | with_module(u8, ModuleStep)
 
-type ModuleStep = list | peek(u8) | resolve(u8) | import_one(u8, u8?) | import_all
+type ModuleStep =
+  | list
+  | peek(u8)
+  | resolve(u8)
+  | import_one(u8, u8?)
+  | import_all
+  | hoist_one(u8, u8?)
+  | hoist_all
 
 fn namespace_of(name: Int) -> Namespace { Namespace(u32(name % 2)) }
 
@@ -104,12 +111,22 @@ fn Pair.take_module_step(edit self, module: Module, step: ModuleStep) {
       expect @real.resolve_member(module, namespace, text)
         == @plain.resolve_member(module, namespace, text)
     }
-    :import_all => expect @real.import_all(module) == @plain.import_all(module)
+    :import_all => expect @real.import_all(module) == @plain.import_all(module, is_hoisted: false)
+    :hoist_all =>
+      expect @real.hoist_import_all(module) == @plain.import_all(module, is_hoisted: true)
     :import_one(name, new_name) => {
       (namespace, text) = (namespace_of(name), spelling_of(name))
       new_text = new_name.map(each => spelling_of(each))
-      expect refusal_of(() => @real.import_member(module, namespace, text, new_text))
-        == refusal_of(() => @plain.import_member(module, namespace, text, new_text))
+      expect refusal_of(() => @real.import_member(module, namespace, text, new_text)) == refusal_of(
+        () => @plain.import_member(module, namespace, text, new_text, is_hoisted: false)
+      )
+    }
+    :hoist_one(name, new_name) => {
+      (namespace, text) = (namespace_of(name), spelling_of(name))
+      new_text = new_name.map(each => spelling_of(each))
+      expect refusal_of(() => @real.hoist_import(module, namespace, text, new_text)) == refusal_of(
+        () => @plain.import_member(module, namespace, text, new_text, is_hoisted: true)
+      )
     }
   }
 }
@@ -197,6 +214,15 @@ fn random_step_with_modules(edit rng: random.Rng, name_count: Int) -> Step {
   }
 }
 
+fn random_hoisted_import(edit rng: random.Rng, name_count: Int) -> Step {
+  (back, name) = (u8(rng.below(8)), u8(rng.below(name_count)))
+  match rng.below(3) {
+    0 => :with_module(back, :hoist_one(name, none))
+    1 => :with_module(back, :hoist_one(name, u8(rng.below(name_count))))
+    else => :with_module(back, :hoist_all)
+  }
+}
+
 test "any few steps agree with the plain table" (steps: List<Step>) {
   var pair = Pair.new(0)
   for step in steps { pair.take_step(step) }
@@ -245,6 +271,30 @@ test "long runs with changes agree with the plain table" (seed: u64, is_large: B
 
     pair.finish()
   }
+}
+
+test "long runs with hoisted imports agree with the plain table" (seed: u64, is_large: Bool) {
+  var rng = random.new(seed)
+  for name_count in [1, 4, 20, 256] {
+    var pair = if is_large and name_count == 4 { Pair.large() } else { Pair.new(seed) }
+    for _ in 0..250 {
+      pair.take_step(random_step_with_modules(edit rng, name_count))
+      if rng.chance(0.15) { pair.take_step(random_hoisted_import(edit rng, name_count)) }
+      if rng.chance(0.1) { pair.take_step(:change(u8(rng.below(name_count)))) }
+    }
+
+    pair.finish()
+  }
+}
+
+test "a large table agrees with the plain one on an import that's hoisted over a use just before" {
+  var pair = Pair.large()
+  for step in [Step.open_module, :declare(0), :close, :open_function, :open_block, :defer(0)] {
+    pair.take_step(step)
+  }
+
+  pair.take_step(:with_module(0, each(ModuleStep.hoist_one(0, none), ModuleStep.hoist_all)))
+  pair.finish()
 }
 
 test "a large table agrees with the plain one on a function that defers many uses in a row" {

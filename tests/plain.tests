@@ -129,9 +129,7 @@ pub fn PlainTable.declare(edit self, namespace: Namespace, name: Str, value: Int
 pub fn PlainTable.hoist(edit self, namespace: Namespace, name: Str, value: Int) {
   depth = @depth()
   @refuse_duplicate(namespace, name)
-  outer_uses = @scopes[depth].used.filter(id => @all[id].depth < depth)
-  if @find(outer_uses, namespace, name) is some(id) { fail AlreadyResolved { outer: @all[id] } }
-
+  @refuse_resolved(namespace, name)
   id = @add(namespace, name, value)
   @scopes[depth].hoisted.push(id)
   if @scopes[depth].module is some(module) { @members.push(PlainMember { module, id }) }
@@ -141,6 +139,11 @@ fn PlainTable.refuse_duplicate(self, namespace: Namespace, name: Str) {
   if @find(@scopes[@depth()].declarations, namespace, name) is some(id) {
     fail Duplicate { earlier: @all[id] }
   }
+}
+
+fn PlainTable.refuse_resolved(self, namespace: Namespace, name: Str) {
+  outer_uses = @scopes[@depth()].used.filter(id => @all[id].depth < @depth())
+  if @find(outer_uses, namespace, name) is some(id) { fail AlreadyResolved { outer: @all[id] } }
 }
 
 fn PlainTable.add(edit self, namespace: Namespace, name: Str, value: Int) -> Id {
@@ -156,25 +159,37 @@ pub fn PlainTable.import_member(
   namespace: Namespace,
   name: Str,
   new_name: Str?,
+  is_hoisted: Bool,
 ) {
   member = @find(@member_ids(module), namespace, name)
     else fail NoSuchMember { module, namespace, name }
-  _ = @add_import(member, new_name else name)
+  _ = @add_import(member, new_name else name, is_hoisted)
 }
 
-pub fn PlainTable.import_all(edit self, module: Module) -> List<Declaration<Int>> {
+pub fn PlainTable.import_all(
+  edit self,
+  module: Module,
+  is_hoisted: Bool,
+) -> List<Declaration<Int>> {
   var skipped = List<Declaration<Int>>(), brought = List<Id>()
   for member in @member_ids(module) {
-    brought.push(@add_import(member, @all[member].name)) catch e { skipped.push(e.earlier) }
+    brought.push(@add_import(member, @all[member].name, is_hoisted)) catch e {
+      skipped.push(match e {
+        Duplicate(duplicate) => duplicate.earlier
+        AlreadyResolved(resolved) => resolved.outer
+      })
+    }
   }
 
   @scopes[@depth()].imports_of_all.push(PlainImport { module, brought })
   skipped
 }
 
-fn PlainTable.add_import(edit self, member: Id, name: Str) -> Id {
+fn PlainTable.add_import(edit self, member: Id, name: Str, is_hoisted: Bool) -> Id {
   @refuse_duplicate(@all[member].namespace, name)
+  if is_hoisted { @refuse_resolved(@all[member].namespace, name) }
   id = @add(@all[member].namespace, name, @all[member].value)
+  if is_hoisted { @scopes[@depth()].hoisted.push(id) }
   @sources[id] = member
   id
 }
