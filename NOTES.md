@@ -15,7 +15,7 @@ None.
 5. A function reports each outer name that it or a function inside it used, and no others. Neither
    of its lists of captures has a name twice. A use through a module's handle is never a capture.
 6. Every use that comes before its declaration gets exactly one answer: the innermost declaration
-   that covers it, or that there is none.
+   that covers it, imports included, or that there is none.
 7. A lookup or a change costs the same at any depth, and closing a scope doesn't pay for the names
    around it. Finding a member costs the same however many modules have its name. Listing a module
    or importing all of it pays only for its own members.
@@ -54,9 +54,11 @@ None.
   the start of its scope, and the use gets its answer when the scope that declares the name closes.
 - A function boundary hides no names. Each answer says whether it crossed one, so a language that
   forbids that, as most do for labels, can report it.
-- `hoist` refuses a name that `resolve` has answered with an outer declaration since the scope opened.
+- `hoist` and `hoist_import` refuse a name that `resolve` has answered with an outer declaration since
+  the scope opened, and `hoist_import_all` skips it.
 - `hoist` accepts a name that `resolve` failed to find earlier in the scope, and that `resolve` wasn't
-  a use. So a caller who should have deferred can call one name both undeclared and unused.
+  a use. So a caller who should have deferred can call one name both undeclared and unused. The same
+  goes for a hoisted import.
 - A name that's both resolved and deferred in a function is in `captures` and in `deferred_captures`,
   so a caller who joins them has to merge the two.
 - Using a member through the handle, or by another import, doesn't use an import of it.

@@ -22,6 +22,8 @@ pub type Call =
   | members(Module)
   | import_member(Module, Namespace, Text, Text)
   | import_all(Module)
+  | hoist_import(Module, Namespace, Text, Text)
+  | hoist_import_all(Module)
 
 pub type ScopeKind = block | function | module
 
@@ -53,6 +55,10 @@ inline fn make(edit table: SymbolTable<Value>, call: Call, floor: Size) {
       module, namespace, name, new_name,
     ) catch _ {}
     :import_all(module) => _ = table.import_all(module)
+    :hoist_import(module, namespace, name, new_name) => table.hoist_import(
+      module, namespace, name, new_name,
+    ) catch _ {}
+    :hoist_import_all(module) => _ = table.hoist_import_all(module)
   }
 }
 
@@ -228,6 +234,7 @@ pub fn look_inside(
         spec position = table.declarations.size - 1
       }
     } else if call is :change(space, text, value) and space == namespace and text == name {
+      proof hidden_name_is_shallower(table, position, namespace, name)
       if table.change(namespace, name, value)?.depth == depth and is_open {
         declared = declared.map(member => Declaration { ..member, value })
       }
@@ -259,4 +266,20 @@ proof fn outer_name_is_found(
   claim table.position_of(namespace, name) == outer.position_of(namespace, name)
     or (table.position_of(namespace, name) is some(at)
       and table.declarations[at].depth > outer.depth())
+}
+
+// Any of a name's declarations is either the one that's found, or is further out than that.
+proof fn hidden_name_is_shallower(
+  table: SymbolTable<Value>,
+  position: Int,
+  namespace: Namespace,
+  name: Str,
+) {
+  require table.is_valid()
+  claim if table.declarations.get(position) is some(each)
+      and each.namespace == namespace
+      and each.name == name {
+    table.position_of(namespace, name) is some(at)
+      and (at == position or table.declarations[at].depth > each.depth)
+  }
 }

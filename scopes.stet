@@ -574,14 +574,9 @@ pub fn SymbolTable.hoist(edit self, namespace: Namespace, name: Str, take value:
     identical(some(refusal.outer), (old self).visible(namespace, name))
   }
 
-  place = @place_to_declare(namespace, name)
-  scope = @innermost()
-  if @names.binding_of(place.number).last_touched >= scope.opened_at {
-    fail AlreadyResolved { outer: @declaration_of(place.number) }
-  }
-
+  place = @place_to_hoist(namespace, name)
   @offer_member(namespace, name, value)
-  @bind(place, name, value, scope.first_deferred)
+  @bind(place, name, value, @innermost().first_deferred)
   @link_uses()
 }
 
@@ -622,30 +617,7 @@ pub fn SymbolTable.import_member(
 
   number = @known_modules().find(module, namespace, name)
     else fail NoSuchMember { module, namespace, name }
-  @bind_import(number, namespace, new_name else name, :imported)
-}
-
-// Imports each member that the module has now, in order. It skips any name that the innermost scope
-// already has, and returns the earlier declaration of each.
-pub fn SymbolTable.import_all(edit self, module: Module) -> List<Declaration<T>> {
-  claim @has_only_added(old self)
-  claim terminates
-
-  origin = @known_modules().add_bulk_import(module, @depth())
-  var skipped = List<Declaration<T>>()
-  for number in copy @known_modules().numbers_of(module) {
-    invariant @has_only_added(old self) and @names.hasher == old @names.hasher
-    invariant @keeps_members_of(old self)
-    invariant @scopes == old @scopes and @is_function == old @is_function
-    invariant if (old self).is_valid() {
-      @is_valid() and (old @touched_at).is_prefix_of(@touched_at)
-    }
-
-    member = @known_modules().declaration(number)
-    @bind_import(number, member.namespace, member.name, origin) catch e { skipped.push(e.earlier) }
-  }
-
-  skipped
+  @bind_import(number, namespace, new_name else name, :imported, is_hoisted: false)
 }
 
 // Imports as `import_member` does, but for the whole of the innermost scope, including the uses
@@ -657,17 +629,93 @@ pub fn SymbolTable.hoist_import(
   name: Str,
   new_name: Str? = none,
 ) fails NoSuchMember | Duplicate<T> | AlreadyResolved<T> {
-  @import_member(module, namespace, name, new_name)
+  spec member = (old self).member_of(module, namespace, name)
+
+  claim (fails NoSuchMember(_)) == (member is none)
+  claim if (old self).is_valid() and member is not none {
+    (fails Duplicate(_)) == (old self).is_declared_here(namespace, new_name else name)
+      and (fails AlreadyResolved(_)) == (old self).has_outer_answer(namespace, new_name else name)
+  }
+
+  claim if (old self).is_valid() and fails Duplicate(refusal) {
+    identical(some(refusal.earlier), (old self).visible(namespace, new_name else name))
+  }
+
+  claim if (old self).is_valid() and fails AlreadyResolved(refusal) {
+    identical(some(refusal.outer), (old self).visible(namespace, new_name else name))
+  }
+
+  claim if succeeds {
+    member is some(found) and @has_added(old self, namespace, new_name else name, found.value)
+  }
+
+  claim if fails { identical(self, old self) }
+  claim terminates
+
+  number = @known_modules().find(module, namespace, name)
+    else fail NoSuchMember { module, namespace, name }
+  _ = @place_to_hoist(namespace, new_name else name)
+  @bind_import(number, namespace, new_name else name, :imported, is_hoisted: true)
+}
+
+// Imports each member that the module has now, in order. It skips any name that the innermost scope
+// already has, and returns the earlier declaration of each.
+pub fn SymbolTable.import_all(edit self, module: Module) -> List<Declaration<T>> {
+  claim @has_only_added(old self)
+  claim terminates
+
+  @import_each(module, is_hoisted: false)
 }
 
 // Imports as `import_all` does, but for the whole of the innermost scope. It also skips any name
-// that `hoist` would refuse as already resolved, and returns its outer declaration.
+// that `hoist` would refuse as already resolved, and returns its outer declaration among the
+// others.
 pub fn SymbolTable.hoist_import_all(edit self, module: Module) -> List<Declaration<T>> {
-  @import_all(module)
+  claim @has_only_added(old self)
+  claim terminates
+
+  @import_each(module, is_hoisted: true)
 }
 
-fn SymbolTable.bind_import(edit self, member: Size, namespace: Namespace, name: Str, origin: Origin)
-    fails Duplicate<T> {
+inline fn SymbolTable.import_each(
+  edit self,
+  module: Module,
+  is_hoisted: Bool,
+) -> List<Declaration<T>> {
+  origin = @known_modules().add_bulk_import(module, @depth())
+  var skipped = List<Declaration<T>>()
+  for number in copy @known_modules().numbers_of(module) {
+    invariant @has_only_added(old self) and @names.hasher == old @names.hasher
+    invariant @keeps_members_of(old self)
+    invariant @scopes == old @scopes and @is_function == old @is_function
+    invariant if (old self).is_valid() {
+      @is_valid() and (old @touched_at).is_prefix_of(@touched_at)
+    }
+
+    member = @known_modules().declaration(number)
+    {
+      if is_hoisted { _ = @place_to_hoist(member.namespace, member.name) }
+      @bind_import(number, member.namespace, member.name, origin, is_hoisted)
+    } catch e {
+      skipped.push(match e {
+        Duplicate(duplicate) => duplicate.earlier
+        AlreadyResolved(resolved) => resolved.outer
+      })
+    }
+  }
+
+  skipped
+}
+
+// If it's hoisted, the caller has seen that `place_to_hoist` accepts the name.
+fn SymbolTable.bind_import(
+  edit self,
+  member: Size,
+  namespace: Namespace,
+  name: Str,
+  origin: Origin,
+  is_hoisted: Bool,
+) fails Duplicate<T> {
   claim if (old self).is_valid() {
     @is_valid() and fails == (old self).is_declared_here(namespace, name)
   }
@@ -689,7 +737,9 @@ fn SymbolTable.bind_import(edit self, member: Size, namespace: Namespace, name: 
 
   place = @place_to_declare(namespace, name)
   @known_modules().add_link(Link { position: @stack.size, member, origin })
-  @bind(place, name, @known_modules().value_of(member), @deferred.count())
+  first_deferred = if is_hoisted { @innermost().first_deferred } else { @deferred.count() }
+  @bind(place, name, @known_modules().value_of(member), first_deferred)
+  if is_hoisted { @link_uses() }
 }
 
 inline fn SymbolTable.find(self, namespace: Namespace, name: Str) -> Place {
@@ -706,6 +756,15 @@ inline fn SymbolTable.place_to_declare(self, namespace: Namespace, name: Str) ->
   place = @find(namespace, name)
   if @names.binding_of(place.number).depth == @depth() {
     fail Duplicate { earlier: @declaration_of(place.number) }
+  }
+
+  place
+}
+
+inline fn SymbolTable.place_to_hoist(self, namespace: Namespace, name: Str) -> Place {
+  place = @place_to_declare(namespace, name)
+  if @names.binding_of(place.number).last_touched >= @innermost().opened_at {
+    fail AlreadyResolved { outer: @declaration_of(place.number) }
   }
 
   place
@@ -745,7 +804,7 @@ pub fn SymbolTable.defer(edit self, namespace: Namespace, name: Str, site: Int) 
   claim terminates
 
   // In a large table, the lookup is put off if nothing in this function can settle the use. Only a
-  // name that the function has declared could, or one that it hoists later, and `hoist` sees to
+  // name that the function has declared could, or one that it hoists later, and hoisting sees to
   // that.
   if @names.is_large() and @function.depth > 0 and is_short(name) {
     key = short_key(u32(namespace), name)

@@ -159,6 +159,33 @@ fn large_module() {
   check(report.unused_members.all(each => each.member.value % 2 == 1), "which half")
 }
 
+// A hoisted import doesn't pay for the uses that were deferred in its scope, or before it.
+fn hoisted_imports() {
+  var table = SymbolTable<Int>.new()
+  module = table.open_module()
+  for n in 0..million { table.declare(values, "name{n}", n) }
+  table.close()
+  for n in 0..million { table.defer(values, "name{n}", site: -1) }
+
+  for is_one_at_a_time in [false, true] {
+    table.open_function()
+    for n in 0..million { table.defer(values, "name{n}", site: n) }
+    if is_one_at_a_time {
+      for n in 0..million { table.hoist_import(module, values, "name{n}") }
+    } else {
+      check(table.hoist_import_all(module).is_empty(), "a million imports are hoisted")
+    }
+
+    settled = table.close().settled
+    check(settled.size == million, "they settle the uses in their scope")
+    check(settled.all(use => use.site == use.meaning.value), "each with its own member")
+  }
+
+  report = table.finish()
+  check(report.undeclared.size == million, "they settle no use from before it")
+  check(report.unused_members.is_empty(), "every member is used")
+}
+
 // A change doesn't search for its name's module or member, among those inside it or around it.
 fn deep_changes() {
   var table = SymbolTable<Int>.new(), modules = List<Module>()
@@ -227,6 +254,7 @@ fn main() {
   passing_names()
   nested_modules()
   large_module()
+  hoisted_imports()
   deep_changes()
   modules_in_deep_blocks()
   nested_changes()
