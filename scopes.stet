@@ -218,11 +218,12 @@ pub type SymbolTable<T: Copy + Owned> {
 
 // Returns a table whose outermost scope is open. If the names come from someone who might choose
 // them to collide, pass a random seed. It only affects speed.
-pub fn SymbolTable.new(seed: u64 = 0) -> SymbolTable<T> {
+pub fn SymbolTable.new(seed: u64 = 0, number: u32 = 0) -> SymbolTable<T> {
   claim result.depth() == 0
   claim result.is_valid() and result.declarations.is_empty()
   claim result.names.hasher == Hasher.new(seed)
 
+  _ = number
   SymbolTable { names: NameTable.new(seed), deferred: DeferredUses.new(), saved: SavedValues.new() }
 }
 
