@@ -54,3 +54,28 @@ test "a handle only works in a table with its own table's number" {
   other = if each(false, true) { b } else { SymbolTable<Int>.new(number: 7) }
   expect not gets_answer(other, each(Call.all), from_a, "x")
 }
+
+// The other table's number differs in any one bit, or in many. It may have fewer modules than the
+// handle's table or more, and the name may be a member or not.
+test "no call answers for a handle from a table with any other number" (
+  number: u32,
+  drawn: u32,
+  bit: u8,
+  module_counts: (u8, u8),
+  call: Call,
+  is_member: Bool,
+) {
+  name = if is_member { "x" } else { "y" }
+  var own = SymbolTable<Int>.new(number: number)
+  for n in 0..module_counts.0 % 3 { _ = module_with_x(edit own, n) }
+  handle = module_with_x(edit own, -1)
+  expect gets_answer(own, call, handle, name)
+
+  for other_number in [number ^ (u32(1) << (bit % 32)), drawn] {
+    var other = SymbolTable<Int>.new(number: other_number)
+    handles = List.filled_by(module_counts.1 % 4, n => module_with_x(edit other, n))
+    if other_number != number {
+      expect not gets_answer(other, call, handle, name) and not handles.has(handle)
+    }
+  }
+}

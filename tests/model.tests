@@ -51,8 +51,9 @@ type Pair {
   modules: List<Module> = [],
 }
 
+// The plain table has neither a seed nor a number, so neither may affect an answer.
 fn Pair.new(seed: u64) -> Pair {
-  Pair { real: SymbolTable.new(seed), plain: PlainTable.new() }
+  Pair { real: SymbolTable.new(seed, number: u32.wrap(seed)), plain: PlainTable.new() }
 }
 
 // A table that has held many names at once puts off the lookups of some deferred uses.
