@@ -40,6 +40,8 @@ None.
     imported from it. Changing an import changes only that import.
 16. A change is never a use. It makes nothing used, captured or escaping, and doesn't stop a later
     hoist.
+17. A handle never gets an answer from a table with a different number, and never equals one of that
+    table's handles. The number affects no other answer.
 
 ## Other rules
 - Names are compared byte for byte, with no case folding or Unicode normalization. Any text is a

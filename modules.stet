@@ -6,13 +6,13 @@
 import ./name_key { Hasher, is_short, short_key }
 import ./scopes { Declaration, Namespace, UnusedMember }
 
-// Modules are numbered in the order that they open.
-pub type Module { number: Size }
+// A table's modules are numbered in the order that they open.
+pub type Module { table_number: u32, number: Size }
 
 pub Module is Equal
 
 // `hash` is only here to bring the table's seed into the Map's own hash.
-type MemberKey { module: Module, namespace: Namespace, name: Text, hash: u32 }
+type MemberKey { module_number: Size, namespace: Namespace, name: Text, hash: u32 }
 
 type Member<T: Copy + Owned> { value: T, depth: Size }
 
@@ -27,31 +27,48 @@ type BulkImport { module: Module, depth: Size, is_used: Bool = false }
 
 // A member's number is its position in `members` and `is_used`, and `numbers` has those of each
 // module in order. A use by name only reaches `is_used` when the scope that has the name closes.
-// `open` has the open module at each depth, if any. It isn't cut back as scopes close, or each
-// module that opens would pay for its depth.
+// `open` has the number of the open module at each depth, if any. It isn't cut back as scopes
+// close, or each module that opens would pay for its depth.
 pub type Modules<T: Copy + Owned> {
   pub readonly hasher: Hasher,
+  pub readonly table_number: u32,
   members: Map<MemberKey, Member<T>> = Map(),
   is_used: List<Bool> = [],
   numbers: List<List<Size>> = [],
-  open: List<Module?> = [],
+  open: List<Size?> = [],
   links: List<Link> = [],
   bulk_imports: List<BulkImport> = [],
 }
 
-pub fn Modules.new(hasher: Hasher) -> Modules<T> { Modules { hasher } }
+pub fn Modules.new(hasher: Hasher, table_number: u32) -> Modules<T> {
+  Modules { hasher, table_number }
+}
+
+inline fn Modules.handle(self, number: Size) -> Module {
+  Module { table_number: @table_number, number }
+}
+
+// Read a caller's handle only through this, since another table has its own module with that
+// number.
+inline fn Modules.number_of(self, module: Module) -> Size {
+  if module.table_number != @table_number {
+    panic("the handle is from a table with a different number")
+  }
+
+  module.number
+}
 
 // Adds a module, which is the scope that has just opened at this depth.
 pub fn Modules.enter(edit self, depth: Size) -> Module {
-  module = Module { number: @numbers.size }
+  module = @handle(@numbers.size)
   @numbers.push([])
   @open.grow_to(depth + 1, none)
-  @open[depth] = module
+  @open[depth] = module.number
   module
 }
 
-// Returns the open scope at this depth, if it's a module.
-pub inline fn Modules.open_at(self, depth: Size) -> Module? { try @open.get(depth) }
+// Returns the number of the open scope at this depth, if it's a module.
+pub inline fn Modules.open_at(self, depth: Size) -> Size? { try @open.get(depth) }
 
 // Forgets the scope that's closing at this depth, whose declarations are those from `first` on.
 // `release` is given the link of each that stands for a member, and returns whether it was used.
@@ -83,8 +100,10 @@ pub inline fn Modules.leave(
   unused
 }
 
-fn Modules.key(self, module: Module, namespace: Namespace, name: Str) -> MemberKey {
-  claim result.module == module and result.namespace == namespace and result.name == name
+fn Modules.key(self, module_number: Size, namespace: Namespace, name: Str) -> MemberKey {
+  claim result.module_number == module_number
+    and result.namespace == namespace
+    and result.name == name
   claim never panics
 
   key = if is_short(name) {
@@ -93,16 +112,16 @@ fn Modules.key(self, module: Module, namespace: Namespace, name: Str) -> MemberK
     @hasher.long_key(u32(namespace), name)
   }
 
-  MemberKey { module, namespace, name, hash: @hasher.hash(key) }
+  MemberKey { module_number, namespace, name, hash: @hasher.hash(key) }
 }
 
 // Adds a member whose name the module doesn't have yet. `position` is its place in the table's
 // stack.
-pub fn Modules.add(edit self, module: Module, declaration: Declaration<T>, position: Size) {
+pub fn Modules.add(edit self, module_number: Size, declaration: Declaration<T>, position: Size) {
   @links.push(Link { position, member: @members.size, origin: :declared })
   @is_used.push(false)
-  @numbers[module.number].push(@members.size)
-  @members.put(@key(module, declaration.namespace, declaration.name), Member {
+  @numbers[module_number].push(@members.size)
+  @members.put(@key(module_number, declaration.namespace, declaration.name), Member {
     value: declaration.value,
     depth: declaration.depth,
   })
@@ -118,7 +137,7 @@ pub fn Modules.add_bulk_import(edit self, module: Module, depth: Size) -> Origin
 
 // Returns the number of the module's member that has this name.
 pub fn Modules.find(self, module: Module, namespace: Namespace, name: Str) -> Int? {
-  @members.position(@key(module, namespace, name))
+  @members.position(@key(@number_of(module), namespace, name))
 }
 
 // Gives a new value to the lasting copy of an open declaration at this depth, if it's a member. A
@@ -127,13 +146,15 @@ pub fn Modules.change(edit self, depth: Size, namespace: Namespace, name: Str, v
   // It marks no member or import as used.
   claim identical(self, Modules { ..old self, members: @members })
 
-  module = @open_at(depth) else return
-  if edit @members.get(@key(module, namespace, name)) is some(member) { member.value = value }
+  module_number = @open_at(depth) else return
+  if edit @members.get(@key(module_number, namespace, name)) is some(member) {
+    member.value = value
+  }
 }
 
 pub fn Modules.mark_used(edit self, number: Int) { @is_used[number] = true }
 
-pub fn Modules.numbers_of(self, module: Module) -> [Size] { @numbers[module.number] }
+pub fn Modules.numbers_of(self, module: Module) -> [Size] { @numbers[@number_of(module)] }
 
 pub fn Modules.value_of(self, number: Int) -> T { @members.value_at(number).value }
 
@@ -149,7 +170,7 @@ pub fn Modules.unused(self) -> List<UnusedMember<T>> {
   for at, numbers in @numbers {
     for number in numbers {
       if not @is_used[number] {
-        unused.push(UnusedMember { module: Module { number: at }, member: @declaration(number) })
+        unused.push(UnusedMember { module: @handle(at), member: @declaration(number) })
       }
     }
   }
@@ -165,21 +186,27 @@ pub spec fn Modules.member_of(
   namespace: Namespace,
   name: Str,
 ) -> Declaration<T>? {
-  member = try @members.get(@key(module, namespace, name))
+  if not module.is_from(@table_number) { return none }
+
+  member = try @members.get(@key(module.number, namespace, name))
   Declaration { namespace, name, value: member.value, depth: member.depth }
 }
 
-pub spec fn Modules.has(self, module: Module) -> Bool { module.number < @numbers.size }
+pub spec fn Module.is_from(self, table_number: u32) -> Bool { @table_number == table_number }
+
+pub spec fn Modules.has(self, module: Module) -> Bool {
+  module.is_from(@table_number) and module.number < @numbers.size
+}
 
 pub spec fn Modules.is_open_at(self, module: Module, depth: Int) -> Bool {
-  0 <= depth < @open.size and @open[depth] == module
+  module.is_from(@table_number) and 0 <= depth < @open.size and @open[depth] == module.number
 }
 
 // `depth` is that of the innermost scope.
 pub spec fn Modules.is_valid(self, depth: Int) -> Bool {
-  (every key, _ in @members { @has(key.module) }) and every at in 0..@open.size {
-    if @open[at] is some(module) {
-      @has(module) and at <= depth and every outer in 0..at { @open[outer] != module }
+  (every key, _ in @members { key.module_number < @numbers.size }) and every at in 0..@open.size {
+    if @open[at] is some(number) {
+      number < @numbers.size and at <= depth and every outer in 0..at { @open[outer] != number }
     }
   }
 }
@@ -187,6 +214,7 @@ pub spec fn Modules.is_valid(self, depth: Int) -> Bool {
 // It has the same modules and members as before, and the same modules are open.
 pub spec fn Modules.keeps_members_of(self, before: Modules<T>) -> Bool {
   @hasher == before.hasher
+    and @table_number == before.table_number
     and identical(@members, before.members)
     and @numbers == before.numbers
     and @open == before.open

@@ -1,5 +1,5 @@
 fn key_with_seed(seed: u64, name: Str) -> MemberKey {
-  Modules<Int>.new(Hasher.new(seed)).key(Module { number: 0 }, Namespace(0), name)
+  Modules<Int>.new(Hasher.new(seed), 0).key(0, Namespace(0), name)
 }
 
 test "every bit of the seed changes the keys of members" {

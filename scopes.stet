@@ -20,7 +20,8 @@ pub type Namespace = distinct u32
 // scopes around the one that declares it, so it's 0 in the outermost.
 pub data Declaration<T: Copy + Owned> { namespace: Namespace, name: Text, value: T, depth: Size }
 
-// A handle to a module. It's good in the table that gave it, until that table is finished.
+// A handle to a module. It's good in the table that gave it. Every call that takes one panics in a
+// table with a different number.
 pub type Module = modules.Module
 
 // What a use of a name refers to. It's captured if the use is in a function and the declaration is
@@ -121,6 +122,7 @@ const outermost = Scope { opened_at: 1, first_undo: 0, first_hidden: 1, first_de
 //
 // `hidden[0]` always has no value, and is what a declaration hides if it hides nothing.
 pub type SymbolTable<T: Copy + Owned> {
+  number: u32,
   names: NameTable<T>,
   stack: List<Undo> = [],
   hidden: List<Binding<T>> = [Binding {}],
@@ -213,18 +215,25 @@ pub type SymbolTable<T: Copy + Owned> {
     }
   }
 
-  // A table keeps its seed.
-  claim every pub method { @names.hasher == old @names.hasher }
+  // A table keeps its seed and its number.
+  claim every pub method {
+    @names.hasher == old @names.hasher and @number == old @number
+  }
 
 // Returns a table whose outermost scope is open. If the names come from someone who might choose
-// them to collide, pass a random seed. It only affects speed.
+// them to collide, pass a random seed. It only affects speed. Give each table its own number, so
+// that none can take another's handle for its own.
 pub fn SymbolTable.new(seed: u64 = 0, number: u32 = 0) -> SymbolTable<T> {
   claim result.depth() == 0
   claim result.is_valid() and result.declarations.is_empty()
-  claim result.names.hasher == Hasher.new(seed)
+  claim result.names.hasher == Hasher.new(seed) and result.number == number
 
-  _ = number
-  SymbolTable { names: NameTable.new(seed), deferred: DeferredUses.new(), saved: SavedValues.new() }
+  SymbolTable {
+    number,
+    names: NameTable.new(seed),
+    deferred: DeferredUses.new(),
+    saved: SavedValues.new(),
+  }
 }
 
 // Returns how many scopes are open inside the outermost one.
@@ -275,6 +284,7 @@ pub fn SymbolTable.open_module(edit self) -> Module {
 
   // The module is a new one, and has no members yet.
   claim @has_opened(result) and not (old self).has_opened(result)
+  claim if (old self).is_valid() { result.is_from(@number) }
   claim if (old self).is_valid() {
     every namespace: Namespace {
       every name: Text { @member_of(result, namespace, name) is none }
@@ -291,7 +301,7 @@ pub fn SymbolTable.open_module(edit self) -> Module {
   }
 
   @open_block()
-  if @modules is none { @modules = Box.of(Modules.new(@names.hasher)) }
+  if @modules is none { @modules = Box.of(Modules.new(@names.hasher, @number)) }
   @known_modules().enter(@depth())
 }
 
@@ -583,9 +593,9 @@ pub fn SymbolTable.hoist(edit self, namespace: Namespace, name: Str, take value:
 
 // If the innermost scope is a module, makes a member of the declaration that's about to be bound.
 inline fn SymbolTable.offer_member(edit self, namespace: Namespace, name: Str, value: T) {
-  if @modules?.open_at(@depth()) is some(module) {
+  if @modules?.open_at(@depth()) is some(module_number) {
     @known_modules()
-      .add(module, Declaration { namespace, name, value, depth: @depth() }, @stack.size)
+      .add(module_number, Declaration { namespace, name, value, depth: @depth() }, @stack.size)
   }
 }
 
@@ -600,6 +610,7 @@ pub fn SymbolTable.import_member(
 ) fails NoSuchMember | Duplicate<T> {
   spec member = (old self).member_of(module, namespace, name)
 
+  claim if (old self).is_valid() { module.is_from(@number) }
   claim (fails NoSuchMember(_)) == (member is none)
   claim if (old self).is_valid() and member is not none {
     fails == (old self).is_declared_here(namespace, new_name else name)
@@ -632,6 +643,7 @@ pub fn SymbolTable.hoist_import(
 ) fails NoSuchMember | Duplicate<T> | AlreadyResolved<T> {
   spec member = (old self).member_of(module, namespace, name)
 
+  claim if (old self).is_valid() { module.is_from(@number) }
   claim (fails NoSuchMember(_)) == (member is none)
   claim if (old self).is_valid() and member is not none {
     (fails Duplicate(_)) == (old self).is_declared_here(namespace, new_name else name)
@@ -662,6 +674,7 @@ pub fn SymbolTable.hoist_import(
 // Imports each member that the module has now, in order. It skips any name that the innermost scope
 // already has, and returns the earlier declaration of each.
 pub fn SymbolTable.import_all(edit self, module: Module) -> List<Declaration<T>> {
+  claim if (old self).is_valid() { module.is_from(@number) }
   claim @has_only_added(old self)
   claim terminates
 
@@ -672,6 +685,7 @@ pub fn SymbolTable.import_all(edit self, module: Module) -> List<Declaration<T>>
 // that `hoist` would refuse as already resolved, and returns its outer declaration among the
 // others.
 pub fn SymbolTable.hoist_import_all(edit self, module: Module) -> List<Declaration<T>> {
+  claim if (old self).is_valid() { module.is_from(@number) }
   claim @has_only_added(old self)
   claim terminates
 
@@ -683,9 +697,10 @@ inline fn SymbolTable.import_each(
   module: Module,
   is_hoisted: Bool,
 ) -> List<Declaration<T>> {
+  numbers = copy @known_modules().numbers_of(module)
   origin = @known_modules().add_bulk_import(module, @depth())
   var skipped = List<Declaration<T>>()
-  for number in copy @known_modules().numbers_of(module) {
+  for number in numbers {
     invariant @has_only_added(old self) and @names.hasher == old @names.hasher
     invariant @keeps_members_of(old self)
     invariant @scopes == old @scopes and @is_function == old @is_function
@@ -941,6 +956,7 @@ pub fn SymbolTable.resolve_member(
   namespace: Namespace,
   name: Str,
 ) -> Declaration<T>? {
+  claim if (old self).is_valid() { module.is_from(@number) }
   claim identical(result, (old self).member_of(module, namespace, name))
   claim terminates
 
@@ -956,6 +972,7 @@ pub fn SymbolTable.peek_member(
   namespace: Namespace,
   name: Str,
 ) -> Declaration<T>? {
+  claim if @is_valid() { module.is_from(@number) }
   claim identical(result, @member_of(module, namespace, name))
   claim terminates
 
@@ -964,6 +981,7 @@ pub fn SymbolTable.peek_member(
 
 // Returns a module's members so far, in order of declaration. This uses none of them.
 pub fn SymbolTable.members(self, module: Module) -> List<Declaration<T>> {
+  claim if @is_valid() { module.is_from(@number) }
   claim terminates
 
   @known_modules().numbers_of(module).map(number => @known_modules().declaration(number))

@@ -9,7 +9,9 @@ pub spec fn SymbolTable.is_valid(self) -> Bool {
     and @has_right_functions()
     and @has_right_saved_values(@scopes.size)
     and @hidden.size <= @stack.size + 1
-    and if @modules is some(known) { known.is_valid(@scopes.size) }
+    and if @modules is some(known) {
+      known.is_valid(@scopes.size) and known.table_number == @number
+    }
 }
 
 spec fn SymbolTable.keeps_members_of(self, before: SymbolTable<T>) -> Bool {
