@@ -368,7 +368,8 @@ fn SymbolTable.restore_values(edit self) {
   }
 }
 
-// Closes the outermost scope, once all the others have been closed.
+// Closes the outermost scope, once all the others have been closed. If the caller uses the table
+// again, this reports on a copy of it, as of this moment.
 pub fn SymbolTable.finish(take self) -> Report<T> {
   require @depth() == 0
 

@@ -307,3 +307,11 @@ test "a hoisted import covers its new name, and only that name can stop it" {
   expect table.close() == Report { settled: [settled(10, 2, 1)] }
   expect unused_members(table.finish()) == [(m, "c")]
 }
+
+test "finishing a table that's used again reports on a copy of it, as of that moment" {
+  var table = SymbolTable<Int>.new()
+  m = closed_module(edit table, [("x", 1)])
+  first = table.finish()
+  expect table.resolve_member(m, values, "x") == declared("x", 1, 1)
+  expect unused_members(first) == [(m, "x")] and table.finish() == Report {}
+}
