@@ -239,6 +239,29 @@ fn time_changes(depth: Size, is_in_module: Bool) {
   })
 }
 
+// Each block changes ten outer names, which get their values back as it closes.
+fn time_undone_changes() {
+  var table = SymbolTable<Int>.new(), names = global_names(1000), rng = random.new(1)
+  for n, name in names { table.declare(values, name, n) }
+
+  rng.shuffle(edit names)
+  time("a change to an outer name, with bringing its value back", 5000 * names.size, () => {
+    var sum = 0
+    for round in 0..5000 {
+      for group in names.chunks(10) {
+        table.open_block()
+        for name in group {
+          sum += table.change(values, name, round)?.value else panic("it's declared")
+        }
+
+        table.close()
+      }
+    }
+
+    sum
+  })
+}
+
 fn main() {
   for function_count in [1000, 100_000] { time_program(function_count) }
   for depth in [0, 10, 1000, 1_000_000] { time_lookups(1000, depth) }
@@ -250,4 +273,6 @@ fn main() {
   for is_in_module in [false, true] {
     for depth in [0, 1_000_000] { time_changes(depth, is_in_module) }
   }
+
+  time_undone_changes()
 }
