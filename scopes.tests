@@ -1,9 +1,7 @@
 import sim
 import tasks
 import ./name_key { Hasher }
-
-const values = Namespace(0)
-const types = Namespace(1)
+import ./tests/helpers { closed_module, declared, types, unused_members, values }
 
 test "an inner declaration hides an outer one until its scope closes" {
   var table = SymbolTable<Text>.new()
@@ -206,23 +204,6 @@ test "a name can mean none, and still be declared" {
   expect table.declare(values, "x", 2) fails Duplicate { .. }
 }
 
-test "a name's value can be changed to none and back" {
-  var table = SymbolTable<Int?>.new()
-  table.declare(values, "x", 1)
-  expect table.change(values, "x", none) is some(first) and first.value == 1
-  expect table.change(values, "x", 2) is some(second) and second.value is none
-  expect table.peek(values, "x") is some(found) and found.value == 2
-}
-
-test "a value of none comes back when a scope closes" {
-  var table = SymbolTable<Int?>.new()
-  table.declare(values, "x", none)
-  table.open_block()
-  _ = table.change(values, "x", 1)
-  table.close()
-  expect table.peek(values, "x") is some(found) and found.value is none
-}
-
 // The sizes of the lists that grow as scopes open and declare, and so have to shrink as they close.
 fn SymbolTable.list_sizes(self) -> List<Size> {
   [@stack.size, @hidden.size, @scopes.size, @outer_functions.size, @captures.size, @saved.all.size]
@@ -338,4 +319,12 @@ test "closing the outermost scope, or finishing inside another, panics" {
   }
 
   expect did_return == (is_nested != should_finish)
+}
+
+test "finishing a table that's used again reports on a copy of it, as of that moment" {
+  var table = SymbolTable<Int>.new()
+  m = closed_module(edit table, [("x", 1)])
+  first = table.finish()
+  expect table.resolve_member(m, values, "x") == declared("x", 1, 1)
+  expect unused_members(first) == [(m, "x")] and table.finish() == Report {}
 }

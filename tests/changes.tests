@@ -1,20 +1,7 @@
 // Changing a name's value, as a caller sees it. model.tests tries changes in random orders.
 
-import scopes {
-  AlreadyResolved, Declaration, Duplicate, Meaning, Namespace, Report, Settled, SymbolTable,
-  UnusedMember,
-}
-
-const values = Namespace(0)
-const types = Namespace(1)
-
-fn declared(name: Str, value: Int, depth: Size, namespace: Namespace = values) -> Declaration<Int> {
-  Declaration { namespace, name, value, depth }
-}
-
-fn meaning(value: Int, depth: Size, is_captured: Bool = false) -> Meaning<Int> {
-  Meaning { value, depth, is_captured }
-}
+import scopes { AlreadyResolved, Declaration, Duplicate, Report, SymbolTable, UnusedMember }
+import ./helpers { declared, meaning, settled, types, values }
 
 test "a change returns the old meaning, and touches no other name or namespace" {
   var table = SymbolTable<Int>.new()
@@ -53,8 +40,7 @@ test "a deferred use gets the value that its declaration has when it's settled" 
   expect table.resolve(values, "f")?.value == 1
   expect table.change(values, "f", 2) == meaning(1, 1)
   table.defer(values, "f", site: 20)
-  expect table.close()
-    == Report { settled: [10, 20].map(site => Settled { site, meaning: meaning(2, 1) }) }
+  expect table.close() == Report { settled: [10, 20].map(site => settled(site, 2, 1)) }
 }
 
 test "a member's change is seen inside its module and by later imports, but not by earlier ones" {
@@ -160,7 +146,7 @@ test "a value comes back for a deferred use, and even if the scope went on to hi
   expect table.change(values, "x", 5) == meaning(4, 1)
   expect table.close() == Report { unused: [declared("x", 5, 1)] }
   expect table.peek(values, "x")?.value == 1
-  expect table.finish() == Report { settled: [Settled { site: 10, meaning: meaning(1, 0) }] }
+  expect table.finish() == Report { settled: [settled(10, 1, 0)] }
 }
 
 test "an open module's member follows its name's value both ways" {
@@ -179,4 +165,21 @@ test "an open module's member follows its name's value both ways" {
   expect table.peek_member(m, values, "a")?.value == 3
   expect table.finish()
     == Report { unused_members: [UnusedMember { module: m, member: declared("a", 3, 1) }] }
+}
+
+test "a name's value can be changed to none and back" {
+  var table = SymbolTable<Int?>.new()
+  table.declare(values, "x", 1)
+  expect table.change(values, "x", none) is some(first) and first.value == 1
+  expect table.change(values, "x", 2) is some(second) and second.value is none
+  expect table.peek(values, "x") is some(found) and found.value == 2
+}
+
+test "a value of none comes back when a scope closes" {
+  var table = SymbolTable<Int?>.new()
+  table.declare(values, "x", none)
+  table.open_block()
+  _ = table.change(values, "x", 1)
+  table.close()
+  expect table.peek(values, "x") is some(found) and found.value is none
 }

@@ -1,10 +1,9 @@
 // Handles in a program that has several tables.
 
-import scopes { Module, Namespace, SymbolTable }
+import scopes { Module, SymbolTable }
 import sim
 import tasks
-
-const values = Namespace(0)
+import ./helpers { closed_module, values }
 
 // Every call that takes a handle.
 type Call =
@@ -37,16 +36,9 @@ fn gets_answer(take table: SymbolTable<Int>, call: Call, module: Module, name: S
   }
 }
 
-fn module_with_x(edit table: SymbolTable<Int>, value: Int) -> Module {
-  module = table.open_module()
-  table.declare(values, "x", value)
-  table.close()
-  module
-}
-
 test "a handle only works in a table with its own table's number" {
   var a = SymbolTable<Int>.new(), b = SymbolTable<Int>.new(number: 4_294_967_295)
-  (from_a, from_b) = (module_with_x(edit a, 1), module_with_x(edit b, 2))
+  (from_a, from_b) = (closed_module(edit a, [("x", 1)]), closed_module(edit b, [("x", 2)]))
   expect from_a != from_b
   expect a.resolve_member(from_a, values, "x")?.value == 1
   expect b.resolve_member(from_b, values, "x")?.value == 2
@@ -67,13 +59,13 @@ test "no call answers for a handle from a table with any other number" (
 ) {
   name = if is_member { "x" } else { "y" }
   var own = SymbolTable<Int>.new(number: number)
-  for n in 0..module_counts.0 % 3 { _ = module_with_x(edit own, n) }
-  handle = module_with_x(edit own, -1)
+  for n in 0..module_counts.0 % 3 { _ = closed_module(edit own, [("x", n)]) }
+  handle = closed_module(edit own, [("x", -1)])
   expect gets_answer(own, call, handle, name)
 
   for other_number in [number ^ (u32(1) << (bit % 32)), drawn] {
     var other = SymbolTable<Int>.new(number: other_number)
-    handles = List.filled_by(module_counts.1 % 4, n => module_with_x(edit other, n))
+    handles = List.filled_by(module_counts.1 % 4, n => closed_module(edit other, [("x", n)]))
     if other_number != number {
       expect not gets_answer(other, call, handle, name) and not handles.has(handle)
     }

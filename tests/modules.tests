@@ -1,29 +1,10 @@
 // Modules and imports, as a caller sees them. model.tests tries them in random orders.
 
 import scopes {
-  AlreadyResolved, Declaration, DeferredUse, Duplicate, Meaning, Module, Namespace, NoSuchMember,
-  Report, Settled, SymbolTable, UnusedMember,
+  AlreadyResolved, Declaration, DeferredUse, Duplicate, Module, NoSuchMember, Report, SymbolTable,
+  UnusedMember,
 }
-
-const values = Namespace(0)
-const types = Namespace(1)
-
-fn declared(name: Str, value: Int, depth: Size, namespace: Namespace = values) -> Declaration<Int> {
-  Declaration { namespace, name, value, depth }
-}
-
-// Opens a module, declares these names in it, and closes it.
-fn closed_module(edit table: SymbolTable<Int>, members: [(Str, Int)]) -> Module {
-  module = table.open_module()
-  for (name, value) in members { table.declare(values, name, value) }
-  table.close()
-  module
-}
-
-// Returns each unused member's module and name.
-fn unused_members(report: Report<Int>) -> List<(Module, Text)> {
-  report.unused_members.map(each => (each.module, each.member.name))
-}
+import ./helpers { closed_module, declared, meaning, settled, types, unused_members, values }
 
 test "a module's members are its own declarations, whatever surrounds it or hides them" {
   var table = SymbolTable<Int>.new()
@@ -133,17 +114,13 @@ test "an import is an ordinary declaration of its scope, and a use of it uses th
   }
 
   table.open_function()
-  expect table.resolve(values, "c") == Meaning { value: 1, depth: 1, is_captured: true }
+  expect table.resolve(values, "c") == meaning(1, 1, is_captured: true)
   expect table.close() == Report { captures: [declared("c", 1, 1)] }
   expect table.close() == Report { unused: [declared("b", 2, 1)], escaping: [declared("c", 1, 1)] }
   expect table.peek(values, "c")?.value == 3
 
   report = table.finish()
   expect report.unused == [declared("c", 3, 0)] and unused_members(report) == [(m, "b")]
-}
-
-fn settled(site: Int, value: Int, depth: Size) -> Settled<Int> {
-  Settled { site, meaning: Meaning { value, depth, is_captured: false } }
 }
 
 test "an import answers only the uses that are deferred after it" {
@@ -211,7 +188,7 @@ test "importing all of an open module brings in its members so far" {
   table.declare(values, "b", 2)
   table.open_block()
   expect table.import_all(m) == []
-  expect table.resolve(values, "b") == Meaning { value: 2, depth: 2, is_captured: false }
+  expect table.resolve(values, "b") == meaning(2, 2)
   expect table.close() == Report {} and table.close() == Report {}
   expect unused_members(table.finish()) == [(m, "a")]
 }
@@ -248,10 +225,8 @@ test "a hoisted import answers the uses that were deferred since its scope opene
     expect table.hoist_import_all(m) == []
   }
 
-  expect table.close() == Report {
-    escaping: [declared("x", 2, 1)],
-    settled: [Settled { site: 20, meaning: Meaning { value: 2, depth: 1, is_captured: true } }],
-  }
+  expect table.close()
+    == Report { escaping: [declared("x", 2, 1)], settled: [settled(20, 2, 1, is_captured: true)] }
 
   expect table.finish() == Report { settled: [settled(10, 1, 0)] }
 }
@@ -306,12 +281,4 @@ test "a hoisted import covers its new name, and only that name can stop it" {
   expect table.hoist_import(m, values, "a", new_name: "b") succeeds
   expect table.close() == Report { settled: [settled(10, 2, 1)] }
   expect unused_members(table.finish()) == [(m, "c")]
-}
-
-test "finishing a table that's used again reports on a copy of it, as of that moment" {
-  var table = SymbolTable<Int>.new()
-  m = closed_module(edit table, [("x", 1)])
-  first = table.finish()
-  expect table.resolve_member(m, values, "x") == declared("x", 1, 1)
-  expect unused_members(first) == [(m, "x")] and table.finish() == Report {}
 }
