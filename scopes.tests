@@ -1,7 +1,7 @@
 import sim
 import tasks
 import ./name_key { Hasher }
-import ./tests/helpers { closed_module, declared, types, unused_members, values }
+import ./tests/helpers { closed_module, declared, settled, types, unused_members, values }
 
 test "an inner declaration hides an outer one until its scope closes" {
   var table = SymbolTable<Text>.new()
@@ -177,6 +177,21 @@ test "a function reports the outer names that it's still waiting for, once each"
   expect answers_of(table.finish()) == [(0, 3), (3, 3), (4, 3)]
 }
 
+test "a name that's both deferred and resolved is in both lists of captures, and escapes once" {
+  var table = SymbolTable<Int>.new()
+  table.declare(values, "x", 1)
+  table.open_function()
+  table.defer(values, "x", site: 10)
+  _ = table.resolve(values, "x")
+  expect table.close() == Report {
+    captures: [declared("x", 1, 0)],
+    deferred_captures: [DeferredUse { namespace: values, name: "x", site: 10 }],
+  }
+
+  expect table.finish()
+    == Report { settled: [settled(10, 1, 0, is_captured: true)], escaping: [declared("x", 1, 0)] }
+}
+
 test "a large scope settles its many uses in order, and leaves those that came too early" {
   var table = SymbolTable<Int>.new()
   (name_count, use_count) = (300, uses_in_cache + 300)
@@ -327,4 +342,13 @@ test "finishing a table that's used again reports on a copy of it, as of that mo
   first = table.finish()
   expect table.resolve_member(m, values, "x") == declared("x", 1, 1)
   expect unused_members(first) == [(m, "x")] and table.finish() == Report {}
+}
+
+test "a use that one finish calls undeclared can be settled by the next" {
+  var table = SymbolTable<Int>.new()
+  table.defer(values, "f", site: 10)
+  expect table.finish()
+    == Report { undeclared: [DeferredUse { namespace: values, name: "f", site: 10 }] }
+  table.hoist(values, "f", 1)
+  expect table.finish() == Report { settled: [settled(10, 1, 0)] }
 }

@@ -1,7 +1,7 @@
 // Changing a name's value, as a caller sees it. model.tests tries changes in random orders.
 
 import scopes { AlreadyResolved, Declaration, Duplicate, Report, SymbolTable, UnusedMember }
-import ./helpers { declared, meaning, settled, types, values }
+import ./helpers { closed_module, declared, meaning, settled, types, values }
 
 test "a change returns the old meaning, and touches no other name or namespace" {
   var table = SymbolTable<Int>.new()
@@ -182,4 +182,48 @@ test "a value of none comes back when a scope closes" {
   _ = table.change(values, "x", 1)
   table.close()
   expect table.peek(values, "x") is some(found) and found.value is none
+}
+
+test "a hoisted import hides a name that its scope has changed, and each keeps its own value" {
+  var table = SymbolTable<Int>.new()
+  table.declare(values, "x", 1)
+  m = closed_module(edit table, [("x", 2)])
+  table.open_block()
+  _ = table.change(values, "x", 3)
+  table.defer(values, "x", site: 10)
+  expect table.hoist_import(m, values, "x") succeeds
+  expect table.change(values, "x", 4) == meaning(2, 1)
+  expect table.close() == Report { settled: [settled(10, 4, 1)] }
+  expect table.peek(values, "x")?.value == 1 and table.peek_member(m, values, "x")?.value == 2
+  expect table.finish() == Report { unused: [declared("x", 1, 0)] }
+}
+
+test "a change to an outer scope's import ends with the inner scope, and leaves the member alone" {
+  var table = SymbolTable<Int>.new()
+  m = closed_module(edit table, [("a", 1)])
+  expect table.import_all(m) == []
+  table.open_block()
+  expect table.change(values, "a", 2) == meaning(1, 0)
+  expect table.peek(values, "a")?.value == 2 and table.peek_member(m, values, "a")?.value == 1
+  expect table.close() == Report {}
+  expect table.peek(values, "a")?.value == 1
+  expect table.finish() == Report {
+    unused_imports: [m],
+    unused_members: [UnusedMember { module: m, member: declared("a", 1, 1) }],
+  }
+}
+
+test "a copy of a table brings back its values without disturbing the original's" {
+  var table = SymbolTable<Int>.new()
+  m = table.open_module()
+  table.declare(values, "x", 1)
+  table.open_block()
+  _ = table.change(values, "x", 2)
+
+  var other = copy table
+  other.close()
+  expect other.peek(values, "x")?.value == 1 and other.peek_member(m, values, "x")?.value == 1
+  expect table.peek(values, "x")?.value == 2 and table.peek_member(m, values, "x")?.value == 2
+  table.close()
+  expect table.peek(values, "x")?.value == 1 and table.peek_member(m, values, "x")?.value == 1
 }

@@ -282,3 +282,26 @@ test "a hoisted import covers its new name, and only that name can stop it" {
   expect table.close() == Report { settled: [settled(10, 2, 1)] }
   expect unused_members(table.finish()) == [(m, "c")]
 }
+
+test "a module can hoist imports of its own members, which don't become members" {
+  var table = SymbolTable<Int>.new()
+  m = table.open_module()
+  table.declare(values, "a", 1)
+  table.defer(values, "b", site: 10)
+  expect table.hoist_import(m, values, "a", new_name: "b") succeeds
+  expect table.hoist_import_all(m) == [declared("a", 1, 1)]
+  expect table.close() == Report { settled: [settled(10, 1, 1)], unused_imports: [m] }
+  expect table.members(m) == [declared("a", 1, 1)]
+  expect table.finish() == Report {}
+}
+
+test "a resolve that found nothing neither stops a hoisted import nor uses it" {
+  var table = SymbolTable<Int>.new()
+  m = closed_module(edit table, [("f", 1)])
+  table.open_block()
+  expect table.resolve(values, "f") is none
+  expect table.hoist_import(m, values, "f") succeeds
+  expect table.close() == Report { unused: [declared("f", 1, 1)] }
+  expect table.finish()
+    == Report { unused_members: [UnusedMember { module: m, member: declared("f", 1, 1) }] }
+}
