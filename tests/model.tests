@@ -5,29 +5,25 @@ import scopes { AlreadyResolved, Duplicate, Module, Namespace, NoSuchMember, Sym
 import ../bench/project { Kind, Project }
 import ./plain { PlainTable }
 
-// A name is a number here. Neighbors have the same spelling in two namespaces. A module is counted
-// back from the newest.
-type Step =
+// A module is counted back from the newest.
+type Call =
   | open_block
   | open_function
-  | close
-  | declare(u8)
-  | hoist(u8)
-  | defer(u8)
-  | resolve(u8)
-  | peek(u8)
-  | change(u8)
   | open_module
-  | with_module(u8, ModuleStep)
+  | close
+  | declare
+  | hoist
+  | defer
+  | resolve
+  | peek
+  | change
+  | with_module(u8, ModuleCall)
 
-type ModuleStep =
-  | list
-  | peek(u8)
-  | resolve(u8)
-  | import_one(u8, u8?)
-  | import_all
-  | hoist_one(u8, u8?)
-  | hoist_all
+// An import may have a new name.
+type ModuleCall = list | peek | resolve | import_one(u8?) | import_all | hoist_one(u8?) | hoist_all
+
+// A name is a number here. Neighbors have the same spelling in two namespaces.
+type Step { call: Call, name: u8 = 0 }
 
 fn namespace_of(name: Int) -> Namespace { Namespace(u32(name % 2)) }
 
@@ -68,73 +64,10 @@ fn Pair.large() -> Pair {
   pair
 }
 
-fn Pair.take_step(edit self, step: Step) {
-  match step {
-    :open_block => @call(:open_block)
-    :open_function => @call(:open_function)
-    :close => if @plain.depth() > 0 { @call(:close) }
-    :declare(name) => @call(:declare, namespace_of(name), spelling_of(name))
-    :hoist(name) => @call(:hoist, namespace_of(name), spelling_of(name))
-    :defer(name) => @call(:defer, namespace_of(name), spelling_of(name))
-    :resolve(name) => @call(:resolve, namespace_of(name), spelling_of(name))
-    :peek(name) => {
-      (namespace, text) = (namespace_of(name), spelling_of(name))
-      expect @real.peek(namespace, text) == @plain.peek(namespace, text)
-    }
-    :change(name) => {
-      @step_count += 1
-      (namespace, text) = (namespace_of(name), spelling_of(name))
-      expect @real.change(namespace, text, @step_count)
-        == @plain.change(namespace, text, @step_count)
-    }
-    :open_module => {
-      module = @real.open_module()
-      expect not @modules.has(module)
-      @modules.push(module)
-      @plain.open_module(module)
-    }
-    :with_module(back, inner) => if not @modules.is_empty() {
-      @take_module_step(@modules[@modules.size - 1 - back % @modules.size], inner)
-    }
-  }
-}
-
-fn Pair.take_module_step(edit self, module: Module, step: ModuleStep) {
-  match step {
-    :list => expect @real.members(module) == @plain.members_of(module)
-    :peek(name) => {
-      (namespace, text) = (namespace_of(name), spelling_of(name))
-      expect @real.peek_member(module, namespace, text)
-        == @plain.peek_member(module, namespace, text)
-    }
-    :resolve(name) => {
-      (namespace, text) = (namespace_of(name), spelling_of(name))
-      expect @real.resolve_member(module, namespace, text)
-        == @plain.resolve_member(module, namespace, text)
-    }
-    :import_all => expect @real.import_all(module) == @plain.import_all(module, is_hoisted: false)
-    :hoist_all =>
-      expect @real.hoist_import_all(module) == @plain.import_all(module, is_hoisted: true)
-    :import_one(name, new_name) => {
-      (namespace, text) = (namespace_of(name), spelling_of(name))
-      new_text = new_name.map(each => spelling_of(each))
-      expect refusal_of(() => @real.import_member(module, namespace, text, new_text)) == refusal_of(
-        () => @plain.import_member(module, namespace, text, new_text, is_hoisted: false)
-      )
-    }
-    :hoist_one(name, new_name) => {
-      (namespace, text) = (namespace_of(name), spelling_of(name))
-      new_text = new_name.map(each => spelling_of(each))
-      expect refusal_of(() => @real.hoist_import(module, namespace, text, new_text)) == refusal_of(
-        () => @plain.import_member(module, namespace, text, new_text, is_hoisted: true)
-      )
-    }
-  }
-}
-
-fn Pair.call(edit self, kind: Kind, namespace: Namespace = Namespace(0), name: Str = "") {
+// Every call goes through here. One that takes no name ignores the name that it's given.
+fn Pair.call(edit self, call: Call, namespace: Namespace = Namespace(0), name: Str = "") {
   @step_count += 1
-  match kind {
+  match call {
     :open_block => {
       @real.open_block()
       @plain.open(is_function: false)
@@ -143,7 +76,13 @@ fn Pair.call(edit self, kind: Kind, namespace: Namespace = Namespace(0), name: S
       @real.open_function()
       @plain.open(is_function: true)
     }
-    :close => expect @real.close() == @plain.close()
+    :open_module => {
+      module = @real.open_module()
+      expect not @modules.has(module)
+      @modules.push(module)
+      @plain.open_module(module)
+    }
+    :close => if @plain.depth() > 0 { expect @real.close() == @plain.close() }
     :declare => expect refusal_of(() => @real.declare(namespace, name, @step_count))
       == refusal_of(() => @plain.declare(namespace, name, @step_count))
     :hoist => expect refusal_of(() => @real.hoist(namespace, name, @step_count))
@@ -153,9 +92,50 @@ fn Pair.call(edit self, kind: Kind, namespace: Namespace = Namespace(0), name: S
       @plain.defer(namespace, name, site_of(@step_count))
     }
     :resolve => expect @real.resolve(namespace, name) == @plain.resolve(namespace, name)
+    :peek => expect @real.peek(namespace, name) == @plain.peek(namespace, name)
+    :change => expect @real.change(namespace, name, @step_count)
+      == @plain.change(namespace, name, @step_count)
+    :with_module(back, inner) => if not @modules.is_empty() {
+      @call_with_module(@modules[@modules.size - 1 - back % @modules.size], inner, namespace, name)
+    }
   }
 
   expect @real.depth() == @plain.depth()
+}
+
+fn Pair.call_with_module(
+  edit self,
+  module: Module,
+  call: ModuleCall,
+  namespace: Namespace,
+  name: Str,
+) {
+  match call {
+    :list => expect @real.members(module) == @plain.members_of(module)
+    :peek => expect @real.peek_member(module, namespace, name)
+      == @plain.peek_member(module, namespace, name)
+    :resolve => expect @real.resolve_member(module, namespace, name)
+      == @plain.resolve_member(module, namespace, name)
+    :import_all => expect @real.import_all(module) == @plain.import_all(module, is_hoisted: false)
+    :hoist_all =>
+      expect @real.hoist_import_all(module) == @plain.import_all(module, is_hoisted: true)
+    :import_one(new_name) => {
+      new_text = new_name.map(each => spelling_of(each))
+      expect refusal_of(() => @real.import_member(module, namespace, name, new_text)) == refusal_of(
+        () => @plain.import_member(module, namespace, name, new_text, is_hoisted: false)
+      )
+    }
+    :hoist_one(new_name) => {
+      new_text = new_name.map(each => spelling_of(each))
+      expect refusal_of(() => @real.hoist_import(module, namespace, name, new_text)) == refusal_of(
+        () => @plain.import_member(module, namespace, name, new_text, is_hoisted: true)
+      )
+    }
+  }
+}
+
+fn Pair.take_step(edit self, step: Step) {
+  @call(step.call, namespace_of(step.name), spelling_of(step.name))
 }
 
 type Refusal =
@@ -178,49 +158,90 @@ fn refusal_of(
 }
 
 fn Pair.finish(edit self) {
-  while @plain.depth() > 0 { @take_step(:close) }
+  while @plain.depth() > 0 { @call(:close) }
   for module in @modules { expect @real.members(module) == @plain.members_of(module) }
   expect @real.finish() == @plain.close()
 }
 
 // With few names, most steps meet each other. With many, the table has to grow.
-fn random_step(edit rng: random.Rng, name_count: Int) -> Step {
-  name = u8(rng.below(name_count))
+const name_counts = [1, 4, 20, 256]
+
+fn random_name(edit rng: random.Rng, name_count: Int) -> u8 { u8(rng.below(name_count)) }
+
+fn random_call(edit rng: random.Rng) -> Call {
   match rng.below(16) {
     0 => :open_block
     1 => :open_function
     2 | 3 => :close
-    4..=6 => :declare(name)
-    7 | 8 => :hoist(name)
-    9..=11 => :defer(name)
-    12 => :peek(name)
-    else => :resolve(name)
+    4..=6 => :declare
+    7 | 8 => :hoist
+    9..=11 => :defer
+    12 => :peek
+    else => :resolve
   }
 }
 
 // The newest modules are the likeliest to be open, so half of the choices are among those.
-fn random_step_with_modules(edit rng: random.Rng, name_count: Int) -> Step {
+fn random_call_with_modules(edit rng: random.Rng, name_count: Int) -> Call {
   back = u8(rng.below(if rng.chance(0.5) { 3 } else { 256 }))
-  name = u8(rng.below(name_count))
   match rng.below(32) {
     0 | 1 => :open_module
     2 | 3 => :close
     4 => :with_module(back, :list)
-    5 => :with_module(back, :peek(name))
-    6 => :with_module(back, :resolve(name))
-    7 | 8 => :with_module(back, :import_one(name, none))
-    9 => :with_module(back, :import_one(name, u8(rng.below(name_count))))
+    5 => :with_module(back, :peek)
+    6 => :with_module(back, :resolve)
+    7 | 8 => :with_module(back, :import_one(none))
+    9 => :with_module(back, :import_one(random_name(edit rng, name_count)))
     10 | 11 => :with_module(back, :import_all)
-    else => random_step(edit rng, name_count)
+    else => random_call(edit rng)
   }
 }
 
-fn random_hoisted_import(edit rng: random.Rng, name_count: Int) -> Step {
-  (back, name) = (u8(rng.below(8)), u8(rng.below(name_count)))
+fn random_hoisted_import(edit rng: random.Rng, name_count: Int) -> Call {
+  back = u8(rng.below(8))
   match rng.below(3) {
-    0 => :with_module(back, :hoist_one(name, none))
-    1 => :with_module(back, :hoist_one(name, u8(rng.below(name_count))))
+    0 => :with_module(back, :hoist_one(none))
+    1 => :with_module(back, :hoist_one(random_name(edit rng, name_count)))
     else => :with_module(back, :hoist_all)
+  }
+}
+
+// What a long run is made of. Each round makes one call, and may add a hoisted import and a change.
+type Mix {
+  round_count: Int = 300,
+  has_modules: Bool = false,
+  hoisted_import_chance: F64 = 0.0,
+  change_chance: F64 = 0.0,
+}
+
+fn Pair.run(edit self, edit rng: random.Rng, mix: Mix, name_count: Int) {
+  for _ in 0..mix.round_count {
+    var calls: List<Call> = [
+      if mix.has_modules {
+        random_call_with_modules(edit rng, name_count)
+      } else {
+        random_call(edit rng)
+      },
+    ]
+
+    if rng.chance(mix.hoisted_import_chance) {
+      calls.push(random_hoisted_import(edit rng, name_count))
+    }
+
+    if rng.chance(mix.change_chance) { calls.push(:change) }
+    for call in calls {
+      @take_step(Step { call, name: random_name(edit rng, name_count) })
+    }
+  }
+}
+
+// Makes a run on a new pair for each count of names. If `is_large`, one of those pairs is large.
+fn compare_long_runs(seed: u64, is_large: Bool, mix: Mix) {
+  var rng = random.new(seed)
+  for name_count in name_counts {
+    var pair = if is_large and name_count == 4 { Pair.large() } else { Pair.new(seed) }
+    pair.run(edit rng, mix, name_count)
+    pair.finish()
   }
 }
 
@@ -231,70 +252,39 @@ test "any few steps agree with the plain table" (steps: List<Step>) {
 }
 
 test "long runs agree with the plain table" (seed: u64) {
-  var rng = random.new(seed)
-  for name_count in [1, 4, 20, 256] {
-    var pair = Pair.new(seed)
-    for _ in 0..400 { pair.take_step(random_step(edit rng, name_count)) }
-    pair.finish()
-  }
+  compare_long_runs(seed, is_large: false, mix: Mix { round_count: 400 })
 }
 
 test "long runs agree with the plain table once the real one is large" (seed: u64) {
   var rng = random.new(seed), pair = Pair.large()
-  for name_count in [1, 4, 20, 256] {
-    for _ in 0..300 { pair.take_step(random_step(edit rng, name_count)) }
-    while pair.plain.depth() > 0 { pair.take_step(:close) }
+  for name_count in name_counts {
+    pair.run(edit rng, Mix {}, name_count)
+    while pair.plain.depth() > 0 { pair.call(:close) }
   }
 
   pair.finish()
 }
 
 test "long runs with modules agree with the plain table" (seed: u64, is_large: Bool) {
-  var rng = random.new(seed)
-  for name_count in [1, 4, 20, 256] {
-    var pair = if is_large and name_count == 4 { Pair.large() } else { Pair.new(seed) }
-    for _ in 0..300 {
-      pair.take_step(random_step_with_modules(edit rng, name_count))
-    }
-
-    pair.finish()
-  }
+  compare_long_runs(seed, is_large, Mix { has_modules: true })
 }
 
 test "long runs with changes agree with the plain table" (seed: u64, is_large: Bool) {
-  var rng = random.new(seed)
-  for name_count in [1, 4, 20, 256] {
-    var pair = if is_large and name_count == 4 { Pair.large() } else { Pair.new(seed) }
-    for _ in 0..300 {
-      pair.take_step(random_step_with_modules(edit rng, name_count))
-      if rng.chance(0.25) { pair.take_step(:change(u8(rng.below(name_count)))) }
-    }
-
-    pair.finish()
-  }
+  compare_long_runs(seed, is_large, Mix { has_modules: true, change_chance: 0.25 })
 }
 
 test "long runs with hoisted imports agree with the plain table" (seed: u64, is_large: Bool) {
-  var rng = random.new(seed)
-  for name_count in [1, 4, 20, 256] {
-    var pair = if is_large and name_count == 4 { Pair.large() } else { Pair.new(seed) }
-    for _ in 0..250 {
-      pair.take_step(random_step_with_modules(edit rng, name_count))
-      if rng.chance(0.15) { pair.take_step(random_hoisted_import(edit rng, name_count)) }
-      if rng.chance(0.1) { pair.take_step(:change(u8(rng.below(name_count)))) }
-    }
-
-    pair.finish()
-  }
+  mix = Mix { round_count: 250, has_modules: true, hoisted_import_chance: 0.15, change_chance: 0.1 }
+  compare_long_runs(seed, is_large, mix)
 }
 
 test "a large table agrees with the plain one on an import that's hoisted over a use just before" {
   var pair = Pair.large()
-  for step in [Step.open_module, :declare(0), :close, :open_function, :open_block, :defer(0)] {
-    pair.take_step(step)
+  hoist = Call.with_module(0, each(ModuleCall.hoist_one(none), ModuleCall.hoist_all))
+  for call in [Call.open_module, :declare, :close, :open_function, :open_block, :defer, hoist] {
+    pair.take_step(Step { call })
   }
 
-  pair.take_step(:with_module(0, each(ModuleStep.hoist_one(0, none), ModuleStep.hoist_all)))
   pair.finish()
 }
 
@@ -302,9 +292,19 @@ test "a large table agrees with the plain one on a function that defers many use
   var pair = Pair.large()
   pair.call(:open_function)
   for n in 0..100 { pair.call(:defer, Namespace(0), "f{n % 40}") }
-  pair.call(each(Kind.declare, Kind.hoist), Namespace(0), "f19")
+  pair.call(each(Call.declare, Call.hoist), Namespace(0), "f19")
   pair.call(:defer, Namespace(0), "f19")
   pair.finish()
+}
+
+table call_for(kind: Kind) -> Call {
+  :open_block    => :open_block
+  :open_function => :open_function
+  :close         => :close
+  :declare       => :declare
+  :hoist         => :hoist
+  :resolve       => :resolve
+  :defer         => :defer
 }
 
 test "the benchmark's files agree with the plain table, at the top or in a block" {
@@ -312,7 +312,7 @@ test "the benchmark's files agree with the plain table, at the top or in a block
   var pair = if each(false, true) { Pair.large() } else { Pair.new(0) }
   if each(false, true) { pair.call(:open_block) }
   project.file(each(20, 150))
-    .each_token((_, kind, namespace, name) => { pair.call(kind, namespace, name) })
+    .each_token((_, kind, namespace, name) => { pair.call(call_for(kind), namespace, name) })
 
   pair.finish()
 }
