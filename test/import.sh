@@ -2,13 +2,7 @@
 # Releases a program that imports the package, with values of a type that the proofs here don't use.
 # A `proved require` on any `pub` function would make that release prove the table all over again.
 set -e
-package=$PWD
-user=$(mktemp -d)
-trap 'rm -rf "$user"' EXIT
-stet new "$user/compiler" tool empty
-cd "$user/compiler"
-stet add "$package" local/scopes
-rm -f src/*.tests
+. test/setup/importer.sh
 cat > src/main.stet <<'END'
 import local/scopes { Namespace, SymbolTable }
 

@@ -2,13 +2,7 @@
 # Releases a program that imports the package and proves proved.stet's laws for itself. They make
 # every call, so this fails if any call has a claim that only the package's own project can prove.
 set -e
-package=$PWD
-user=$(mktemp -d)
-trap 'rm -rf "$user"' EXIT
-stet new "$user/compiler" tool empty
-cd "$user/compiler"
-stet add "$package" local/scopes
-rm -f src/*.tests
+. test/setup/importer.sh
 sed -e 's|^import ./scopes|import local/scopes|' -e '/^pub type Value = /d' \
   "$package/proved.stet" > src/main.stet
 cat >> src/main.stet <<'END'

@@ -2,13 +2,7 @@
 # Runs each example in README.md from a program that imports the package, and compares what it prints
 # with the text below it.
 set -e
-package=$PWD
-user=$(mktemp -d)
-trap 'rm -rf "$user"' EXIT
-stet new "$user/compiler" tool empty
-cd "$user/compiler"
-stet add "$package" local/scopes
-rm -f src/*.tests
+. test/setup/importer.sh
 awk -v folder="$user" '
   /^```stet$/ { n++; file = folder "/" n ".example"; next }
   /^```text$/ { file = folder "/" n ".output"; next }
