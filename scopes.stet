@@ -3,6 +3,7 @@
 
 pub module
 
+part scopes/changes
 part proofs/scopes
 
 import ./deferred { Chain, DeferredUses, FunctionStart, is_since, outermost_start, uses_in_cache }
@@ -337,35 +338,6 @@ pub fn SymbolTable.close(edit self) -> ignorable Report<T> {
   @is_function = proof_only(cut_to(@is_function, @scopes.size))
   if @saved.has_any_inside(@depth()) { @restore_values() }
   report
-}
-
-// Undoes the changes to outer names of the scope that has just closed. Its own declarations have
-// gone, so each of those names is visible again.
-fn SymbolTable.restore_values(edit self) {
-  spec was_ready = (old self).is_ready_to_restore()
-
-  claim @only_set_values(old self)
-  claim if was_ready {
-    @has_restored_some(old self) and @has_right_saved_values(@depth())
-  }
-
-  while @saved.has_any_inside(@depth()) {
-    invariant @only_set_values(old self)
-    invariant if was_ready { @has_restored_some(old self) }
-
-    saved = @saved.pop()
-    namespace = Namespace(@names.namespace_of(saved.name))
-    name = @names.text_of(saved.name)
-    prove if was_ready {
-      @names.binding(saved.name).position == saved.position
-        and @declarations[saved.position].namespace == namespace
-        and @declarations[saved.position].name == name
-    }
-
-    spec before = self
-    @set_value(saved.name, namespace, name, saved.value)
-    prove if was_ready { @has_members_in_step(before) }
-  }
 }
 
 // Closes the outermost scope, once all the others have been closed. If the caller uses the table
@@ -886,69 +858,6 @@ pub fn SymbolTable.peek(self, namespace: Namespace, name: Str) -> Meaning<T>? {
   meaning_in(binding, @function.depth)
 }
 
-// Gives a new value to the declaration that `peek` finds, and returns what `peek` would have. If
-// that's none, it changes nothing. This isn't a use. If the declaration is in an outer scope, the
-// change only holds until the innermost one closes.
-pub fn SymbolTable.change(
-  edit self,
-  namespace: Namespace,
-  name: Str,
-  take value: T,
-) -> Meaning<T>? {
-  claim if (old self).is_valid() { identical(result, (old self).meaning_of(namespace, name)) }
-  claim if result is none { identical(self, old self) }
-  claim terminates
-
-  // One declaration has the new value, and so does its module's member if it's one.
-  claim if (old self).is_valid() and (old self).position_of(namespace, name) is some(at) {
-    identical(@declarations, with_value(old @declarations, at, value))
-  }
-
-  claim if result is some(found) {
-    @has_changed_member(old self, found.depth, namespace, name, value)
-  }
-
-  // It's no use: it adds no capture or deferred use, and marks no name as used or escaping.
-  claim @captures == old @captures and identical(@deferred, old @deferred)
-  claim every number: u32 {
-    binding = @names.binding(number)
-    identical(binding, Binding { ..(old @names).binding(number), value: binding.value })
-  }
-
-  number = @find(namespace, name).number
-  binding = @names.binding_of(number)
-  if binding.value is none { return none }
-
-  before = meaning_in(binding, @function.depth)
-  if before.depth < @depth() and not @saved.has(number, @depth()) {
-    @saved.push(SavedValue {
-      name: number,
-      value: before.value,
-      depth: @depth(),
-      position: binding.position,
-    })
-  }
-
-  @set_value(number, namespace, name, value)
-  before
-}
-
-// Gives a value to a visible name's declaration, and to its lasting copy if it's a member.
-inline fn SymbolTable.set_value(
-  edit self,
-  number: u32,
-  namespace: Namespace,
-  name: Str,
-  take value: T,
-) {
-  claim @has_changed_member(old self, (old @names).binding(number).depth, namespace, name, value)
-
-  edit binding = @names.binding_of(number)
-  if edit @modules is some(known) { known.change(binding.depth, namespace, name, value) }
-  @declarations = proof_only(with_value(@declarations, binding.position, value))
-  binding.value = some(value)
-}
-
 // Uses a module's member, and returns it, or none if the module has no such member yet. Wherever
 // this use is, it's no capture, and doesn't stop a later `hoist`.
 pub fn SymbolTable.resolve_member(
@@ -1089,34 +998,6 @@ spec fn SymbolTable.has_offered(
   }
 }
 
-// If the open scope at this depth is a module with this member, the member has the new value. No
-// other member has changed.
-spec fn SymbolTable.has_changed_member(
-  self,
-  before: SymbolTable<T>,
-  depth: Int,
-  namespace: Namespace,
-  name: Str,
-  value: T,
-) -> Bool {
-  every module: Module {
-    every other_space: Namespace {
-      every other: Text {
-        (now, was) =
-          (@member_of(module, other_space, other), before.member_of(module, other_space, other))
-        if @is_open_at(module, depth)
-            and other_space == namespace
-            and other == name
-            and was is some(member) {
-          identical(now, some(Declaration { ..member, value }))
-        } else {
-          identical(now, was)
-        }
-      }
-    }
-  }
-}
-
 // Whether a declaration from outside the open scope at this depth has been resolved inside it.
 pub spec fn SymbolTable.was_resolved_in(self, depth: Int, position: Int) -> Bool {
   0 <= position < min(@declarations.size, @touched_at.size)
@@ -1163,12 +1044,6 @@ spec fn SymbolTable.has_only_added(self, before: SymbolTable<T>) -> Bool {
     }
 }
 
-// What the declaration at this position will be once the scopes inside `depth` have closed.
-pub spec fn SymbolTable.declaration_at(self, position: Int, depth: Int) -> Declaration<T>? {
-  now = try @declarations.get(position)
-  Declaration { ..now, value: @saved.value_for(position, depth) else now.value }
-}
-
 // The table's declarations are just those that `inner` will have once its scopes inside `depth`
 // have closed.
 pub spec fn SymbolTable.is_outer_part_of(self, inner: SymbolTable<T>, depth: Int) -> Bool {
@@ -1178,40 +1053,6 @@ pub spec fn SymbolTable.is_outer_part_of(self, inner: SymbolTable<T>, depth: Int
         identical(some(@declarations[at]), inner.declaration_at(at, depth))
       }
   }
-}
-
-// Closing the scope at any depth up to `deepest` would bring back what it would have before.
-spec fn SymbolTable.keeps_outer_values_of(self, before: SymbolTable<T>, deepest: Int) -> Bool {
-  every depth in 0..deepest {
-    every at in 0..before.declarations.size {
-      if before.declarations[at].depth <= depth {
-        identical(@declaration_at(at, depth), before.declaration_at(at, depth))
-      }
-    }
-  }
-}
-
-// No member is new, and those of closed modules are as they were. Each member that was the same as
-// its open declaration still is.
-spec fn SymbolTable.has_members_in_step(self, before: SymbolTable<T>) -> Bool {
-  every module: Module {
-    every namespace: Namespace {
-      every name: Text {
-        (now, was) =
-          (@member_of(module, namespace, name), before.member_of(module, namespace, name))
-        identical(now, was) or (was is not none and any depth: Int { @is_open_at(module, depth) })
-      }
-    }
-  }
-    and every module: Module {
-      every at in 0..min(@declarations.size, before.declarations.size) {
-        was = before.declarations[at]
-        if @is_open_at(module, was.depth)
-            and identical(before.member_of(module, was.namespace, was.name), some(was)) {
-          identical(@member_of(module, was.namespace, was.name), some(@declarations[at]))
-        }
-      }
-    }
 }
 
 spec fn SymbolTable.is_declared_here(self, namespace: Namespace, name: Str) -> Bool {

@@ -164,52 +164,8 @@ spec fn SymbolTable.only_undid(self, before: SymbolTable<T>) -> Bool {
     and @names.hasher == before.names.hasher
 }
 
-// Giving back values only changes bindings, declarations, members and what's saved.
-spec fn SymbolTable.only_set_values(self, before: SymbolTable<T>) -> Bool {
-  identical(self, SymbolTable {
-    ..before,
-    names: @names,
-    declarations: @declarations,
-    modules: @modules,
-    saved: @saved,
-  })
-    and @names.hasher == before.names.hasher
-    and @declarations.size == before.declarations.size
-    and (every at in 0..@declarations.size {
-      identical(@declarations[at], Declaration {
-        ..before.declarations[at],
-        value: @declarations[at].value,
-      })
-    })
-    and if before.modules is some(earlier) {
-      @modules is some(known) and known.has_only_new_values(earlier)
-    } else {
-      @modules is none
-    }
-}
-
-// A scope has closed, and all that's left is to give back the values that it saved.
-spec fn SymbolTable.is_ready_to_restore(self) -> Bool {
-  @has_right_bindings()
-    and @has_right_saved_values(@depth() + 1)
-    and (every each in @declarations { each.depth <= @depth() })
-    and if @modules is some(known) { known.is_valid(@depth()) }
-}
-
-// A scope has closed, and some of the values that it saved have been given back.
-spec fn SymbolTable.has_restored_some(self, before: SymbolTable<T>) -> Bool {
-  @has_right_bindings()
-    and @has_right_saved_values(@depth() + 1)
-    and @keeps_outer_values_of(before, @depth() + 1)
-    and @has_members_in_step(before)
-}
-
 spec fn cut_to<Item: Exact>(items: [Item], size: Size) -> [Item] { items[..min(size, items.size)] }
 
 spec fn with_time(times: [Time], at: Int, time: Time) -> [Time] {
   if 0 <= at < times.size { times.with_item_at(at, time) } else { times }
-}
-
-spec fn with_value<T: Copy + Owned>(all: [Declaration<T>], at: Int, value: T) -> [Declaration<T>] {
-  if 0 <= at < all.size { all.with_item_at(at, Declaration { ..all[at], value }) } else { all }
 }
