@@ -4,6 +4,8 @@
 pub module
 
 part scopes/changes
+part scopes/members
+part scopes/imports
 part proofs/scopes
 
 import ./deferred { Chain, DeferredUses, FunctionStart, is_since, outermost_start, uses_in_cache }
@@ -21,10 +23,6 @@ pub type Namespace = distinct u32
 // scopes around the one that declares it, so it's 0 in the outermost.
 pub data Declaration<T: Copy + Owned> { namespace: Namespace, name: Text, value: T, depth: Size }
 
-// A handle to a module. It's good in the table that gave it. Every call that takes one panics in a
-// table with a different number.
-pub type Module = modules.Module
-
 // What a use of a name refers to. It's captured if the use is in a function and the declaration is
 // outside that function.
 pub data Meaning<T: Copy + Owned> { value: T, depth: Size, is_captured: Bool }
@@ -34,9 +32,6 @@ pub data DeferredUse { namespace: Namespace, name: Text, site: Int }
 
 // The answer to the deferred use at `site`.
 pub data Settled<T: Copy + Owned> { site: Int, meaning: Meaning<T> }
-
-// A member of `module` that nothing used, by any route.
-pub data UnusedMember<T: Copy + Owned> { module: Module, member: Declaration<T> }
 
 // What a scope reports as it closes.
 pub data Report<T: Copy + Owned> {
@@ -86,13 +81,6 @@ AlreadyResolved<T> is Shown {
   fn text(self) -> Text {
     "{@outer.name} has already been used in this scope with its outer meaning"
   }
-}
-
-// The module has no such member, or none so far if it's still open.
-pub data NoSuchMember { module: Module, namespace: Namespace, name: Text }
-
-NoSuchMember is Shown {
-  fn text(self) -> Text { "the module has no member named {@name}" }
 }
 
 // The stack has one of these for each declaration. `name` is a number in the table of names, and
@@ -276,40 +264,6 @@ pub fn SymbolTable.open_function(edit self) {
   }
 }
 
-// Opens a block whose own declarations are its members. The handle reaches them from anywhere, both
-// while it's open and after it has closed.
-pub fn SymbolTable.open_module(edit self) -> Module {
-  claim @depth() == (old self).depth() + 1
-  claim @is_function == old @is_function + [false]
-  claim terminates
-
-  // The module is a new one, and has no members yet.
-  claim @has_opened(result) and not (old self).has_opened(result)
-  claim if (old self).is_valid() { result.is_from(@number) }
-  claim if (old self).is_valid() {
-    every namespace: Namespace {
-      every name: Text { @member_of(result, namespace, name) is none }
-    }
-  }
-
-  claim if (old self).is_valid() {
-    every module: Module {
-      every depth: Int {
-        @is_open_at(module, depth)
-          == ((old self).is_open_at(module, depth) or (module == result and depth == @depth()))
-      }
-    }
-  }
-
-  @open_block()
-  if @modules is none { @modules = Box.of(Modules.new(@names.hasher, @number)) }
-  @known_modules().enter(@depth())
-}
-
-inline fn SymbolTable.known_modules(self) -> edit Modules<T> {
-  (@modules else panic("this table has opened no module")).value
-}
-
 fn SymbolTable.innermost(self) -> Scope { @scopes.last() else outermost }
 
 // Closes the innermost scope, which can't be the outermost one. The outer names that it changed get
@@ -357,29 +311,6 @@ pub fn SymbolTable.finish(take self) -> Report<T> {
   report.undeclared =
     @deferred.all_waiting(@names, (name, site) => deferred_use(@names, name, site))
   report
-}
-
-// Tells the modules which of the innermost scope's declarations were used, and returns its
-// `unused_imports`. This comes just before `leave`, so that a table without modules doesn't have to
-// ask about each declaration.
-fn SymbolTable.leave_modules(edit self) -> List<Module> {
-  claim identical(self, SymbolTable { ..old self, names: @names, modules: @modules })
-  claim @names.hasher == old @names.hasher
-  claim if (old self).has_right_bindings() { @has_right_bindings() }
-
-  (depth, first) = (@depth(), @innermost().first_undo)
-  edit known = @modules else return []
-  known.leave(depth, first, link => {
-    invariant if (old self).has_right_bindings() { @has_right_bindings() }
-
-    undo = @stack[link.position]
-    is_used = @names.binding_of(undo.name).is_used
-      or is_since(@names.newest_use_of(undo.name), undo.first_deferred)
-
-    // This keeps it out of the scope's list of unused names, where only a single import belongs.
-    if link.origin is not :imported { @names.binding_of(undo.name).is_used = true }
-    is_used
-  })
 }
 
 inline fn SymbolTable.leave(edit self, scope: Scope, edit report: Report<T>) {
@@ -564,173 +495,6 @@ pub fn SymbolTable.hoist(edit self, namespace: Namespace, name: Str, take value:
   @link_uses()
 }
 
-// If the innermost scope is a module, makes a member of the declaration that's about to be bound.
-inline fn SymbolTable.offer_member(edit self, namespace: Namespace, name: Str, value: T) {
-  if @modules?.open_at(@depth()) is some(module_number) {
-    @known_modules()
-      .add(module_number, Declaration { namespace, name, value, depth: @depth() }, @stack.size)
-  }
-}
-
-// Declares a module's member in the innermost scope, under `new_name` if there's one. This isn't a
-// use of the member, but a use of the import is.
-pub fn SymbolTable.import_member(
-  edit self,
-  module: Module,
-  namespace: Namespace,
-  name: Str,
-  new_name: Str? = none,
-) fails NoSuchMember | Duplicate<T> {
-  spec member = (old self).member_of(module, namespace, name)
-
-  claim if (old self).is_valid() { module.is_from(@number) }
-  claim (fails NoSuchMember(_)) == (member is none)
-  claim if (old self).is_valid() and member is not none {
-    fails == (old self).is_declared_here(namespace, new_name else name)
-  }
-
-  claim if (old self).is_valid() and fails Duplicate(refusal) {
-    identical(some(refusal.earlier), (old self).visible(namespace, new_name else name))
-  }
-
-  claim if succeeds {
-    member is some(found) and @has_added(old self, namespace, new_name else name, found.value)
-  }
-
-  claim if fails { identical(self, old self) }
-  claim terminates
-
-  number = @known_modules().find(module, namespace, name)
-    else fail NoSuchMember { module, namespace, name }
-  @bind_import(number, namespace, new_name else name, :imported, is_hoisted: false)
-}
-
-// Imports as `import_member` does, but for the whole of the innermost scope, including the uses
-// that have been deferred since it opened.
-pub fn SymbolTable.hoist_import(
-  edit self,
-  module: Module,
-  namespace: Namespace,
-  name: Str,
-  new_name: Str? = none,
-) fails NoSuchMember | Duplicate<T> | AlreadyResolved<T> {
-  spec member = (old self).member_of(module, namespace, name)
-
-  claim if (old self).is_valid() { module.is_from(@number) }
-  claim (fails NoSuchMember(_)) == (member is none)
-  claim if (old self).is_valid() and member is not none {
-    (fails Duplicate(_)) == (old self).is_declared_here(namespace, new_name else name)
-      and (fails AlreadyResolved(_)) == (old self).has_outer_answer(namespace, new_name else name)
-  }
-
-  claim if (old self).is_valid() and fails Duplicate(refusal) {
-    identical(some(refusal.earlier), (old self).visible(namespace, new_name else name))
-  }
-
-  claim if (old self).is_valid() and fails AlreadyResolved(refusal) {
-    identical(some(refusal.outer), (old self).visible(namespace, new_name else name))
-  }
-
-  claim if succeeds {
-    member is some(found) and @has_added(old self, namespace, new_name else name, found.value)
-  }
-
-  claim if fails { identical(self, old self) }
-  claim terminates
-
-  number = @known_modules().find(module, namespace, name)
-    else fail NoSuchMember { module, namespace, name }
-  _ = @place_to_hoist(namespace, new_name else name)
-  @bind_import(number, namespace, new_name else name, :imported, is_hoisted: true)
-}
-
-// Imports each member that the module has now, in order. It skips any name that the innermost scope
-// already has, and returns the earlier declaration of each.
-pub fn SymbolTable.import_all(edit self, module: Module) -> List<Declaration<T>> {
-  claim if (old self).is_valid() { module.is_from(@number) }
-  claim @has_only_added(old self)
-  claim terminates
-
-  @import_each(module, is_hoisted: false)
-}
-
-// Imports as `import_all` does, but for the whole of the innermost scope. It also skips any name
-// that `hoist` would refuse as already resolved, and returns its outer declaration among the
-// others.
-pub fn SymbolTable.hoist_import_all(edit self, module: Module) -> List<Declaration<T>> {
-  claim if (old self).is_valid() { module.is_from(@number) }
-  claim @has_only_added(old self)
-  claim terminates
-
-  @import_each(module, is_hoisted: true)
-}
-
-inline fn SymbolTable.import_each(
-  edit self,
-  module: Module,
-  is_hoisted: Bool,
-) -> List<Declaration<T>> {
-  numbers = copy @known_modules().numbers_of(module)
-  origin = @known_modules().add_bulk_import(module, @depth())
-  var skipped = List<Declaration<T>>()
-  for number in numbers {
-    invariant @has_only_added(old self) and @names.hasher == old @names.hasher
-    invariant @keeps_members_of(old self)
-    invariant @scopes == old @scopes and @is_function == old @is_function
-    invariant if (old self).is_valid() {
-      @is_valid() and (old @touched_at).is_prefix_of(@touched_at)
-    }
-
-    member = @known_modules().declaration(number)
-    {
-      if is_hoisted { _ = @place_to_hoist(member.namespace, member.name) }
-      @bind_import(number, member.namespace, member.name, origin, is_hoisted)
-    } catch e {
-      skipped.push(match e {
-        Duplicate(duplicate) => duplicate.earlier
-        AlreadyResolved(resolved) => resolved.outer
-      })
-    }
-  }
-
-  skipped
-}
-
-// If it's hoisted, the caller has seen that `place_to_hoist` accepts the name.
-fn SymbolTable.bind_import(
-  edit self,
-  member: Size,
-  namespace: Namespace,
-  name: Str,
-  origin: Origin,
-  is_hoisted: Bool,
-) fails Duplicate<T> {
-  claim if (old self).is_valid() {
-    @is_valid() and fails == (old self).is_declared_here(namespace, name)
-  }
-
-  claim if (old self).is_valid() and fails Duplicate(refusal) {
-    identical(some(refusal.earlier), (old self).visible(namespace, name))
-  }
-
-  claim if fails { identical(self, old self) }
-  claim if succeeds {
-    @has_added(old self, namespace, name, (old self).known_modules().value_of(member))
-  }
-
-  claim @keeps_members_of(old self)
-  claim if succeeds { @touched_at == old @touched_at + [@now] }
-  claim @names.hasher == old @names.hasher
-    and @scopes == old @scopes
-    and @is_function == old @is_function
-
-  place = @place_to_declare(namespace, name)
-  @known_modules().add_link(Link { position: @stack.size, member, origin })
-  first_deferred = if is_hoisted { @innermost().first_deferred } else { @deferred.count() }
-  @bind(place, name, @known_modules().value_of(member), first_deferred)
-  if is_hoisted { @link_uses() }
-}
-
 inline fn SymbolTable.find(self, namespace: Namespace, name: Str) -> Place {
   claim @names.is_place_of(@names.id_for(u32(namespace), name), result)
   claim @names.id_for(u32(namespace), name) == NameId.of(result.key, name)
@@ -858,45 +622,6 @@ pub fn SymbolTable.peek(self, namespace: Namespace, name: Str) -> Meaning<T>? {
   meaning_in(binding, @function.depth)
 }
 
-// Uses a module's member, and returns it, or none if the module has no such member yet. Wherever
-// this use is, it's no capture, and doesn't stop a later `hoist`.
-pub fn SymbolTable.resolve_member(
-  edit self,
-  module: Module,
-  namespace: Namespace,
-  name: Str,
-) -> Declaration<T>? {
-  claim if (old self).is_valid() { module.is_from(@number) }
-  claim identical(result, (old self).member_of(module, namespace, name))
-  claim terminates
-
-  number = try @known_modules().find(module, namespace, name)
-  @known_modules().mark_used(number)
-  @known_modules().declaration(number)
-}
-
-// Returns what `resolve_member` would, without counting as a use.
-pub fn SymbolTable.peek_member(
-  self,
-  module: Module,
-  namespace: Namespace,
-  name: Str,
-) -> Declaration<T>? {
-  claim if @is_valid() { module.is_from(@number) }
-  claim identical(result, @member_of(module, namespace, name))
-  claim terminates
-
-  @known_modules().declaration(try @known_modules().find(module, namespace, name))
-}
-
-// Returns a module's members so far, in order of declaration. This uses none of them.
-pub fn SymbolTable.members(self, module: Module) -> List<Declaration<T>> {
-  claim if @is_valid() { module.is_from(@number) }
-  claim terminates
-
-  @known_modules().numbers_of(module).map(number => @known_modules().declaration(number))
-}
-
 // Returns what the binding means to a use whose innermost function is at this depth.
 inline fn meaning_in<T: Copy + Owned>(binding: Binding<T>, function_depth: u32) -> Meaning<T> {
   Meaning {
@@ -952,52 +677,6 @@ pub spec fn SymbolTable.meaning_of(self, namespace: Namespace, name: Str) -> Mea
   }
 }
 
-// What `peek_member` and `resolve_member` return.
-pub spec fn SymbolTable.member_of(
-  self,
-  module: Module,
-  namespace: Namespace,
-  name: Str,
-) -> Declaration<T>? {
-  (try @modules).member_of(module, namespace, name)
-}
-
-pub spec fn SymbolTable.has_opened(self, module: Module) -> Bool {
-  @modules is some(known) and known.has(module)
-}
-
-// Whether the module is the open scope at this depth.
-pub spec fn SymbolTable.is_open_at(self, module: Module, depth: Int) -> Bool {
-  @modules is some(known) and known.is_open_at(module, depth)
-}
-
-// If the innermost scope is a module, it has this new member. No other member has changed.
-spec fn SymbolTable.has_offered(
-  self,
-  before: SymbolTable<T>,
-  namespace: Namespace,
-  name: Str,
-  value: T,
-) -> Bool {
-  every module: Module {
-    every other_space: Namespace {
-      every other: Text {
-        if @is_open_at(module, @depth()) and other_space == namespace and other == name {
-          identical(
-            @member_of(module, other_space, other),
-            some(Declaration { namespace, name, value, depth: @depth() }),
-          )
-        } else {
-          identical(
-            @member_of(module, other_space, other),
-            before.member_of(module, other_space, other),
-          )
-        }
-      }
-    }
-  }
-}
-
 // Whether a declaration from outside the open scope at this depth has been resolved inside it.
 pub spec fn SymbolTable.was_resolved_in(self, depth: Int, position: Int) -> Bool {
   0 <= position < min(@declarations.size, @touched_at.size)
@@ -1033,15 +712,6 @@ spec fn SymbolTable.has_added(
       @declarations,
       before.declarations + [Declaration { namespace, name, value, depth: @depth() }],
     )
-}
-
-// The table has what it had before, and anything new is in its innermost scope.
-spec fn SymbolTable.has_only_added(self, before: SymbolTable<T>) -> Bool {
-  before.declarations.size <= @declarations.size
-    and identical(@declarations[..before.declarations.size], before.declarations)
-    and every at in before.declarations.size..@declarations.size {
-      @declarations[at].depth == @depth()
-    }
 }
 
 // The table's declarations are just those that `inner` will have once its scopes inside `depth`

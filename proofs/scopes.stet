@@ -14,14 +14,6 @@ pub spec fn SymbolTable.is_valid(self) -> Bool {
     }
 }
 
-spec fn SymbolTable.keeps_members_of(self, before: SymbolTable<T>) -> Bool {
-  if before.modules is some(earlier) {
-    @modules is some(known) and known.keeps_members_of(earlier)
-  } else {
-    @modules is none
-  }
-}
-
 // Whether this is the binding of a name's newest declaration before `end`, or blank if it has none.
 spec fn SymbolTable.is_newest(self, binding: Binding<T>, number: u32, end: Int) -> Bool {
   at = binding.position

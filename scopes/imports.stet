@@ -1,0 +1,189 @@
+// Importing a module's members. An import is an ordinary declaration, with a Link (modules.stet) by
+// which a use of it reaches the member.
+
+part of scopes
+
+// The module has no such member, or none so far if it's still open.
+pub data NoSuchMember { module: Module, namespace: Namespace, name: Text }
+
+NoSuchMember is Shown {
+  fn text(self) -> Text { "the module has no member named {@name}" }
+}
+
+// Declares a module's member in the innermost scope, under `new_name` if there's one. This isn't a
+// use of the member, but a use of the import is.
+pub fn SymbolTable.import_member(
+  edit self,
+  module: Module,
+  namespace: Namespace,
+  name: Str,
+  new_name: Str? = none,
+) fails NoSuchMember | Duplicate<T> {
+  spec member = (old self).member_of(module, namespace, name)
+
+  claim if (old self).is_valid() { module.is_from(@number) }
+  claim (fails NoSuchMember(_)) == (member is none)
+  claim if (old self).is_valid() and member is not none {
+    fails == (old self).is_declared_here(namespace, new_name else name)
+  }
+
+  claim if (old self).is_valid() and fails Duplicate(refusal) {
+    identical(some(refusal.earlier), (old self).visible(namespace, new_name else name))
+  }
+
+  claim if succeeds {
+    member is some(found) and @has_added(old self, namespace, new_name else name, found.value)
+  }
+
+  claim if fails { identical(self, old self) }
+  claim terminates
+
+  number = @known_modules().find(module, namespace, name)
+    else fail NoSuchMember { module, namespace, name }
+  @bind_import(number, namespace, new_name else name, :imported, is_hoisted: false)
+}
+
+// Imports as `import_member` does, but for the whole of the innermost scope, including the uses
+// that have been deferred since it opened.
+pub fn SymbolTable.hoist_import(
+  edit self,
+  module: Module,
+  namespace: Namespace,
+  name: Str,
+  new_name: Str? = none,
+) fails NoSuchMember | Duplicate<T> | AlreadyResolved<T> {
+  spec member = (old self).member_of(module, namespace, name)
+
+  claim if (old self).is_valid() { module.is_from(@number) }
+  claim (fails NoSuchMember(_)) == (member is none)
+  claim if (old self).is_valid() and member is not none {
+    (fails Duplicate(_)) == (old self).is_declared_here(namespace, new_name else name)
+      and (fails AlreadyResolved(_)) == (old self).has_outer_answer(namespace, new_name else name)
+  }
+
+  claim if (old self).is_valid() and fails Duplicate(refusal) {
+    identical(some(refusal.earlier), (old self).visible(namespace, new_name else name))
+  }
+
+  claim if (old self).is_valid() and fails AlreadyResolved(refusal) {
+    identical(some(refusal.outer), (old self).visible(namespace, new_name else name))
+  }
+
+  claim if succeeds {
+    member is some(found) and @has_added(old self, namespace, new_name else name, found.value)
+  }
+
+  claim if fails { identical(self, old self) }
+  claim terminates
+
+  number = @known_modules().find(module, namespace, name)
+    else fail NoSuchMember { module, namespace, name }
+  _ = @place_to_hoist(namespace, new_name else name)
+  @bind_import(number, namespace, new_name else name, :imported, is_hoisted: true)
+}
+
+// Imports each member that the module has now, in order. It skips any name that the innermost scope
+// already has, and returns the earlier declaration of each.
+pub fn SymbolTable.import_all(edit self, module: Module) -> List<Declaration<T>> {
+  claim if (old self).is_valid() { module.is_from(@number) }
+  claim @has_only_added(old self)
+  claim terminates
+
+  @import_each(module, is_hoisted: false)
+}
+
+// Imports as `import_all` does, but for the whole of the innermost scope. It also skips any name
+// that `hoist` would refuse as already resolved, and returns its outer declaration among the
+// others.
+pub fn SymbolTable.hoist_import_all(edit self, module: Module) -> List<Declaration<T>> {
+  claim if (old self).is_valid() { module.is_from(@number) }
+  claim @has_only_added(old self)
+  claim terminates
+
+  @import_each(module, is_hoisted: true)
+}
+
+inline fn SymbolTable.import_each(
+  edit self,
+  module: Module,
+  is_hoisted: Bool,
+) -> List<Declaration<T>> {
+  numbers = copy @known_modules().numbers_of(module)
+  origin = @known_modules().add_bulk_import(module, @depth())
+  var skipped = List<Declaration<T>>()
+  for number in numbers {
+    invariant @has_only_added(old self) and @names.hasher == old @names.hasher
+    invariant @keeps_members_of(old self)
+    invariant @scopes == old @scopes and @is_function == old @is_function
+    invariant if (old self).is_valid() {
+      @is_valid() and (old @touched_at).is_prefix_of(@touched_at)
+    }
+
+    member = @known_modules().declaration(number)
+    {
+      if is_hoisted { _ = @place_to_hoist(member.namespace, member.name) }
+      @bind_import(number, member.namespace, member.name, origin, is_hoisted)
+    } catch e {
+      skipped.push(match e {
+        Duplicate(duplicate) => duplicate.earlier
+        AlreadyResolved(resolved) => resolved.outer
+      })
+    }
+  }
+
+  skipped
+}
+
+// If it's hoisted, the caller has seen that `place_to_hoist` accepts the name.
+fn SymbolTable.bind_import(
+  edit self,
+  member: Size,
+  namespace: Namespace,
+  name: Str,
+  origin: Origin,
+  is_hoisted: Bool,
+) fails Duplicate<T> {
+  claim if (old self).is_valid() {
+    @is_valid() and fails == (old self).is_declared_here(namespace, name)
+  }
+
+  claim if (old self).is_valid() and fails Duplicate(refusal) {
+    identical(some(refusal.earlier), (old self).visible(namespace, name))
+  }
+
+  claim if fails { identical(self, old self) }
+  claim if succeeds {
+    @has_added(old self, namespace, name, (old self).known_modules().value_of(member))
+  }
+
+  claim @keeps_members_of(old self)
+  claim if succeeds { @touched_at == old @touched_at + [@now] }
+  claim @names.hasher == old @names.hasher
+    and @scopes == old @scopes
+    and @is_function == old @is_function
+
+  place = @place_to_declare(namespace, name)
+  @known_modules().add_link(Link { position: @stack.size, member, origin })
+  first_deferred = if is_hoisted { @innermost().first_deferred } else { @deferred.count() }
+  @bind(place, name, @known_modules().value_of(member), first_deferred)
+  if is_hoisted { @link_uses() }
+}
+
+// Claims are written in these terms.
+
+// The table has what it had before, and anything new is in its innermost scope.
+spec fn SymbolTable.has_only_added(self, before: SymbolTable<T>) -> Bool {
+  before.declarations.size <= @declarations.size
+    and identical(@declarations[..before.declarations.size], before.declarations)
+    and every at in before.declarations.size..@declarations.size {
+      @declarations[at].depth == @depth()
+    }
+}
+
+spec fn SymbolTable.keeps_members_of(self, before: SymbolTable<T>) -> Bool {
+  if before.modules is some(earlier) {
+    @modules is some(known) and known.keeps_members_of(earlier)
+  } else {
+    @modules is none
+  }
+}
