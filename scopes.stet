@@ -6,6 +6,8 @@ pub module
 part scopes/changes
 part scopes/members
 part scopes/imports
+part scopes/blocks
+part scopes/functions
 part proofs/scopes
 
 import ./deferred { Chain, DeferredUses, FunctionStart, is_since, outermost_start, uses_in_cache }
@@ -33,40 +35,6 @@ pub data DeferredUse { namespace: Namespace, name: Text, site: Int }
 // The answer to the deferred use at `site`.
 pub data Settled<T: Copy + Owned> { site: Int, meaning: Meaning<T> }
 
-// What a scope reports as it closes.
-pub data Report<T: Copy + Owned> {
-  // The scope's declarations that nothing used, in the order that they were made. It never has a
-  // module's members, since a use of one may still come, or the names from `import_all`.
-  unused: List<Declaration<T>> = [],
-
-  // The module of each `import_all` in the scope that brought in no name that was then used, in
-  // order.
-  unused_imports: List<Module> = [],
-
-  // The scope's declarations that a function inside it captured, in the same order.
-  escaping: List<Declaration<T>> = [],
-
-  // For a function, the outer declarations that were resolved inside it, even in a nested function.
-  // Each is listed once, in the order of first use.
-  captures: List<Declaration<T>> = [],
-
-  // For a function, the first deferred use of each name that it left unanswered. Those names can
-  // only come from outside it, and a later report settles each of these sites or finds it
-  // undeclared.
-  deferred_captures: List<DeferredUse> = [],
-
-  // The deferred uses that refer to the scope's declarations, in order of declaration and then of
-  // use.
-  settled: List<Settled<T>> = [],
-
-  // For the outermost scope, the deferred uses that refer to nothing, in order.
-  undeclared: List<DeferredUse> = [],
-
-  // For the outermost scope, the members that nothing used, in the order that their modules opened
-  // and then in order of declaration.
-  unused_members: List<UnusedMember<T>> = [],
-}
-
 // The scope has already declared this name.
 pub data Duplicate<T: Copy + Owned> { earlier: Declaration<T> }
 
@@ -87,24 +55,6 @@ AlreadyResolved<T> is Shown {
 // `hidden` is the position of the binding that it had before. The declaration covers the deferred
 // uses from `first_deferred` on, unless an inner one settles them first.
 type Undo { name: u32, hidden: u32, first_deferred: u32 }
-
-// An open scope owns each stack from its position there up to where the next scope's part begins.
-type Scope { opened_at: Time, first_undo: u32, first_hidden: u32, first_deferred: u32 }
-
-// An open function owns captures in the same way. The outermost scope counts as a function.
-// `declared` has the bit of each name that the function or its blocks have declared.
-type Function {
-  opened_at: Time,
-  depth: u32,
-  first_capture: Size,
-  deferred: FunctionStart,
-  declared: u64 = 0,
-}
-
-// A function's first use of an outer name, and when its binding had last been touched until then.
-type Capture { name: u32, used_before: Time }
-
-const outermost = Scope { opened_at: 1, first_undo: 0, first_hidden: 1, first_deferred: 0 }
 
 // T is what a name means to the caller. Each answer has a copy of it, so keep it small, such as an
 // index into your own list of declarations.
@@ -227,223 +177,6 @@ pub fn SymbolTable.new(seed: u64 = 0, number: u32 = 0) -> SymbolTable<T> {
 
 // Returns how many scopes are open inside the outermost one.
 pub fn SymbolTable.depth(self) -> Size { @scopes.size }
-
-pub fn SymbolTable.open_block(edit self) {
-  claim @depth() == (old self).depth() + 1
-  claim @is_function == old @is_function + [false]
-  claim terminates
-
-  // A depth is kept in 32 bits, and the last of those numbers is reserved.
-  if @depth() + 1 >= nothing { panic("too many scopes are open") }
-
-  @now += 1
-  @is_function = proof_only(@is_function + [false])
-  @scopes.push(Scope {
-    opened_at: @now,
-    first_undo: u32(@stack.size),
-    first_hidden: u32(@hidden.size),
-    first_deferred: @deferred.count(),
-  })
-}
-
-// Opens a scope that's also a function boundary, so that it captures the outer names that it uses.
-pub fn SymbolTable.open_function(edit self) {
-  claim @depth() == (old self).depth() + 1
-  claim @is_function == old @is_function + [true]
-  claim terminates
-
-  @link_uses()
-  @open_block()
-  @is_function = proof_only(@is_function.with_item_at(@is_function.size - 1, true))
-  @outer_functions.push(@function)
-  @function = Function {
-    opened_at: @now,
-    depth: u32(@depth()),
-    first_capture: @captures.size,
-    deferred: @deferred.function_start(),
-  }
-}
-
-fn SymbolTable.innermost(self) -> Scope { @scopes.last() else outermost }
-
-// Closes the innermost scope, which can't be the outermost one. The outer names that it changed get
-// back their values, though its report still has the changed ones.
-pub fn SymbolTable.close(edit self) -> ignorable Report<T> {
-  require @depth() > 0
-  claim @depth() == (old self).depth() - 1
-
-  // It removes the innermost scope's declarations, and no others, and undoes that scope's changes.
-  claim if (old self).is_valid() { @is_outer_part_of(old self, @depth()) }
-  claim if (old self).is_valid() { @has_members_in_step(old self) }
-  claim if (old self).is_valid() { @is_function == (old @is_function)[..@depth()] }
-  claim if (old self).is_valid() {
-    every module: Module {
-      every depth: Int {
-        @is_open_at(module, depth) == ((old self).is_open_at(module, depth) and depth <= @depth())
-      }
-    }
-  }
-
-  var report = Report<T> {}
-  if @modules is not none { report.unused_imports = @leave_modules() }
-  scope = @scopes.pop() else never
-  @leave(scope, edit report)
-  if scope.opened_at == @function.opened_at { @leave_function(edit report) }
-  @is_function = proof_only(cut_to(@is_function, @scopes.size))
-  if @saved.has_any_inside(@depth()) { @restore_values() }
-  report
-}
-
-// Closes the outermost scope, once all the others have been closed. If the caller uses the table
-// again, this reports on a copy of it, as of this moment.
-pub fn SymbolTable.finish(take self) -> Report<T> {
-  require @depth() == 0
-
-  // This report is the largest, and memory is at its peak while it's made.
-  @names.end_lookups()
-  var report = Report<T> {}
-  if @modules is not none {
-    report.unused_imports = @leave_modules()
-    report.unused_members = @known_modules().unused()
-  }
-
-  @leave(outermost, edit report)
-  report.undeclared =
-    @deferred.all_waiting(@names, (name, site) => deferred_use(@names, name, site))
-  report
-}
-
-inline fn SymbolTable.leave(edit self, scope: Scope, edit report: Report<T>) {
-  claim @names.hasher == old @names.hasher
-  claim identical(self, SymbolTable {
-    ..old self,
-    names: @names,
-    stack: @stack,
-    hidden: @hidden,
-    deferred: @deferred,
-    declarations: @declarations,
-    touched_at: @touched_at,
-  })
-
-  claim if (old self).is_undone_to(scope, scope.first_undo) {
-    @has_right_bindings()
-      and @stack == (old @stack)[..scope.first_undo]
-      and identical(@declarations, (old @declarations)[..scope.first_undo])
-      and @touched_at == (old @touched_at)[..scope.first_undo]
-      and @hidden.size == scope.first_hidden
-  }
-
-  if @stack.size - scope.first_undo < batch_size {
-    @undo(scope, scope.first_undo, @stack.size, edit report)
-  } else {
-    @undo_in_batches(scope, edit report)
-  }
-
-  @stack.truncate(scope.first_undo)
-  @hidden.truncate(scope.first_hidden)
-  @declarations = proof_only(cut_to(@declarations, scope.first_undo))
-  @touched_at = proof_only(cut_to(@touched_at, scope.first_undo))
-}
-
-const batch_size = 128
-
-// Undoes a large scope's declarations. Their deferred uses are likely to be far apart in memory, so
-// those of a whole batch are fetched together.
-fn SymbolTable.undo_in_batches(edit self, scope: Scope, edit report: Report<T>) {
-  spec was_ready = (old self).is_undone_to(scope, scope.first_undo)
-
-  claim @only_undid(old self)
-  claim if was_ready { @is_undone_to(scope, @stack.size) }
-
-  use_count = Int(@deferred.count() - scope.first_deferred)
-
-  // These are guesses that save copying the lists as they grow. Room that isn't used isn't touched.
-  count = @stack.size - scope.first_undo
-  report.settled.reserve_exact(min(use_count, count * 8))
-  report.escaping.reserve_exact(count)
-
-  var chains = List<Chain>()
-  spec var done = Int(scope.first_undo)
-  for start in Int(scope.first_undo)..@stack.size by batch_size {
-    // Each batch begins where the last one ended.
-    invariant if was_ready {
-      done == min(start, @stack.size) and @is_undone_to(scope, done)
-    }
-
-    end = min(start + batch_size, @stack.size)
-    if use_count > uses_in_cache {
-      for undo in @stack[start..end] {
-        chains.push(Chain { link: @names.newest_use_of(undo.name), first: undo.first_deferred })
-      }
-
-      @deferred.preload(edit chains)
-    }
-
-    @undo(scope, start, end, edit report)
-    spec done = end
-  }
-}
-
-// Reports the declarations in part of the stack, and gives their names back what they hid. A scope
-// has each name only once, so this can go in the report's order. Only proofs read `_scope`.
-inline fn SymbolTable.undo(edit self, _scope: Scope, from: Size, to: Size, edit report: Report<T>) {
-  spec was_ready = (old self).is_undone_to(_scope, from)
-
-  claim @only_undid(old self)
-  claim if was_ready { @is_undone_to(_scope, to) }
-
-  for done, undo in @stack[from..to] {
-    invariant if was_ready { @is_undone_to(_scope, from + done) }
-
-    var binding =
-      replace(edit @names.binding_of(undo.name), replace(edit @hidden[undo.hidden], Binding {}))
-    if is_since(@names.newest_use_of(undo.name), undo.first_deferred) {
-      start = report.settled.size
-      @deferred.settle(edit @names.newest_use_of(undo.name), undo.first_deferred, use => {
-        meaning = meaning_in(binding, use.function_depth)
-        binding.is_escaping = binding.is_escaping | meaning.is_captured
-        report.settled.push(Settled { site: use.site, meaning })
-      })
-
-      report.settled[start..].reverse()
-      binding.is_used = true
-    }
-
-    if not binding.is_used { report.unused.push(declaration(@names, undo.name, binding)) }
-    if binding.is_escaping {
-      report.escaping.push(declaration(@names, undo.name, binding))
-    }
-  }
-}
-
-// Reports the innermost function's captures. The function around it inherits those that are outside
-// it too, unless it has them already. Doing that here keeps a lookup from visiting each function.
-fn SymbolTable.leave_function(edit self, edit report: Report<T>) {
-  claim old @outer_functions == @outer_functions + [@function]
-  claim if (old self).has_right_bindings() { @has_right_bindings() }
-
-  @link_uses()
-  outer = @outer_functions.pop() else panic("a function is open")
-  closing = replace(edit @function, outer)
-
-  var kept = closing.first_capture
-  report.captures = List.filled_by(@captures.size - closing.first_capture, n => {
-    invariant if (old self).has_right_bindings() { @has_right_bindings() }
-
-    capture = @captures[closing.first_capture + n]
-    @captures[kept] = capture
-    kept += Int(capture.used_before < outer.opened_at)
-    @names.binding_of(capture.name).is_escaping = true
-    @declaration_of(capture.name)
-  })
-
-  @captures.truncate(kept)
-  report.deferred_captures = @deferred.leave_function(
-    closing.deferred,
-    if outer.depth > 0 { outer.deferred } else { none },
-    (name, site) => deferred_use(@names, name, site),
-  )
-}
 
 // Gives a name a meaning from here to the end of the innermost scope.
 pub fn SymbolTable.declare(edit self, namespace: Namespace, name: Str, take value: T)
@@ -712,17 +445,6 @@ spec fn SymbolTable.has_added(
       @declarations,
       before.declarations + [Declaration { namespace, name, value, depth: @depth() }],
     )
-}
-
-// The table's declarations are just those that `inner` will have once its scopes inside `depth`
-// have closed.
-pub spec fn SymbolTable.is_outer_part_of(self, inner: SymbolTable<T>, depth: Int) -> Bool {
-  @declarations.size <= inner.declarations.size and every at in 0..inner.declarations.size {
-    (at < @declarations.size) == (inner.declarations[at].depth <= depth)
-      and if at < @declarations.size {
-        identical(some(@declarations[at]), inner.declaration_at(at, depth))
-      }
-  }
 }
 
 spec fn SymbolTable.is_declared_here(self, namespace: Namespace, name: Str) -> Bool {

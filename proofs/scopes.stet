@@ -135,29 +135,6 @@ spec fn SymbolTable.has_right_saved_values(self, depth: Int) -> Bool {
   }) and @saved.is_in_order()
 }
 
-// A scope is closing, and its declarations before `next` have given back what they hid.
-spec fn SymbolTable.is_undone_to(self, scope: Scope, next: Int) -> Bool {
-  first = Int(scope.first_undo)
-  @has_right_stack()
-    and @divides_stacks(scope)
-    and first <= next <= @stack.size
-    and (every at in first..@stack.size { @declarations[at].depth == @scopes.size + 1 })
-    and (every at in 0..@stack.size { first <= at < next or @keeps_hidden(at) })
-    and every number: u32 {
-      at = @names.binding(number).position
-      @is_newest(@names.binding(number), number, first)
-        or (next <= at < @stack.size and @stack[at].name == number)
-    }
-}
-
-// Undoing declarations only changes bindings and deferred uses.
-spec fn SymbolTable.only_undid(self, before: SymbolTable<T>) -> Bool {
-  identical(self, SymbolTable { ..before, names: @names, hidden: @hidden, deferred: @deferred })
-    and @names.hasher == before.names.hasher
-}
-
-spec fn cut_to<Item: Exact>(items: [Item], size: Size) -> [Item] { items[..min(size, items.size)] }
-
 spec fn with_time(times: [Time], at: Int, time: Time) -> [Time] {
   if 0 <= at < times.size { times.with_item_at(at, time) } else { times }
 }
