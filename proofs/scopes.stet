@@ -1,4 +1,5 @@
-// How a SymbolTable's stacks and bindings stand for its plain list of declarations.
+// What makes a SymbolTable valid: how its stacks and bindings stand for its plain list of
+// declarations. This has only `is_valid` and its pieces.
 
 part of scopes
 
@@ -133,8 +134,4 @@ spec fn SymbolTable.has_right_saved_values(self, depth: Int) -> Bool {
         @stack[later].name != saved.name or @declarations[later].depth >= saved.depth
       }
   }) and @saved.is_in_order()
-}
-
-spec fn with_time(times: [Time], at: Int, time: Time) -> [Time] {
-  if 0 <= at < times.size { times.with_item_at(at, time) } else { times }
 }

@@ -1,0 +1,144 @@
+// Declaring a name in the innermost scope, either from here on or for the whole of it.
+
+part of scopes
+
+// The scope has already declared this name.
+pub data Duplicate<T: Copy + Owned> { earlier: Declaration<T> }
+
+Duplicate<T> is Shown {
+  fn text(self) -> Text { "{@earlier.name} is already declared in this scope" }
+}
+
+// Hoisting the name would change the meaning of a use that `resolve` has answered with `outer`.
+pub data AlreadyResolved<T: Copy + Owned> { outer: Declaration<T> }
+
+AlreadyResolved<T> is Shown {
+  fn text(self) -> Text {
+    "{@outer.name} has already been used in this scope with its outer meaning"
+  }
+}
+
+// The stack has one of these for each declaration. `name` is a number in the table of names, and
+// `hidden` is the position of the binding that it had before. The declaration covers the deferred
+// uses from `first_deferred` on, unless an inner one settles them first.
+type Undo { name: u32, hidden: u32, first_deferred: u32 }
+
+// Gives a name a meaning from here to the end of the innermost scope.
+pub fn SymbolTable.declare(edit self, namespace: Namespace, name: Str, take value: T)
+    fails Duplicate<T> {
+  claim if (old self).is_valid() { fails == (old self).is_declared_here(namespace, name) }
+  claim if fails { identical(self, old self) }
+  claim if (old self).is_valid() and fails Duplicate(refusal) {
+    identical(some(refusal.earlier), (old self).visible(namespace, name))
+  }
+
+  claim if succeeds { @has_added(old self, namespace, name, value) }
+  claim if (old self).is_valid() and succeeds { @has_offered(old self, namespace, name, value) }
+  claim terminates
+
+  place = @place_to_declare(namespace, name)
+  @offer_member(namespace, name, value)
+  @bind(place, name, value, @deferred.count())
+}
+
+// Gives a name a meaning in the whole of the innermost scope, including the uses that have been
+// deferred since it opened.
+pub fn SymbolTable.hoist(edit self, namespace: Namespace, name: Str, take value: T)
+    fails Duplicate<T> | AlreadyResolved<T> {
+  claim if (old self).is_valid() {
+    (fails Duplicate(_)) == (old self).is_declared_here(namespace, name)
+  }
+
+  claim if fails { identical(self, old self) }
+  claim if (old self).is_valid() and fails Duplicate(refusal) {
+    identical(some(refusal.earlier), (old self).visible(namespace, name))
+  }
+
+  claim if succeeds { @has_added(old self, namespace, name, value) }
+  claim if (old self).is_valid() and succeeds { @has_offered(old self, namespace, name, value) }
+  claim terminates
+
+  // It refuses any other name only if `resolve` has answered for it since this scope opened.
+  claim if (old self).is_valid() {
+    (fails AlreadyResolved(_)) == (old self).has_outer_answer(namespace, name)
+  }
+
+  claim if (old self).is_valid() and fails AlreadyResolved(refusal) {
+    identical(some(refusal.outer), (old self).visible(namespace, name))
+  }
+
+  place = @place_to_hoist(namespace, name)
+  @offer_member(namespace, name, value)
+  @bind(place, name, value, @innermost().first_deferred)
+  @link_uses()
+}
+
+inline fn SymbolTable.place_to_declare(self, namespace: Namespace, name: Str) -> Place {
+  place = @find(namespace, name)
+  if @names.binding_of(place.number).depth == @depth() {
+    fail Duplicate { earlier: @declaration_of(place.number) }
+  }
+
+  place
+}
+
+inline fn SymbolTable.place_to_hoist(self, namespace: Namespace, name: Str) -> Place {
+  place = @place_to_declare(namespace, name)
+  if @names.binding_of(place.number).last_touched >= @innermost().opened_at {
+    fail AlreadyResolved { outer: @declaration_of(place.number) }
+  }
+
+  place
+}
+
+inline fn SymbolTable.bind(edit self, place: Place, name: Str, take value: T, first_deferred: u32) {
+  spec namespace = Namespace(place.key.namespace)
+
+  proved require @names.is_place_of(NameId.of(place.key, name), place)
+  proved require NameId.of(place.key, name) == @names.id_for(u32(namespace), name)
+  proved require @names.binding(place.number).depth != @depth()
+  claim if (old self).is_valid() { @is_valid() }
+  claim @has_added(old self, namespace, name, value) and @names.hasher == old @names.hasher
+  claim @touched_at == old @touched_at + [@now]
+
+  @function.declared |= place.key.bit()
+  number = @names.add(place, name)
+  @touched_at = proof_only(@touched_at + [@now])
+  @declarations =
+    proof_only(@declarations + [Declaration { namespace, name, value, depth: @depth() }])
+  hidden = replace(edit @names.binding_of(number), Binding {
+    value,
+    last_touched: @now,
+    depth: u32(@depth()),
+    position: proof_only(@stack.size),
+  })
+
+  is_hiding = hidden.depth != nothing
+  @stack.push(Undo { name: number, hidden: u32(@hidden.size) * u32(is_hiding), first_deferred })
+  push_if(edit @hidden, hidden, is_hiding)
+}
+
+// Claims are written in these terms.
+
+spec fn SymbolTable.is_declared_here(self, namespace: Namespace, name: Str) -> Bool {
+  @visible(namespace, name) is some(found) and found.depth == @depth()
+}
+
+spec fn SymbolTable.has_outer_answer(self, namespace: Namespace, name: Str) -> Bool {
+  @position_of(namespace, name) is some(position) and @was_resolved_in(@depth(), position)
+}
+
+// The table has what it had before, and this declaration in its innermost scope.
+spec fn SymbolTable.has_added(
+  self,
+  before: SymbolTable<T>,
+  namespace: Namespace,
+  name: Str,
+  value: T,
+) -> Bool {
+  @depth() == before.depth()
+    and identical(
+      @declarations,
+      before.declarations + [Declaration { namespace, name, value, depth: @depth() }],
+    )
+}

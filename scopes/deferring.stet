@@ -1,0 +1,45 @@
+// Using a name that may be declared later. The use waits in DeferredUses (deferred.stet), until
+// `undo` settles it as the scope of its declaration closes.
+
+part of scopes
+
+// A use that was passed to `defer`.
+pub data DeferredUse { namespace: Namespace, name: Text, site: Int }
+
+// The answer to the deferred use at `site`.
+pub data Settled<T: Copy + Owned> { site: Int, meaning: Meaning<T> }
+
+// Uses a name that may be hoisted later. The answer is in the report of the scope that declares it,
+// or else in the `undeclared` list from `finish`. `site` is any number by which you'll know this
+// use.
+pub fn SymbolTable.defer(edit self, namespace: Namespace, name: Str, site: Int) {
+  claim terminates
+
+  // In a large table, the lookup is put off if nothing in this function can settle the use. Only a
+  // name that the function has declared could, or one that it hoists later, and hoisting sees to
+  // that.
+  if @names.is_large() and @function.depth > 0 and is_short(name) {
+    key = short_key(u32(namespace), name)
+    if @function.declared & key.bit() == 0 {
+      return @deferred.add_unlinked(edit @names, key, site, @function.depth, @function.deferred)
+    }
+  }
+
+  @link_uses()
+  number = @names.add(@names.find(u32(namespace), name), name)
+  @deferred.add(edit @names, number, site, @function.depth, @function.deferred)
+}
+
+inline fn SymbolTable.link_uses(edit self) {
+  claim if (old self).has_right_bindings() { @has_right_bindings() }
+
+  @deferred.link(edit @names, @function.deferred)
+}
+
+inline fn deferred_use<T: Owned>(names: NameTable<T>, number: u32, site: Int) -> DeferredUse {
+  DeferredUse {
+    namespace: Namespace(names.namespace_of(number)),
+    name: names.text_of(number),
+    site,
+  }
+}
