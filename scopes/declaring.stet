@@ -18,6 +18,14 @@ AlreadyResolved<T> is Shown {
   }
 }
 
+// How much of its scope a declaration covers. A hoisted one covers the uses deferred before it too.
+type Coverage = from_here | whole_scope
+
+// Where a name goes that the innermost scope has accepted, and what it was accepted to cover. Every
+// declaration or import gets one from `vacancy_to_declare` or `vacancy_to_hoist`, which refuse
+// before anything has changed, and then gives it to `bind`.
+type Vacancy { place: Place, coverage: Coverage }
+
 // The stack has one of these for each declaration. `name` is a number in the table of names, and
 // `hidden` is the position of the binding that it had before. The declaration covers the deferred
 // uses from `first_deferred` on, unless an inner one settles them first.
@@ -36,9 +44,9 @@ pub fn SymbolTable.declare(edit self, namespace: Namespace, name: Str, take valu
   claim if (old self).is_valid() and succeeds { @has_offered(old self, namespace, name, value) }
   claim terminates
 
-  place = @place_to_declare(namespace, name)
+  vacancy = @vacancy_to_declare(namespace, name)
   @offer_member(namespace, name, value)
-  @bind(place, name, value, @deferred.count())
+  @bind(vacancy, name, value)
 }
 
 // Gives a name a meaning in the whole of the innermost scope, including the uses that have been
@@ -67,42 +75,44 @@ pub fn SymbolTable.hoist(edit self, namespace: Namespace, name: Str, take value:
     identical(some(refusal.outer), (old self).visible(namespace, name))
   }
 
-  place = @place_to_hoist(namespace, name)
+  vacancy = @vacancy_to_hoist(namespace, name)
   @offer_member(namespace, name, value)
-  @bind(place, name, value, @innermost().first_deferred)
-  @link_uses()
+  @bind(vacancy, name, value)
 }
 
-inline fn SymbolTable.place_to_declare(self, namespace: Namespace, name: Str) -> Place {
+inline fn SymbolTable.vacancy_to_declare(self, namespace: Namespace, name: Str) -> Vacancy {
   place = @find(namespace, name)
   if @names.binding_of(place.number).depth == @depth() {
     fail Duplicate { earlier: @declaration_of(place.number) }
   }
 
-  place
+  Vacancy { place, coverage: :from_here }
 }
 
-inline fn SymbolTable.place_to_hoist(self, namespace: Namespace, name: Str) -> Place {
-  place = @place_to_declare(namespace, name)
+inline fn SymbolTable.vacancy_to_hoist(self, namespace: Namespace, name: Str) -> Vacancy {
+  place = @vacancy_to_declare(namespace, name).place
   if @names.binding_of(place.number).last_touched >= @innermost().opened_at {
     fail AlreadyResolved { outer: @declaration_of(place.number) }
   }
 
-  place
+  Vacancy { place, coverage: :whole_scope }
 }
 
-inline fn SymbolTable.bind(edit self, place: Place, name: Str, take value: T, first_deferred: u32) {
-  spec namespace = Namespace(place.key.namespace)
+inline fn SymbolTable.bind(edit self, vacancy: Vacancy, name: Str, take value: T) {
+  spec namespace = Namespace(vacancy.place.key.namespace)
 
-  proved require @names.is_place_of(NameId.of(place.key, name), place)
-  proved require NameId.of(place.key, name) == @names.id_for(u32(namespace), name)
-  proved require @names.binding(place.number).depth != @depth()
+  proved require @is_vacant(vacancy.place, name)
   claim if (old self).is_valid() { @is_valid() }
   claim @has_added(old self, namespace, name, value) and @names.hasher == old @names.hasher
   claim @touched_at == old @touched_at + [@now]
 
-  @function.declared |= place.key.bit()
-  number = @names.add(place, name)
+  first_deferred = match vacancy.coverage {
+    :from_here => @deferred.count()
+    :whole_scope => @innermost().first_deferred
+  }
+
+  @function.declared |= vacancy.place.key.bit()
+  number = @names.add(vacancy.place, name)
   @touched_at = proof_only(@touched_at + [@now])
   @declarations =
     proof_only(@declarations + [Declaration { namespace, name, value, depth: @depth() }])
@@ -116,9 +126,17 @@ inline fn SymbolTable.bind(edit self, place: Place, name: Str, take value: T, fi
   is_hiding = hidden.depth != nothing
   @stack.push(Undo { name: number, hidden: u32(@hidden.size) * u32(is_hiding), first_deferred })
   push_if(edit @hidden, hidden, is_hiding)
+  if vacancy.coverage is :whole_scope { @link_uses() }
 }
 
 // Claims are written in these terms.
+
+// Whether this is the name's place, and the innermost scope hasn't declared it.
+spec fn SymbolTable.is_vacant(self, place: Place, name: Str) -> Bool {
+  @names.is_place_of(NameId.of(place.key, name), place)
+    and NameId.of(place.key, name) == @names.id_for(place.key.namespace, name)
+    and @names.binding(place.number).depth != @depth()
+}
 
 spec fn SymbolTable.is_declared_here(self, namespace: Namespace, name: Str) -> Bool {
   @visible(namespace, name) is some(found) and found.depth == @depth()

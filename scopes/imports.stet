@@ -40,7 +40,8 @@ pub fn SymbolTable.import_member(
 
   number = @known_modules().find(module, namespace, name)
     else fail NoSuchMember { module, namespace, name }
-  @bind_import(number, namespace, new_name else name, :imported, is_hoisted: false)
+  vacancy = @vacancy_to_declare(namespace, new_name else name)
+  @bind_import(vacancy, new_name else name, number, :imported)
 }
 
 // Imports as `import_member` does, but for the whole of the innermost scope, including the uses
@@ -78,8 +79,8 @@ pub fn SymbolTable.hoist_import(
 
   number = @known_modules().find(module, namespace, name)
     else fail NoSuchMember { module, namespace, name }
-  _ = @place_to_hoist(namespace, new_name else name)
-  @bind_import(number, namespace, new_name else name, :imported, is_hoisted: true)
+  vacancy = @vacancy_to_hoist(namespace, new_name else name)
+  @bind_import(vacancy, new_name else name, number, :imported)
 }
 
 // Imports each member that the module has now, in order. It skips any name that the innermost scope
@@ -89,7 +90,7 @@ pub fn SymbolTable.import_all(edit self, module: Module) -> List<Declaration<T>>
   claim @has_only_added(old self)
   claim terminates
 
-  @import_each(module, is_hoisted: false)
+  @import_each(module, :from_here)
 }
 
 // Imports as `import_all` does, but for the whole of the innermost scope. It also skips any name
@@ -100,13 +101,13 @@ pub fn SymbolTable.hoist_import_all(edit self, module: Module) -> List<Declarati
   claim @has_only_added(old self)
   claim terminates
 
-  @import_each(module, is_hoisted: true)
+  @import_each(module, :whole_scope)
 }
 
 inline fn SymbolTable.import_each(
   edit self,
   module: Module,
-  is_hoisted: Bool,
+  coverage: Coverage,
 ) -> List<Declaration<T>> {
   numbers = copy @known_modules().numbers_of(module)
   origin = @known_modules().add_bulk_import(module, @depth())
@@ -120,53 +121,44 @@ inline fn SymbolTable.import_each(
     }
 
     member = @known_modules().declaration(number)
-    {
-      if is_hoisted { _ = @place_to_hoist(member.namespace, member.name) }
-      @bind_import(number, member.namespace, member.name, origin, is_hoisted)
+    vacancy = match coverage {
+      :from_here => @vacancy_to_declare(member.namespace, member.name)
+      :whole_scope => @vacancy_to_hoist(member.namespace, member.name)
     } catch e {
       skipped.push(match e {
         Duplicate(duplicate) => duplicate.earlier
         AlreadyResolved(resolved) => resolved.outer
       })
+
+      continue
     }
+
+    @bind_import(vacancy, member.name, number, origin)
   }
 
   skipped
 }
 
-// If it's hoisted, the caller has seen that `place_to_hoist` accepts the name.
-fn SymbolTable.bind_import(
+inline fn SymbolTable.bind_import(
   edit self,
-  member: Size,
-  namespace: Namespace,
+  vacancy: Vacancy,
   name: Str,
+  member: Size,
   origin: Origin,
-  is_hoisted: Bool,
-) fails Duplicate<T> {
-  claim if (old self).is_valid() {
-    @is_valid() and fails == (old self).is_declared_here(namespace, name)
-  }
+) {
+  spec namespace = Namespace(vacancy.place.key.namespace)
 
-  claim if (old self).is_valid() and fails Duplicate(refusal) {
-    identical(some(refusal.earlier), (old self).visible(namespace, name))
-  }
-
-  claim if fails { identical(self, old self) }
-  claim if succeeds {
-    @has_added(old self, namespace, name, (old self).known_modules().value_of(member))
-  }
-
+  proved require @is_vacant(vacancy.place, name)
+  claim if (old self).is_valid() { @is_valid() }
+  claim @has_added(old self, namespace, name, (old self).known_modules().value_of(member))
   claim @keeps_members_of(old self)
-  claim if succeeds { @touched_at == old @touched_at + [@now] }
+  claim @touched_at == old @touched_at + [@now]
   claim @names.hasher == old @names.hasher
     and @scopes == old @scopes
     and @is_function == old @is_function
 
-  place = @place_to_declare(namespace, name)
   @known_modules().add_link(Link { position: @stack.size, member, origin })
-  first_deferred = if is_hoisted { @innermost().first_deferred } else { @deferred.count() }
-  @bind(place, name, @known_modules().value_of(member), first_deferred)
-  if is_hoisted { @link_uses() }
+  @bind(vacancy, name, @known_modules().value_of(member))
 }
 
 // Claims are written in these terms.
