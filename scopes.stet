@@ -19,7 +19,7 @@ part scopes/imports    // import_member, hoist_import, import_all, hoist_import_
 part proofs/scopes
 
 import ./deferred { Chain, DeferredUses, FunctionStart, is_since, outermost_start, uses_in_cache }
-import ./modules { Link, Modules, Origin }
+import ./modules { Link, MemberNumber, Modules, Origin }
 import ./name_key { Hasher, is_short, short_key }
 import ./name_table { Binding, NameId, NameTable, Place, Time, nothing }
 import ./push_if { push_if }
@@ -38,7 +38,7 @@ pub data Declaration<T: Copy + Owned> { namespace: Namespace, name: Text, value:
 //
 // `hidden[0]` always has no value, and is what a declaration hides if it hides nothing.
 pub type SymbolTable<T: Copy + Owned> {
-  number: u32,
+  table_number: u32,
   names: NameTable<T>,
   stack: List<Undo> = [],
   hidden: List<Binding<T>> = [Binding {}],
@@ -133,7 +133,7 @@ pub type SymbolTable<T: Copy + Owned> {
 
   // A table keeps its seed and its number.
   claim every pub method {
-    @names.hasher == old @names.hasher and @number == old @number
+    @names.hasher == old @names.hasher and @table_number == old @table_number
   }
 
 // Returns a table whose outermost scope is open. If the names come from someone who might choose
@@ -142,10 +142,10 @@ pub type SymbolTable<T: Copy + Owned> {
 pub fn SymbolTable.new(seed: u64 = 0, number: u32 = 0) -> SymbolTable<T> {
   claim result.depth() == 0
   claim result.is_valid() and result.declarations.is_empty()
-  claim result.names.hasher == Hasher.new(seed) and result.number == number
+  claim result.names.hasher == Hasher.new(seed) and result.table_number == number
 
   SymbolTable {
-    number,
+    table_number: number,
     names: NameTable.new(seed),
     deferred: DeferredUses.new(),
     saved: SavedValues.new(),

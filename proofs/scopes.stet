@@ -11,7 +11,7 @@ pub spec fn SymbolTable.is_valid(self) -> Bool {
     and @has_right_saved_values(@scopes.size)
     and @hidden.size <= @stack.size + 1
     and if @modules is some(known) {
-      known.is_valid(@scopes.size) and known.table_number == @number
+      known.is_valid(@scopes.size) and known.table_number == @table_number
     }
 }
 

@@ -21,7 +21,7 @@ pub fn SymbolTable.import_member(
 ) fails NoSuchMember | Duplicate<T> {
   spec member = (old self).member_of(module, namespace, name)
 
-  claim if (old self).is_valid() { module.is_from(@number) }
+  claim if (old self).is_valid() { module.is_from(@table_number) }
   claim (fails NoSuchMember(_)) == (member is none)
   claim if (old self).is_valid() and member is not none {
     fails == (old self).is_declared_here(namespace, new_name else name)
@@ -38,10 +38,10 @@ pub fn SymbolTable.import_member(
   claim if fails { identical(self, old self) }
   claim terminates
 
-  number = @known_modules().find(module, namespace, name)
+  member_number = @known_modules().find(module, namespace, name)
     else fail NoSuchMember { module, namespace, name }
   vacancy = @vacancy_to_declare(namespace, new_name else name)
-  @bind_import(vacancy, new_name else name, number, :imported)
+  @bind_import(vacancy, new_name else name, member_number, :imported)
 }
 
 // Imports as `import_member` does, but for the whole of the innermost scope, including the uses
@@ -55,7 +55,7 @@ pub fn SymbolTable.hoist_import(
 ) fails NoSuchMember | Duplicate<T> | AlreadyResolved<T> {
   spec member = (old self).member_of(module, namespace, name)
 
-  claim if (old self).is_valid() { module.is_from(@number) }
+  claim if (old self).is_valid() { module.is_from(@table_number) }
   claim (fails NoSuchMember(_)) == (member is none)
   claim if (old self).is_valid() and member is not none {
     (fails Duplicate(_)) == (old self).is_declared_here(namespace, new_name else name)
@@ -77,16 +77,16 @@ pub fn SymbolTable.hoist_import(
   claim if fails { identical(self, old self) }
   claim terminates
 
-  number = @known_modules().find(module, namespace, name)
+  member_number = @known_modules().find(module, namespace, name)
     else fail NoSuchMember { module, namespace, name }
   vacancy = @vacancy_to_hoist(namespace, new_name else name)
-  @bind_import(vacancy, new_name else name, number, :imported)
+  @bind_import(vacancy, new_name else name, member_number, :imported)
 }
 
 // Imports each member that the module has now, in order. It skips any name that the innermost scope
 // already has, and returns the earlier declaration of each.
 pub fn SymbolTable.import_all(edit self, module: Module) -> List<Declaration<T>> {
-  claim if (old self).is_valid() { module.is_from(@number) }
+  claim if (old self).is_valid() { module.is_from(@table_number) }
   claim @has_only_added(old self)
   claim terminates
 
@@ -97,7 +97,7 @@ pub fn SymbolTable.import_all(edit self, module: Module) -> List<Declaration<T>>
 // that `hoist` would refuse as already resolved, and returns its outer declaration among the
 // others.
 pub fn SymbolTable.hoist_import_all(edit self, module: Module) -> List<Declaration<T>> {
-  claim if (old self).is_valid() { module.is_from(@number) }
+  claim if (old self).is_valid() { module.is_from(@table_number) }
   claim @has_only_added(old self)
   claim terminates
 
@@ -109,10 +109,10 @@ inline fn SymbolTable.import_each(
   module: Module,
   coverage: Coverage,
 ) -> List<Declaration<T>> {
-  numbers = copy @known_modules().numbers_of(module)
+  member_numbers = copy @known_modules().member_numbers_of(module)
   origin = @known_modules().add_bulk_import(module, @depth())
   var skipped = List<Declaration<T>>()
-  for number in numbers {
+  for member_number in member_numbers {
     invariant @has_only_added(old self) and @names.hasher == old @names.hasher
     invariant @keeps_members_of(old self)
     invariant @scopes == old @scopes and @is_function == old @is_function
@@ -120,7 +120,7 @@ inline fn SymbolTable.import_each(
       @is_valid() and (old @touched_at).is_prefix_of(@touched_at)
     }
 
-    member = @known_modules().declaration(number)
+    member = @known_modules().declaration(member_number)
     vacancy = match coverage {
       :from_here => @vacancy_to_declare(member.namespace, member.name)
       :whole_scope => @vacancy_to_hoist(member.namespace, member.name)
@@ -133,7 +133,7 @@ inline fn SymbolTable.import_each(
       continue
     }
 
-    @bind_import(vacancy, member.name, number, origin)
+    @bind_import(vacancy, member.name, member_number, origin)
   }
 
   skipped
@@ -143,22 +143,22 @@ inline fn SymbolTable.bind_import(
   edit self,
   vacancy: Vacancy,
   name: Str,
-  member: Size,
+  member_number: MemberNumber,
   origin: Origin,
 ) {
   spec namespace = Namespace(vacancy.place.key.namespace)
 
   proved require @is_vacant(vacancy.place, name)
   claim if (old self).is_valid() { @is_valid() }
-  claim @has_added(old self, namespace, name, (old self).known_modules().value_of(member))
+  claim @has_added(old self, namespace, name, (old self).known_modules().value_of(member_number))
   claim @keeps_members_of(old self)
   claim @touched_at == old @touched_at + [@now]
   claim @names.hasher == old @names.hasher
     and @scopes == old @scopes
     and @is_function == old @is_function
 
-  @known_modules().add_link(Link { position: @stack.size, member, origin })
-  @bind(vacancy, name, @known_modules().value_of(member))
+  @known_modules().add_link(Link { position: @stack.size, member_number, origin })
+  @bind(vacancy, name, @known_modules().value_of(member_number))
 }
 
 // Claims are written in these terms.

@@ -18,7 +18,7 @@ pub fn SymbolTable.open_module(edit self) -> Module {
 
   // The module is a new one, and has no members yet.
   claim @has_opened(result) and not (old self).has_opened(result)
-  claim if (old self).is_valid() { result.is_from(@number) }
+  claim if (old self).is_valid() { result.is_from(@table_number) }
   claim if (old self).is_valid() {
     every namespace: Namespace {
       every name: Text { @member_of(result, namespace, name) is none }
@@ -35,7 +35,7 @@ pub fn SymbolTable.open_module(edit self) -> Module {
   }
 
   @open_block()
-  if @modules is none { @modules = Box.of(Modules.new(@names.hasher, @number)) }
+  if @modules is none { @modules = Box.of(Modules.new(@names.hasher, @table_number)) }
   @known_modules().enter(@depth())
 }
 
@@ -59,13 +59,13 @@ pub fn SymbolTable.resolve_member(
   namespace: Namespace,
   name: Str,
 ) -> Declaration<T>? {
-  claim if (old self).is_valid() { module.is_from(@number) }
+  claim if (old self).is_valid() { module.is_from(@table_number) }
   claim identical(result, (old self).member_of(module, namespace, name))
   claim terminates
 
-  number = try @known_modules().find(module, namespace, name)
-  @known_modules().mark_used(number)
-  @known_modules().declaration(number)
+  member_number = try @known_modules().find(module, namespace, name)
+  @known_modules().mark_used(member_number)
+  @known_modules().declaration(member_number)
 }
 
 // Returns what `resolve_member` would, without counting as a use.
@@ -75,7 +75,7 @@ pub fn SymbolTable.peek_member(
   namespace: Namespace,
   name: Str,
 ) -> Declaration<T>? {
-  claim if @is_valid() { module.is_from(@number) }
+  claim if @is_valid() { module.is_from(@table_number) }
   claim identical(result, @member_of(module, namespace, name))
   claim terminates
 
@@ -84,10 +84,12 @@ pub fn SymbolTable.peek_member(
 
 // Returns a module's members so far, in order of declaration. This uses none of them.
 pub fn SymbolTable.members(self, module: Module) -> List<Declaration<T>> {
-  claim if @is_valid() { module.is_from(@number) }
+  claim if @is_valid() { module.is_from(@table_number) }
   claim terminates
 
-  @known_modules().numbers_of(module).map(number => @known_modules().declaration(number))
+  @known_modules()
+    .member_numbers_of(module)
+    .map(member_number => @known_modules().declaration(member_number))
 }
 
 // Tells the modules which of the innermost scope's declarations were used, and returns its
