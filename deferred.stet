@@ -5,17 +5,16 @@
 // that chain. A use stays where it is however many scopes close around it.
 
 import ./name_key { NameKey }
-import ./name_table { NameTable, nothing }
+import ./name_table { NameNumber, NameTable, UseNumber, nothing }
 import ./push_if { push_if }
 
 // `function_depth` is the depth of the innermost function around the use, or `nothing` once it's
 // settled. A table keeps all of its uses, so they leave out the name, which their chain tells.
-pub type Use { pub readonly site: Int, pub readonly function_depth: u32, previous: u32 }
+pub type Use { pub readonly site: Int, pub readonly function_depth: u32, previous: UseNumber }
 
 fn Use.is_waiting(self) -> Bool { @function_depth != nothing }
 
-// The number of a use, and that of its name.
-type NamedUse { number: u32, name: u32 }
+type NamedUse { use_number: UseNumber, name_number: NameNumber }
 
 // `earliest` has, for each open function in turn, the uses that were the only ones in it to be
 // waiting for their name. `unlinked` has the names of the last few uses, if they're in no chain
@@ -30,30 +29,30 @@ pub type DeferredUses {
 const max_unlinked = 32
 
 // Where a function's part of `uses` and of `earliest` begins.
-pub type FunctionStart { first_use: u32, first_earliest: Size }
+pub type FunctionStart { first_use: UseNumber, first_earliest: Size }
 
 pub const outermost_start = FunctionStart { first_use: 0, first_earliest: 0 }
 
 // Whether a link in a chain leads to a use that's numbered `first` or more. `nothing` wraps to 0.
-pub inline fn is_since(link: u32, first: u32) -> Bool { link +% 1 > first }
+pub inline fn is_since(link: UseNumber, first: UseNumber) -> Bool { link +% 1 > first }
 
 pub fn DeferredUses.new() -> DeferredUses { DeferredUses {} }
 
 // Returns the number that the next use will get.
-pub fn DeferredUses.count(self) -> u32 { u32(@uses.size) }
+pub fn DeferredUses.count(self) -> UseNumber { u32(@uses.size) }
 
 // Adds a use of the name that has this number. There can't be any unlinked ones.
 pub inline fn DeferredUses.add<T: Owned>(
   edit self,
   edit names: NameTable<T>,
-  name: u32,
+  name_number: NameNumber,
   site: Int,
   function_depth: u32,
   start: FunctionStart,
 ) {
   claim names.keeps_bindings_of(old names)
 
-  previous = @join_chain(edit names, NamedUse { number: @count(), name }, start)
+  previous = @join_chain(edit names, NamedUse { use_number: @count(), name_number }, start)
   @uses.push(Use { site, function_depth, previous })
 }
 
@@ -94,8 +93,9 @@ fn DeferredUses.link_all<T: Owned>(edit self, edit names: NameTable<T>, start: F
 
   first = @uses.size - @unlinked.size
   for at in 0..@unlinked.size {
-    name = names.add(names.find_short(@unlinked[at]))
-    previous = @join_chain(edit names, NamedUse { number: u32(first + at), name }, start)
+    name_number = names.add(names.find_short(@unlinked[at]))
+    previous =
+      @join_chain(edit names, NamedUse { use_number: UseNumber(first + at), name_number }, start)
     @uses[first + at].previous = previous
   }
 
@@ -108,18 +108,23 @@ inline fn DeferredUses.join_chain<T: Owned>(
   edit names: NameTable<T>,
   use: NamedUse,
   start: FunctionStart,
-) -> u32 {
-  require use.number < nothing
+) -> UseNumber {
+  require use.use_number < nothing
   claim names.keeps_bindings_of(old names)
 
-  previous = replace(edit names.newest_use_of(use.name), use.number)
+  previous = replace(edit names.newest_use_of(use.name_number), use.use_number)
   push_if(edit @earliest, use, not is_since(previous, start.first_use))
   previous
 }
 
 // Visits the uses of a name that are waiting and are numbered `first` or more, newest first. They
 // then wait no longer.
-pub inline fn DeferredUses.settle(edit self, edit newest_use: u32, first: u32, visit: fn(Use)) {
+pub inline fn DeferredUses.settle(
+  edit self,
+  edit newest_use: UseNumber,
+  first: UseNumber,
+  visit: fn(Use),
+) {
   while is_since(newest_use, first) {
     edit use = @uses[newest_use]
     visit(use)
@@ -129,7 +134,7 @@ pub inline fn DeferredUses.settle(edit self, edit newest_use: u32, first: u32, v
 }
 
 // The part of a chain from `link` back to the use that's numbered `first`.
-pub data Chain { link: u32, first: u32 }
+pub data Chain { link: UseNumber, first: UseNumber }
 
 // About this many uses stay in a core's own cache, and gain nothing from `preload`.
 pub const uses_in_cache = 16_384
@@ -161,16 +166,16 @@ pub inline fn DeferredUses.leave_function<R>(
   edit self,
   start: FunctionStart,
   outer: FunctionStart?,
-  convert: fn(u32, Int) -> R,
+  convert: fn(NameNumber, Int) -> R,
 ) -> List<R> {
   var waiting = List<R>(), kept = start.first_earliest
   waiting.reserve_exact(@earliest.size - start.first_earliest)
   for at in start.first_earliest..@earliest.size {
     named = @earliest[at]
-    use = @uses[named.number]
+    use = @uses[named.use_number]
     if not use.is_waiting() { continue }
 
-    waiting.push(convert(named.name, use.site))
+    waiting.push(convert(named.name_number, use.site))
     @earliest[kept] = named
     if outer is some(function) { kept += Int(not is_since(use.previous, function.first_use)) }
   }
@@ -183,17 +188,17 @@ pub inline fn DeferredUses.leave_function<R>(
 pub fn DeferredUses.all_waiting<T: Owned, R>(
   self,
   names: NameTable<T>,
-  convert: fn(u32, Int) -> R,
+  convert: fn(NameNumber, Int) -> R,
 ) -> List<R> {
   var waiting = List<NamedUse>()
-  for name in 0..names.size() {
-    var number = names.newest_use_of(name)
-    while number != nothing {
-      waiting.push(NamedUse { number, name })
-      number = @uses[number].previous
+  for name_number in 0..names.size() {
+    var use_number = names.newest_use_of(name_number)
+    while use_number != nothing {
+      waiting.push(NamedUse { use_number, name_number })
+      use_number = @uses[use_number].previous
     }
   }
 
-  waiting.sort_by_int(use => use.number)
-  waiting.map(use => convert(use.name, @uses[use.number].site))
+  waiting.sort_by_int(use => use.use_number)
+  waiting.map(use => convert(use.name_number, @uses[use.use_number].site))
 }

@@ -8,6 +8,12 @@ part proofs/name_table
 
 import ./name_key { Hasher, NameKey, is_short, short_key }
 
+// A name's position in the table. In this module, a plain `number` is always one of these.
+pub type NameNumber = u32
+
+// A deferred use's position among all that were made, which deferred.stet keeps.
+pub type UseNumber = u32
+
 // Stands for no use, or no depth.
 pub const nothing = u32.max_value()
 
@@ -36,7 +42,7 @@ type Name<T: Owned> {
   low: u64,
   high: u64,
   namespace: u32,
-  newest_use: u32 = nothing,
+  newest_use: UseNumber = nothing,
   binding: Binding<T> = Binding {},
 }
 
@@ -49,7 +55,7 @@ inline fn Name.new(key: NameKey) -> Name<T> {
 }
 
 // An empty slot has this number, and so does any name that isn't in the table. It's always idle.
-pub const unknown: u32 = 0
+pub const unknown: NameNumber = 0
 
 // No name has this key, whose size is out of range.
 const blank_key = NameKey { low: 0, high: 127 << 56, namespace: 0 }
@@ -59,10 +65,10 @@ const blank_key = NameKey { low: 0, high: 127 << 56, namespace: 0 }
 // and `slot_of` says where it is.
 pub type NameTable<T: Owned> {
   pub readonly hasher: Hasher,
-  slots: List<u32>,
+  slots: List<NameNumber>,
   capacity: Size,
   names: List<Name<T>>,
-  free: List<u32> = [],
+  free: List<NameNumber> = [],
   long_texts: List<Text> = [],
   ids: ProofOnly<List<NameId?>> = proof_only([none]),
   slot_of: ProofOnly<List<Size>> = proof_only([0]),
@@ -88,11 +94,11 @@ fn next_capacity(capacity: Size) -> Size {
 fn slots_for(capacity: Size) -> Size { capacity * 4 }
 
 // Where a name is in the table, or where it would go. It's good until the next `add`.
-pub type Place { pub readonly key: NameKey, slot: Size, pub readonly number: u32 }
+pub type Place { pub readonly key: NameKey, slot: Size, pub readonly name_number: NameNumber }
 
 pub fn NameTable.new(seed: u64) -> NameTable<T> {
   claim result.hasher == Hasher.new(seed)
-  claim every number: u32 { result.binding(number).is_blank() }
+  claim every number: NameNumber { result.binding(number).is_blank() }
 
   var names = List<Name<T>>()
   names.reserve_exact(first_capacity)
@@ -112,9 +118,13 @@ pub fn NameTable.size(self) -> u32 { u32(@names.size) }
 pub fn NameTable.end_lookups(edit self) { @slots = [] }
 
 // Only these two parts of a name are lent, so no other module can disturb its key.
-pub inline fn NameTable.binding_of(self, number: u32) -> edit Binding<T> { @names[number].binding }
+pub inline fn NameTable.binding_of(self, number: NameNumber) -> edit Binding<T> {
+  @names[number].binding
+}
 
-pub inline fn NameTable.newest_use_of(self, number: u32) -> edit u32 { @names[number].newest_use }
+pub inline fn NameTable.newest_use_of(self, number: NameNumber) -> edit UseNumber {
+  @names[number].newest_use
+}
 
 pub inline fn NameTable.find(self, namespace: u32, name: Str) -> Place {
   claim @is_place_of(@id_for(namespace, name), result)
@@ -123,7 +133,7 @@ pub inline fn NameTable.find(self, namespace: u32, name: Str) -> Place {
 
   key = @hasher.long_key(namespace, name)
   slot = @slot_of_long_name(key, name)
-  Place { key, slot, number: @slots[slot] }
+  Place { key, slot, name_number: @slots[slot] }
 }
 
 internal inline fn NameTable.find_short(self, key: NameKey) -> Place {
@@ -146,13 +156,13 @@ pub inline fn NameTable.prefetch_name(self, key: NameKey) {
 
 inline fn NameTable.first_slot(self, key: NameKey) -> Size { first_slot(@hasher, @slots, key) }
 
-inline fn first_slot(hasher: Hasher, slots: [u32], key: NameKey) -> Size {
+inline fn first_slot(hasher: Hasher, slots: [NameNumber], key: NameKey) -> Size {
   claim result == home(hasher, slots.size, key)
 
   Int(hasher.hash(key)) & (slots.size - 1)
 }
 
-inline fn next_slot(slots: [u32], slot: Size) -> Size {
+inline fn next_slot(slots: [NameNumber], slot: Size) -> Size {
   claim if is_power_of_two(slots.size) and slot < slots.size {
     result == if slot + 1 < slots.size { slot + 1 } else { 0 }
   }
@@ -167,7 +177,7 @@ fn NameTable.slot_of_long_name(self, key: NameKey, name: Str) -> Size {
   claim result < @slots.size
     and @is_place_of(
       NameId { key, text: name },
-      Place { key, slot: result, number: @slots[result] },
+      Place { key, slot: result, name_number: @slots[result] },
     )
 
   @probe(key, other => {
@@ -181,8 +191,10 @@ fn NameTable.slot_of_long_name(self, key: NameKey, name: Str) -> Size {
 inline fn NameTable.probe(self, key: NameKey, is_match: fn(NameKey) -> Bool) -> Place {
   spec first = home(@hasher, @slots.size, key)
 
-  claim result.key == key and result.slot < @slots.size and result.number == @slots[result.slot]
-  claim result.number == unknown or is_match(@names[result.number].key())
+  claim result.key == key
+    and result.slot < @slots.size
+    and result.name_number == @slots[result.slot]
+  claim result.name_number == unknown or is_match(@names[result.name_number].key())
   claim every at in 0..@slots.size {
     if is_on_way(first, at, result.slot) {
       @slots[at] != unknown and not is_match(@names[@slots[at]].key())
@@ -208,19 +220,19 @@ inline fn NameTable.probe(self, key: NameKey, is_match: fn(NameKey) -> Bool) -> 
     number = @slots[slot]
   }
 
-  Place { key, slot, number }
+  Place { key, slot, name_number: number }
 }
 
 // Returns the number of the name that `find` has just returned a place for, adding it if it's new.
 // Only a long name needs its text.
-internal inline fn NameTable.add(edit self, place: Place, name: Str = "") -> u32 {
+internal inline fn NameTable.add(edit self, place: Place, name: Str = "") -> NameNumber {
   spec id = NameId.of(place.key, name)
 
   proved require @is_place_of(id, place)
   claim @id(result) == id
   claim @keeps_bindings_of(old self)
 
-  if place.number != unknown { return place.number }
+  if place.name_number != unknown { return place.name_number }
 
   var key = place.key, slot = place.slot
   if @free.is_empty() and @names.size == @capacity {
@@ -246,7 +258,7 @@ fn keep_text(edit texts: List<Text>, take text: Text) -> Size {
   texts.size - 1
 }
 
-inline fn empty_slot(hasher: Hasher, slots: [u32], key: NameKey) -> Size {
+inline fn empty_slot(hasher: Hasher, slots: [NameNumber], key: NameKey) -> Size {
   proved require is_power_of_two(slots.size) and taken_count(slots) < slots.size
   claim terminates
   claim is_reached(hasher, slots, key, result) and slots[result] == unknown
@@ -266,8 +278,8 @@ fn NameTable.make_room(edit self) {
   proved require @free.is_empty()
   claim @hasher == old @hasher and not @slots.is_empty()
   claim not @free.is_empty() or @names.size < @capacity
-  claim every number: u32 { identical(@binding(number), (old self).binding(number)) }
-  claim every number: u32 {
+  claim every number: NameNumber { identical(@binding(number), (old self).binding(number)) }
+  claim every number: NameNumber {
     @id(number) == (old self).id(number)
       or (@id(number) is none and @binding(number).depth == nothing)
   }
@@ -328,13 +340,13 @@ fn NameTable.make_room(edit self) {
   }
 }
 
-pub inline fn NameTable.namespace_of(self, number: u32) -> u32 {
+pub inline fn NameTable.namespace_of(self, number: NameNumber) -> u32 {
   claim if @id(number) is some(id) { result == id.key.namespace }
 
   @names[number].namespace
 }
 
-pub inline fn NameTable.text_of(self, number: u32) -> Text {
+pub inline fn NameTable.text_of(self, number: NameNumber) -> Text {
   claim if @id(number) is some(id) { result == id.spelling() }
 
   key = @names[number].key()
@@ -377,11 +389,11 @@ pub spec fn NameTable.id_for(self, namespace: u32, name: [u8]) -> NameId {
   id_for(@hasher, namespace, name)
 }
 
-pub spec fn NameTable.id(self, number: u32) -> NameId? {
+pub spec fn NameTable.id(self, number: NameNumber) -> NameId? {
   if number < @ids.size { @ids[number] } else { none }
 }
 
-pub spec fn NameTable.binding(self, number: u32) -> Binding<T> {
+pub spec fn NameTable.binding(self, number: NameNumber) -> Binding<T> {
   if number < @names.size { @names[number].binding } else { Binding {} }
 }
 
@@ -391,10 +403,10 @@ pub spec fn Binding.is_blank(self) -> Bool { identical(self, Binding {}) }
 pub spec fn NameTable.is_place_of(self, id: NameId, place: Place) -> Bool {
   place.key == id.key
     and id.key == id.key.without_position()
-    and if place.number != unknown {
-      @id(place.number) == id
+    and if place.name_number != unknown {
+      @id(place.name_number) == id
     } else {
-      (every number: u32 { @id(number) != id })
+      (every number: NameNumber { @id(number) != id })
         and is_reached(@hasher, @slots, id.key, place.slot)
         and @slots[place.slot] == unknown
     }
@@ -402,7 +414,7 @@ pub spec fn NameTable.is_place_of(self, id: NameId, place: Place) -> Bool {
 
 // Each name that was visible has the same number and binding, and no other has become visible.
 pub spec fn NameTable.keeps_bindings_of(self, before: NameTable<T>) -> Bool {
-  @hasher == before.hasher and every number: u32 {
+  @hasher == before.hasher and every number: NameNumber {
     if before.id(number) is not none and before.binding(number).depth != nothing {
       @id(number) == before.id(number) and identical(@binding(number), before.binding(number))
     } else {

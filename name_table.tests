@@ -1,7 +1,7 @@
 import random
 
 // Gives a name a binding, so that it isn't idle.
-fn keep(edit table: NameTable<Int>, name: Str, namespace: u32 = 0) -> ignorable u32 {
+fn keep(edit table: NameTable<Int>, name: Str, namespace: u32 = 0) -> ignorable NameNumber {
   number = table.add(table.find(namespace, name), name)
   table.binding_of(number) = Binding { value: 0, depth: 0 }
   number
@@ -29,7 +29,7 @@ test "a name that a deferred use waits for isn't idle" {
     table.binding_of(idle) = Binding {}
   }
 
-  expect table.find(0, "awaited").number == number
+  expect table.find(0, "awaited").name_number == number
 }
 
 // Real hashes almost never collide in full. But a word that equals its mask makes a product zero,
@@ -67,12 +67,12 @@ test "names with the same hash are told apart" {
   expect table.hasher.long_key(0, "crowdingaaaaaaaa")
     == table.hasher.long_key(0, "crowdingaaaaaaab")
   numbers = names.map(((namespace, name)) => {
-    expect table.find(namespace, name).number == unknown
+    expect table.find(namespace, name).name_number == unknown
     keep(edit table, name, namespace)
   })
 
   for at, (namespace, name) in names {
-    expect table.find(namespace, name).number == numbers[at]
+    expect table.find(namespace, name).name_number == numbers[at]
     expect table.text_of(numbers[at]) == name and table.namespace_of(numbers[at]) == namespace
   }
 }
@@ -91,7 +91,7 @@ fn crowded_name(n: Int) -> Text {
 }
 
 test "a crowded table agrees with a Map as it grows and forgets" (seed: u16) {
-  var rng = random.new(seed), table = crowded_table(), model = Map<Int, u32>()
+  var rng = random.new(seed), table = crowded_table(), model = Map<Int, NameNumber>()
   namespace = u32(rng.below(64))
   for _ in 0..4 {
     for _ in 0..rng.below(100) {
@@ -107,7 +107,7 @@ test "a crowded table agrees with a Map as it grows and forgets" (seed: u16) {
     }
 
     for n in 0..120 {
-      found = table.find(namespace, crowded_name(n)).number
+      found = table.find(namespace, crowded_name(n)).name_number
       expect (if table.names[found].is_idle() { none } else { found }) == model.get(n)
       if found != unknown { expect table.text_of(found) == crowded_name(n) }
     }

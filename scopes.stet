@@ -21,7 +21,7 @@ part proofs/scopes
 import ./deferred { Chain, DeferredUses, FunctionStart, is_since, outermost_start, uses_in_cache }
 import ./modules { Link, MemberNumber, Modules, Origin }
 import ./name_key { Hasher, is_short, short_key }
-import ./name_table { Binding, NameId, NameTable, Place, Time, nothing }
+import ./name_table { Binding, NameId, NameNumber, NameTable, Place, Time, UseNumber, nothing }
 import ./push_if { push_if }
 import ./saved_values { SavedValue, SavedValues }
 

@@ -50,7 +50,7 @@ spec fn are_distinct(ids: [NameId?]) -> Bool {
 }
 
 // Apart from `unknown`, the numbers that no name has are those that are free, once each.
-spec fn are_free(ids: [NameId?], free: [u32]) -> Bool {
+spec fn are_free(ids: [NameId?], free: [NameNumber]) -> Bool {
   ids.size > 0
     and ids[0] is none
     and (every at in 0..free.size { 0 < free[at] < ids.size and ids[free[at]] is none })
@@ -69,10 +69,10 @@ spec fn home(hasher: Hasher, slot_count: Int, key: NameKey) -> Int {
   Int(hasher.hash(key)) & (slot_count - 1)
 }
 
-spec fn taken_count(slots: [u32]) -> Int { slots.count(number => number != unknown) }
+spec fn taken_count(slots: [NameNumber]) -> Int { slots.count(number => number != unknown) }
 
 // How far a probe has to go from here to the table's first empty slot. It may stop sooner.
-spec fn steps_to_gap(slots: [u32], slot: Int) -> Int {
+spec fn steps_to_gap(slots: [NameNumber], slot: Int) -> Int {
   gap = slots.find(unknown) else 0
   if slot <= gap { gap - slot } else { gap + slots.size - slot }
 }
@@ -82,14 +82,14 @@ spec fn is_on_way(from: Int, at: Int, to: Int) -> Bool {
   if from <= to { from <= at < to } else { from <= at or at < to }
 }
 
-spec fn is_full_between(slots: [u32], from: Int, to: Int) -> Bool {
+spec fn is_full_between(slots: [NameNumber], from: Int, to: Int) -> Bool {
   every at in 0..slots.size {
     if is_on_way(from, at, to) { slots[at] != unknown }
   }
 }
 
 // No empty slot stops a probe for this key before it gets to `slot`.
-spec fn is_reached(hasher: Hasher, slots: [u32], key: NameKey, slot: Int) -> Bool {
+spec fn is_reached(hasher: Hasher, slots: [NameNumber], key: NameKey, slot: Int) -> Bool {
   0 <= slot < slots.size and is_full_between(slots, home(hasher, slots.size, key), slot)
 }
 
@@ -98,7 +98,7 @@ spec fn are_reachable(
   ids: [NameId?],
   count: Int,
   hasher: Hasher,
-  slots: [u32],
+  slots: [NameNumber],
   slot_of: [Size],
 ) -> Bool {
   count <= ids.size
@@ -118,10 +118,10 @@ proof fn placing(
   ids: [NameId?],
   count: Int,
   hasher: Hasher,
-  slots: [u32],
+  slots: [NameNumber],
   slot_of: [Size],
   id: NameId,
-  number: u32,
+  number: NameNumber,
   slot: Size,
 ) {
   require are_reachable(ids, count, hasher, slots, slot_of), 0 < number <= count, ids[0] is none

@@ -16,17 +16,22 @@ pub spec fn SymbolTable.is_valid(self) -> Bool {
 }
 
 // Whether this is the binding of a name's newest declaration before `end`, or blank if it has none.
-spec fn SymbolTable.is_newest(self, binding: Binding<T>, number: u32, end: Int) -> Bool {
+spec fn SymbolTable.is_newest(
+  self,
+  binding: Binding<T>,
+  name_number: NameNumber,
+  end: Int,
+) -> Bool {
   at = binding.position
   -1 <= at < end
     and end <= @stack.size
     and end <= @declarations.size
     and end <= @touched_at.size
-    and (every later in at + 1..end { @stack[later].name != number })
+    and (every later in at + 1..end { @stack[later].name_number != name_number })
     and if at < 0 {
       binding.is_blank()
     } else {
-      @stack[at].name == number
+      @stack[at].name_number == name_number
         and identical(binding.value, some(@declarations[at].value))
         and binding.depth == @declarations[at].depth
         and binding.depth != nothing
@@ -38,7 +43,7 @@ spec fn SymbolTable.is_newest(self, binding: Binding<T>, number: u32, end: Int) 
 spec fn SymbolTable.keeps_hidden(self, at: Int) -> Bool {
   0 <= at < @stack.size
     and @stack[at].hidden < @hidden.size
-    and @is_newest(@hidden[@stack[at].hidden], @stack[at].name, at)
+    and @is_newest(@hidden[@stack[at].hidden], @stack[at].name_number, at)
 }
 
 // The stack has each declaration's name. No two share a hidden binding, or a name and a scope.
@@ -48,20 +53,23 @@ spec fn SymbolTable.has_right_stack(self) -> Bool {
     and @hidden.size > 0
     and @hidden[0].is_blank()
     and (every at in 0..@stack.size {
-      @names.id(@stack[at].name)
+      @names.id(@stack[at].name_number)
         == @names.id_for(u32(@declarations[at].namespace), @declarations[at].name)
     })
     and every j in 0..@stack.size {
       every i in 0..j {
         (@stack[j].hidden == 0 or @stack[i].hidden != @stack[j].hidden)
-          and (@stack[i].name != @stack[j].name or @declarations[i].depth < @declarations[j].depth)
+          and (@stack[i].name_number != @stack[j].name_number
+            or @declarations[i].depth < @declarations[j].depth)
       }
     }
 }
 
 spec fn SymbolTable.has_right_bindings(self) -> Bool {
   @has_right_stack()
-    and (every number: u32 { @is_newest(@names.binding(number), number, @stack.size) })
+    and (every name_number: NameNumber {
+      @is_newest(@names.binding(name_number), name_number, @stack.size)
+    })
     and every at in 0..@stack.size { @keeps_hidden(at) }
 }
 
@@ -128,10 +136,10 @@ spec fn SymbolTable.is_function_at(self, function: Function, depth: Int) -> Bool
 spec fn SymbolTable.has_right_saved_values(self, depth: Int) -> Bool {
   (every saved in @saved.all {
     0 <= saved.position < min(@stack.size, @declarations.size)
-      and @stack[saved.position].name == saved.name
+      and @stack[saved.position].name_number == saved.name_number
       and @declarations[saved.position].depth < saved.depth <= depth
       and every later in saved.position + 1..min(@stack.size, @declarations.size) {
-        @stack[later].name != saved.name or @declarations[later].depth >= saved.depth
+        @stack[later].name_number != saved.name_number or @declarations[later].depth >= saved.depth
       }
   }) and @saved.is_in_order()
 }

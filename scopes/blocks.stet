@@ -38,7 +38,7 @@ pub data Report<T: Copy + Owned> {
 }
 
 // An open scope owns each stack from its position there up to where the next scope's part begins.
-type Scope { opened_at: Time, first_undo: u32, first_hidden: u32, first_deferred: u32 }
+type Scope { opened_at: Time, first_undo: u32, first_hidden: u32, first_deferred: UseNumber }
 
 const outermost = Scope { opened_at: 1, first_undo: 0, first_hidden: 1, first_deferred: 0 }
 
@@ -105,7 +105,7 @@ pub fn SymbolTable.finish(take self) -> Report<T> {
 
   @leave(outermost, edit report)
   report.undeclared =
-    @deferred.all_waiting(@names, (name, site) => deferred_use(@names, name, site))
+    @deferred.all_waiting(@names, (name_number, site) => deferred_use(@names, name_number, site))
   report
 }
 
@@ -169,7 +169,10 @@ fn SymbolTable.undo_in_batches(edit self, scope: Scope, edit report: Report<T>) 
     end = min(start + batch_size, @stack.size)
     if use_count > uses_in_cache {
       for undo in @stack[start..end] {
-        chains.push(Chain { link: @names.newest_use_of(undo.name), first: undo.first_deferred })
+        chains.push(Chain {
+          link: @names.newest_use_of(undo.name_number),
+          first: undo.first_deferred,
+        })
       }
 
       @deferred.preload(edit chains)
@@ -191,11 +194,13 @@ inline fn SymbolTable.undo(edit self, _scope: Scope, from: Size, to: Size, edit 
   for done, undo in @stack[from..to] {
     invariant if was_ready { @is_undone_to(_scope, from + done) }
 
-    var binding =
-      replace(edit @names.binding_of(undo.name), replace(edit @hidden[undo.hidden], Binding {}))
-    if is_since(@names.newest_use_of(undo.name), undo.first_deferred) {
+    var binding = replace(
+      edit @names.binding_of(undo.name_number),
+      replace(edit @hidden[undo.hidden], Binding {}),
+    )
+    if is_since(@names.newest_use_of(undo.name_number), undo.first_deferred) {
       start = report.settled.size
-      @deferred.settle(edit @names.newest_use_of(undo.name), undo.first_deferred, use => {
+      @deferred.settle(edit @names.newest_use_of(undo.name_number), undo.first_deferred, use => {
         meaning = meaning_in(binding, use.function_depth)
         binding.is_escaping = binding.is_escaping | meaning.is_captured
         report.settled.push(Settled { site: use.site, meaning })
@@ -205,9 +210,12 @@ inline fn SymbolTable.undo(edit self, _scope: Scope, from: Size, to: Size, edit 
       binding.is_used = true
     }
 
-    if not binding.is_used { report.unused.push(declaration(@names, undo.name, binding)) }
+    if not binding.is_used {
+      report.unused.push(declaration(@names, undo.name_number, binding))
+    }
+
     if binding.is_escaping {
-      report.escaping.push(declaration(@names, undo.name, binding))
+      report.escaping.push(declaration(@names, undo.name_number, binding))
     }
   }
 }
@@ -233,10 +241,10 @@ spec fn SymbolTable.is_undone_to(self, scope: Scope, next: Int) -> Bool {
     and first <= next <= @stack.size
     and (every at in first..@stack.size { @declarations[at].depth == @scopes.size + 1 })
     and (every at in 0..@stack.size { first <= at < next or @keeps_hidden(at) })
-    and every number: u32 {
-      at = @names.binding(number).position
-      @is_newest(@names.binding(number), number, first)
-        or (next <= at < @stack.size and @stack[at].name == number)
+    and every name_number: NameNumber {
+      at = @names.binding(name_number).position
+      @is_newest(@names.binding(name_number), name_number, first)
+        or (next <= at < @stack.size and @stack[at].name_number == name_number)
     }
 }
 

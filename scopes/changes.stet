@@ -27,40 +27,46 @@ pub fn SymbolTable.change(
 
   // It's no use: it adds no capture or deferred use, and marks no name as used or escaping.
   claim @captures == old @captures and identical(@deferred, old @deferred)
-  claim every number: u32 {
-    binding = @names.binding(number)
-    identical(binding, Binding { ..(old @names).binding(number), value: binding.value })
+  claim every name_number: NameNumber {
+    binding = @names.binding(name_number)
+    identical(binding, Binding { ..(old @names).binding(name_number), value: binding.value })
   }
 
-  number = @find(namespace, name).number
-  binding = @names.binding_of(number)
+  name_number = @find(namespace, name).name_number
+  binding = @names.binding_of(name_number)
   if binding.value is none { return none }
 
   before = meaning_in(binding, @function.depth)
-  if before.depth < @depth() and not @saved.has(number, @depth()) {
+  if before.depth < @depth() and not @saved.has(name_number, @depth()) {
     @saved.push(SavedValue {
-      name: number,
+      name_number,
       value: before.value,
       depth: @depth(),
       position: binding.position,
     })
   }
 
-  @set_value(number, namespace, name, value)
+  @set_value(name_number, namespace, name, value)
   before
 }
 
 // Gives a value to a visible name's declaration, and to its lasting copy if it's a member.
 inline fn SymbolTable.set_value(
   edit self,
-  number: u32,
+  name_number: NameNumber,
   namespace: Namespace,
   name: Str,
   take value: T,
 ) {
-  claim @has_changed_member(old self, (old @names).binding(number).depth, namespace, name, value)
+  claim @has_changed_member(
+    old self,
+    (old @names).binding(name_number).depth,
+    namespace,
+    name,
+    value,
+  )
 
-  edit binding = @names.binding_of(number)
+  edit binding = @names.binding_of(name_number)
   if edit @modules is some(known) { known.change(binding.depth, namespace, name, value) }
   @declarations = proof_only(with_value(@declarations, binding.position, value))
   binding.value = some(value)
@@ -81,16 +87,16 @@ fn SymbolTable.restore_values(edit self) {
     invariant if was_ready { @has_restored_some(old self) }
 
     saved = @saved.pop()
-    namespace = Namespace(@names.namespace_of(saved.name))
-    name = @names.text_of(saved.name)
+    namespace = Namespace(@names.namespace_of(saved.name_number))
+    name = @names.text_of(saved.name_number)
     prove if was_ready {
-      @names.binding(saved.name).position == saved.position
+      @names.binding(saved.name_number).position == saved.position
         and @declarations[saved.position].namespace == namespace
         and @declarations[saved.position].name == name
     }
 
     spec before = self
-    @set_value(saved.name, namespace, name, saved.value)
+    @set_value(saved.name_number, namespace, name, saved.value)
     prove if was_ready { @has_members_in_step(before) }
   }
 }

@@ -26,10 +26,10 @@ type Coverage = from_here | whole_scope
 // before anything has changed, and then gives it to `bind`.
 type Vacancy { place: Place, coverage: Coverage }
 
-// The stack has one of these for each declaration. `name` is a number in the table of names, and
-// `hidden` is the position of the binding that it had before. The declaration covers the deferred
-// uses from `first_deferred` on, unless an inner one settles them first.
-type Undo { name: u32, hidden: u32, first_deferred: u32 }
+// The stack has one of these for each declaration. `hidden` is the position of the binding that its
+// name had before. The declaration covers the deferred uses from `first_deferred` on, unless an
+// inner one settles them first.
+type Undo { name_number: NameNumber, hidden: u32, first_deferred: UseNumber }
 
 // Gives a name a meaning from here to the end of the innermost scope.
 pub fn SymbolTable.declare(edit self, namespace: Namespace, name: Str, take value: T)
@@ -82,8 +82,8 @@ pub fn SymbolTable.hoist(edit self, namespace: Namespace, name: Str, take value:
 
 inline fn SymbolTable.vacancy_to_declare(self, namespace: Namespace, name: Str) -> Vacancy {
   place = @find(namespace, name)
-  if @names.binding_of(place.number).depth == @depth() {
-    fail Duplicate { earlier: @declaration_of(place.number) }
+  if @names.binding_of(place.name_number).depth == @depth() {
+    fail Duplicate { earlier: @declaration_of(place.name_number) }
   }
 
   Vacancy { place, coverage: :from_here }
@@ -91,8 +91,8 @@ inline fn SymbolTable.vacancy_to_declare(self, namespace: Namespace, name: Str) 
 
 inline fn SymbolTable.vacancy_to_hoist(self, namespace: Namespace, name: Str) -> Vacancy {
   place = @vacancy_to_declare(namespace, name).place
-  if @names.binding_of(place.number).last_touched >= @innermost().opened_at {
-    fail AlreadyResolved { outer: @declaration_of(place.number) }
+  if @names.binding_of(place.name_number).last_touched >= @innermost().opened_at {
+    fail AlreadyResolved { outer: @declaration_of(place.name_number) }
   }
 
   Vacancy { place, coverage: :whole_scope }
@@ -112,11 +112,11 @@ inline fn SymbolTable.bind(edit self, vacancy: Vacancy, name: Str, take value: T
   }
 
   @function.declared |= vacancy.place.key.bit()
-  number = @names.add(vacancy.place, name)
+  name_number = @names.add(vacancy.place, name)
   @touched_at = proof_only(@touched_at + [@now])
   @declarations =
     proof_only(@declarations + [Declaration { namespace, name, value, depth: @depth() }])
-  hidden = replace(edit @names.binding_of(number), Binding {
+  hidden = replace(edit @names.binding_of(name_number), Binding {
     value,
     last_touched: @now,
     depth: u32(@depth()),
@@ -124,7 +124,7 @@ inline fn SymbolTable.bind(edit self, vacancy: Vacancy, name: Str, take value: T
   })
 
   is_hiding = hidden.depth != nothing
-  @stack.push(Undo { name: number, hidden: u32(@hidden.size) * u32(is_hiding), first_deferred })
+  @stack.push(Undo { name_number, hidden: u32(@hidden.size) * u32(is_hiding), first_deferred })
   push_if(edit @hidden, hidden, is_hiding)
   if vacancy.coverage is :whole_scope { @link_uses() }
 }
@@ -135,7 +135,7 @@ inline fn SymbolTable.bind(edit self, vacancy: Vacancy, name: Str, take value: T
 spec fn SymbolTable.is_vacant(self, place: Place, name: Str) -> Bool {
   @names.is_place_of(NameId.of(place.key, name), place)
     and NameId.of(place.key, name) == @names.id_for(place.key.namespace, name)
-    and @names.binding(place.number).depth != @depth()
+    and @names.binding(place.name_number).depth != @depth()
 }
 
 spec fn SymbolTable.is_declared_here(self, namespace: Namespace, name: Str) -> Bool {

@@ -26,8 +26,8 @@ pub fn SymbolTable.defer(edit self, namespace: Namespace, name: Str, site: Int) 
   }
 
   @link_uses()
-  number = @names.add(@names.find(u32(namespace), name), name)
-  @deferred.add(edit @names, number, site, @function.depth, @function.deferred)
+  name_number = @names.add(@names.find(u32(namespace), name), name)
+  @deferred.add(edit @names, name_number, site, @function.depth, @function.deferred)
 }
 
 inline fn SymbolTable.link_uses(edit self) {
@@ -36,10 +36,14 @@ inline fn SymbolTable.link_uses(edit self) {
   @deferred.link(edit @names, @function.deferred)
 }
 
-inline fn deferred_use<T: Owned>(names: NameTable<T>, number: u32, site: Int) -> DeferredUse {
+inline fn deferred_use<T: Owned>(
+  names: NameTable<T>,
+  name_number: NameNumber,
+  site: Int,
+) -> DeferredUse {
   DeferredUse {
-    namespace: Namespace(names.namespace_of(number)),
-    name: names.text_of(number),
+    namespace: Namespace(names.namespace_of(name_number)),
+    name: names.text_of(name_number),
     site,
   }
 }

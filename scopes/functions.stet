@@ -14,7 +14,7 @@ type Function {
 }
 
 // A function's first use of an outer name, and when its binding had last been touched until then.
-type Capture { name: u32, used_before: Time }
+type Capture { name_number: NameNumber, used_before: Time }
 
 // Opens a scope that's also a function boundary, so that it captures the outer names that it uses.
 pub fn SymbolTable.open_function(edit self) {
@@ -51,14 +51,14 @@ fn SymbolTable.leave_function(edit self, edit report: Report<T>) {
     capture = @captures[closing.first_capture + n]
     @captures[kept] = capture
     kept += Int(capture.used_before < outer.opened_at)
-    @names.binding_of(capture.name).is_escaping = true
-    @declaration_of(capture.name)
+    @names.binding_of(capture.name_number).is_escaping = true
+    @declaration_of(capture.name_number)
   })
 
   @captures.truncate(kept)
   report.deferred_captures = @deferred.leave_function(
     closing.deferred,
     if outer.depth > 0 { outer.deferred } else { none },
-    (name, site) => deferred_use(@names, name, site),
+    (name_number, site) => deferred_use(@names, name_number, site),
   )
 }

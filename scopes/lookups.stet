@@ -15,8 +15,8 @@ pub fn SymbolTable.resolve(edit self, namespace: Namespace, name: Str) -> Meanin
 
   claim terminates
 
-  number = @find(namespace, name).number
-  edit binding = @names.binding_of(number)
+  name_number = @find(namespace, name).name_number
+  edit binding = @names.binding_of(name_number)
   if binding.value is none { return none }
 
   // If the function had declared the name or used it already, it would have been touched since.
@@ -24,7 +24,7 @@ pub fn SymbolTable.resolve(edit self, namespace: Namespace, name: Str) -> Meanin
   binding.is_used = true
   @touched_at = proof_only(with_time(@touched_at, binding.position, @now))
   is_new = used_before < @function.opened_at
-  push_if(edit @captures, Capture { name: number, used_before }, is_new)
+  push_if(edit @captures, Capture { name_number, used_before }, is_new)
   meaning_in(binding, @function.depth)
 }
 
@@ -46,7 +46,7 @@ pub fn SymbolTable.peek(self, namespace: Namespace, name: Str) -> Meaning<T>? {
 
   claim terminates
 
-  binding = @names.binding_of(@find(namespace, name).number)
+  binding = @names.binding_of(@find(namespace, name).name_number)
   if binding.value is none { return none }
   meaning_in(binding, @function.depth)
 }
@@ -55,7 +55,7 @@ inline fn SymbolTable.find(self, namespace: Namespace, name: Str) -> Place {
   claim @names.is_place_of(@names.id_for(u32(namespace), name), result)
   claim @names.id_for(u32(namespace), name) == NameId.of(result.key, name)
   claim if @is_valid() {
-    @names.binding(result.number).position == (@position_of(namespace, name) else -1)
+    @names.binding(result.name_number).position == (@position_of(namespace, name) else -1)
   }
 
   @names.find(u32(namespace), name)
@@ -70,18 +70,18 @@ inline fn meaning_in<T: Copy + Owned>(binding: Binding<T>, function_depth: u32) 
   }
 }
 
-inline fn SymbolTable.declaration_of(self, number: u32) -> Declaration<T> {
-  declaration(@names, number, @names.binding_of(number))
+inline fn SymbolTable.declaration_of(self, name_number: NameNumber) -> Declaration<T> {
+  declaration(@names, name_number, @names.binding_of(name_number))
 }
 
 inline fn declaration<T: Copy + Owned>(
   names: NameTable<T>,
-  number: u32,
+  name_number: NameNumber,
   binding: Binding<T>,
 ) -> Declaration<T> {
   Declaration {
-    namespace: Namespace(names.namespace_of(number)),
-    name: names.text_of(number),
+    namespace: Namespace(names.namespace_of(name_number)),
+    name: names.text_of(name_number),
     value: binding.value else panic("it's visible"),
     depth: binding.depth,
   }

@@ -106,11 +106,11 @@ fn SymbolTable.leave_modules(edit self) -> List<Module> {
     invariant if (old self).has_right_bindings() { @has_right_bindings() }
 
     undo = @stack[link.position]
-    is_used = @names.binding_of(undo.name).is_used
-      or is_since(@names.newest_use_of(undo.name), undo.first_deferred)
+    is_used = @names.binding_of(undo.name_number).is_used
+      or is_since(@names.newest_use_of(undo.name_number), undo.first_deferred)
 
     // This keeps it out of the scope's list of unused names, where only a single import belongs.
-    if link.origin is not :imported { @names.binding_of(undo.name).is_used = true }
+    if link.origin is not :imported { @names.binding_of(undo.name_number).is_used = true }
     is_used
   })
 }
