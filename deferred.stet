@@ -56,8 +56,8 @@ pub inline fn DeferredUses.add<T: Owned>(
   @uses.push(Use { site, function_depth, previous })
 }
 
-// Adds a use of a short name, and only starts to look it up. Call `link` before a function opens or
-// closes, and before anything could settle this use.
+// Adds a use of a short name, and only starts to look it up. `link` finishes that, and
+// `SymbolTable.link_uses` says when it has to.
 internal inline fn DeferredUses.add_unlinked<T: Owned>(
   edit self,
   edit names: NameTable<T>,

@@ -46,6 +46,8 @@ type Name<T: Owned> {
   binding: Binding<T> = Binding {},
 }
 
+// Whether both fields are `nothing`, which has every bit set. Two tests would need a branch between
+// them, and `make_room` asks this of every name, in no order that a processor could predict.
 fn Name.is_idle(self) -> Bool { (@binding.depth & @newest_use) == nothing }
 
 inline fn Name.key(self) -> NameKey { NameKey { low: @low, high: @high, namespace: @namespace } }

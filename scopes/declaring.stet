@@ -123,9 +123,13 @@ inline fn SymbolTable.bind(edit self, vacancy: Vacancy, name: Str, take value: T
     position: proof_only(@stack.size),
   })
 
+  // The declarations that hide nothing all share the blank binding at position 0.
   is_hiding = hidden.depth != nothing
-  @stack.push(Undo { name_number, hidden: u32(@hidden.size) * u32(is_hiding), first_deferred })
+  hidden_at = if is_hiding { u32(@hidden.size) } else { 0 }
+  @stack.push(Undo { name_number, hidden: hidden_at, first_deferred })
   push_if(edit @hidden, hidden, is_hiding)
+
+  // It may cover uses whose lookups were put off.
   if vacancy.coverage is :whole_scope { @link_uses() }
 }
 

@@ -39,6 +39,9 @@ pub fn SymbolTable.open_module(edit self) -> Module {
   @known_modules().enter(@depth())
 }
 
+// Every call that takes a handle starts here. A table that has opened no module has given out no
+// handle, so this panic is how it refuses another table's, even one with the same number. In any
+// other table, `Modules.module_number_of` does the refusing.
 inline fn SymbolTable.known_modules(self) -> edit Modules<T> {
   (@modules else panic("this table has opened no module")).value
 }
