@@ -3,7 +3,7 @@
 // While a module is open, its members are also ordinary declarations, which come and go as a
 // block's do. This has a lasting copy of each, so a plain lookup never has to know about modules.
 
-import ./name_key { Hasher, is_short, short_key }
+import ./name_key { Hasher }
 import ./scopes { Declaration, Namespace, UnusedMember }
 
 // A table's modules are numbered in the order that they open.
@@ -111,12 +111,7 @@ fn Modules.key(self, module_number: ModuleNumber, namespace: Namespace, name: St
     and result.name == name
   claim never panics
 
-  key = if is_short(name) {
-    short_key(u32(namespace), name)
-  } else {
-    @hasher.long_key(u32(namespace), name)
-  }
-
+  key = @hasher.key(u32(namespace), name)
   MemberKey { module_number, namespace, name, hash: @hasher.hash(key) }
 }
 

@@ -113,6 +113,23 @@ pub fn Hasher.new(seed: u64) -> Hasher {
   }
 }
 
+// Makes the key that suits a name, and gives it to one of two functions. Code that treats the two
+// kinds differently goes through this, since asking a finished key costs a lookup a second test.
+pub inline fn Hasher.with_key<R>(
+  self,
+  namespace: u32,
+  name: [u8],
+  if_short: fn(NameKey) -> R,
+  if_long: fn(NameKey) -> R,
+) -> R {
+  if is_short(name) { return if_short(short_key(namespace, name)) }
+  if_long(@long_key(namespace, name))
+}
+
+pub inline fn Hasher.key(self, namespace: u32, name: [u8]) -> NameKey {
+  @with_key(namespace, name, key => key, key => key)
+}
+
 pub inline fn Hasher.long_key(self, namespace: u32, name: [u8]) -> NameKey {
   require not is_short(name)
   claim never panics

@@ -1,7 +1,3 @@
-fn Hasher.key(self, namespace: u32, name: [u8]) -> NameKey {
-  if is_short(name) { short_key(namespace, name) } else { @long_key(namespace, name) }
-}
-
 fn key_of(name: [u8]) -> NameKey { Hasher.new(0).key(0, name) }
 
 fn hash_of(name: [u8], namespace: u32 = 0, seed: u64 = 0) -> u32 {

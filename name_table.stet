@@ -131,11 +131,10 @@ pub inline fn NameTable.newest_use_of(self, number: NameNumber) -> edit UseNumbe
 pub inline fn NameTable.find(self, namespace: u32, name: Str) -> Place {
   claim @is_place_of(@id_for(namespace, name), result)
 
-  if is_short(name) { return @find_short(short_key(namespace, name)) }
-
-  key = @hasher.long_key(namespace, name)
-  slot = @slot_of_long_name(key, name)
-  Place { key, slot, name_number: @slots[slot] }
+  @hasher.with_key(namespace, name, if_short: key => @find_short(key), if_long: key => {
+    slot = @slot_of_long_name(key, name)
+    Place { key, slot, name_number: @slots[slot] }
+  })
 }
 
 internal inline fn NameTable.find_short(self, key: NameKey) -> Place {
@@ -372,6 +371,7 @@ pub spec fn NameId.spelling(self) -> [u8] {
   if @key.is_long() { @text } else { @key.spelling() }
 }
 
+// This makes its own choice of key, so that a slip in `Hasher.with_key` would fail a proof.
 pub spec fn id_for(hasher: Hasher, namespace: u32, name: [u8]) -> NameId {
   opaque
 
