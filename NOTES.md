@@ -55,8 +55,3 @@
   so a caller who joins them has to merge the two.
 - A change goes by name, so it can't reach a declaration that's hidden or not yet hoisted, or a member
   of a module that has closed.
-- Limit: a table lasts for one compilation. It keeps every deferred use (16 million take 250 to
-  370 MB), and the text of long names until it next fills (650 MB of 4 KB names, beside 100,000
-  globals). So it doesn't suit a REPL that runs for long.
-- Limit: the seed is optional, and is 0 by default. With that one, 50,000 names that were chosen to
-  collide take 3 seconds to declare, in place of 0.03.
